@@ -1,0 +1,130 @@
+// Formulas over the whole numbers. They have no widths and can't overflow.
+import big { Integer }
+
+// How a quotient that isn't whole is rounded. Its remainder is always `a - b * quotient`.
+pub table Rounding | word: Str {
+  floor            | "floor"  // The remainder has the divisor's sign, as in Python.
+  ceiling          | "ceil"
+  toward_zero      | "trunc"   // The remainder has the dividend's sign, as in C.
+  euclidean        | "euclid"  // The remainder is never negative.
+}
+
+// Which of a division's two results is wanted.
+pub table Part | word: Str {
+  quotient     | "div"
+  remainder    | "rem"
+}
+
+pub table Arithmetic | symbol: Str {
+  add                | "+"
+  sub                | "-"
+  mul                | "*"
+}
+
+pub type Extreme = min | max
+
+pub type Operator = arithmetic(Arithmetic) | division(Part, Rounding) | extreme(Extreme)
+
+pub type Formula =
+  | constant(Integer)
+  | input(Text)
+  | negation(Formula)
+  | magnitude(Formula)
+  | binary(Operator, Formula, Formula)
+
+pub fn Formula.add(take self, take other: Formula) -> Formula {
+  :binary(:arithmetic(:add), self, other)
+}
+
+pub fn Formula.sub(take self, take other: Formula) -> Formula {
+  :binary(:arithmetic(:sub), self, other)
+}
+
+pub fn Formula.mul(take self, take other: Formula) -> Formula {
+  :binary(:arithmetic(:mul), self, other)
+}
+
+// The quotient. There's no default rounding, since languages disagree about it.
+pub fn Formula.div(take self, take divisor: Formula, rounding: Rounding) -> Formula {
+  :binary(:division(:quotient, rounding), self, divisor)
+}
+
+// What's left over by `div` with the same rounding.
+pub fn Formula.rem(take self, take divisor: Formula, rounding: Rounding) -> Formula {
+  :binary(:division(:remainder, rounding), self, divisor)
+}
+
+pub fn Formula.min(take self, take other: Formula) -> Formula {
+  :binary(:extreme(:min), self, other)
+}
+
+pub fn Formula.max(take self, take other: Formula) -> Formula {
+  :binary(:extreme(:max), self, other)
+}
+
+pub fn Formula.neg(take self) -> Formula { :negation(self) }
+
+pub fn Formula.abs(take self) -> Formula { :magnitude(self) }
+
+// A formula prints as mathematics, and not as any target's code.
+pub Formula is Shown {
+  fn text(self) -> Text {
+    var out = ""
+    write(self, edit out)
+    out
+  }
+}
+
+fn write(formula: Formula, edit out: Text) {
+  match formula {
+    :constant(value) => out.add("{value}")
+    :input(name) => out.add(name)
+    :negation(operand) => {
+      out.add("-")
+      write_operand(operand, :atom, edit out)
+    }
+    :magnitude(operand) => {
+      out.add("abs(")
+      write(operand, edit out)
+      out.add(")")
+    }
+    :binary(:arithmetic(operator), left, right) => {
+      is_product = operator == :mul
+      write_operand(left, if is_product { :product } else { :sum }, edit out)
+      out.add(" {operator.symbol} ")
+      write_operand(right, if is_product { :atom } else { :product }, edit out)
+    }
+    :binary(:division(part, rounding), left, right) => {
+      write_call("{rounding.word}_{part.word}", left, right, edit out)
+    }
+    :binary(:extreme(extreme), left, right) => write_call(extreme.name, left, right, edit out)
+  }
+}
+
+fn write_call(name: Str, left: Formula, right: Formula, edit out: Text) {
+  out.add("{name}(")
+  write(left, edit out)
+  out.add(", ")
+  write(right, edit out)
+  out.add(")")
+}
+
+// How tightly an expression holds together, from the loosest to the tightest.
+pub type Binding = loose | sum | product | atom
+
+fn write_operand(operand: Formula, needed: Binding, edit out: Text) {
+  if Int(binding(operand)) >= Int(needed) { return write(operand, edit out) }
+  out.add("(")
+  write(operand, edit out)
+  out.add(")")
+}
+
+fn binding(formula: Formula) -> Binding {
+  match formula {
+    :constant(value) => if value.negative { :loose } else { :atom }
+    :negation(_) => :loose
+    :binary(:arithmetic(:mul), _, _) => :product
+    :binary(:arithmetic(_), _, _) => :sum
+    :input(_) | :magnitude(_) | :binary(_, _, _) => :atom
+  }
+}
