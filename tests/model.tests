@@ -1,0 +1,57 @@
+// What formulas mean, worked out from the definitions. It calls none of the package's arithmetic.
+import ../core/formula { Formula, Operator, Rounding }
+
+pub fn every_operator() -> List<Operator> {
+  var all: List<Operator> = [:arithmetic(:add), :arithmetic(:sub), :arithmetic(:mul)]
+  all.extend([:extreme(:min), :extreme(:max)])
+  for rounding in Rounding.all {
+    all.extend([:division(:quotient, rounding), :division(:remainder, rounding)])
+  }
+
+  all
+}
+
+// The formula's value, or none if it divides by zero.
+pub fn exact(formula: Formula, values: Map<Text, i128>) -> i128? {
+  match formula {
+    :constant(value) => value.to_i128() else panic("the tests' constants fit")
+    :input(name) => values.get(name) else panic("{name} has no value")
+    :negation(operand) => -(try exact(operand, values))
+    :magnitude(operand) => (try exact(operand, values)).abs()
+    :binary(operator, left, right) => {
+      apply(operator, try exact(left, values), try exact(right, values))
+    }
+  }
+}
+
+pub fn apply(operator: Operator, a: i128, b: i128) -> i128? {
+  match operator {
+    :arithmetic(:add) => a + b
+    :arithmetic(:sub) => a - b
+    :arithmetic(:mul) => a * b
+    :extreme(:min) => min(a, b)
+    :extreme(:max) => max(a, b)
+    :division(:quotient, rounding) => quotient(a, b, rounding)
+    :division(:remainder, rounding) => a - b * (try quotient(a, b, rounding))
+  }
+}
+
+// Searches for the quotient whose remainder is smaller than the divisor and has the right sign.
+fn quotient(a: i128, b: i128, rounding: Rounding) -> i128? {
+  if b == 0 { return none }
+  for candidate in [a / b - 1, a / b, a / b + 1] {
+    remainder = a - b * candidate
+    sign = match rounding {
+      :floor => b.sign()
+      :ceiling => -b.sign()
+      :toward_zero => a.sign()
+      :euclidean => 1
+    }
+
+    if remainder == 0 or (remainder.abs() < b.abs() and remainder.sign() == sign) {
+      return candidate
+    }
+  }
+
+  panic("one of the three is the quotient")
+}
