@@ -1,0 +1,114 @@
+// The description of a target language.
+import big { Integer }
+import ./formula { Rounding }
+import ./range { Range }
+
+pub type Bits = Size where it >= 2
+
+// The values that a type holds exactly. What it does with any others doesn't matter, since the
+// emitted code never produces them.
+pub type Width =
+  | signed(Bits)  // Two's complement.
+  | unsigned(Bits)
+  | magnitude(Bits)  // This many bits and a sign, such as the 53 of a double.
+  | unbounded
+
+pub fn Width.holds(self, values: Range) -> Bool {
+  match self {
+    :signed(bits) => {
+      limit = power_of_two(bits - 1)
+      values.low.compare(limit.neg()) >= 0 and values.high.compare(limit) < 0
+    }
+    :unsigned(bits) => not values.has_negatives() and values.high.compare(power_of_two(bits)) < 0
+    :magnitude(bits) => {
+      limit = power_of_two(bits)
+      values.low.compare(limit.neg()) > 0 and values.high.compare(limit) < 0
+    }
+    :unbounded => true
+  }
+}
+
+fn power_of_two(exponent: Size) -> Integer { Integer.from_int(1).shl(exponent) }
+
+pub data IntType { width: Width }
+
+pub data Target {
+  // The types by the names that they have in code. Where several would do, the first is preferred.
+  types: Map<Text, IntType>,
+
+  // The type that each of these turns into before any arithmetic, as C's short turns into int.
+  promotions: Map<Text, Text> = Map(),
+
+  // The type in which two different types meet, after promotion. A pair stands for both orders,
+  // unless its reverse is here too. Types with no entry are never mixed.
+  mixing: Map<(Text, Text), Text> = Map(),
+
+  // How the target's own two operators round. They needn't agree.
+  quotient: Rounding,
+  remainder: Rounding,
+}
+
+// The mixing rules of a language in which the lower of two types is converted to the higher.
+pub fn by_rank(lowest_first: [Str]) -> Map<(Text, Text), Text> {
+  var mixing = Map<(Text, Text), Text>()
+  for rank, higher in lowest_first {
+    for lower in lowest_first[..rank] { mixing[(lower, higher)] = higher }
+  }
+
+  mixing
+}
+
+// Whether there's such a type, and it holds all of these values.
+pub fn holds(target: Target, type_name: Str, values: Range) -> Bool {
+  target.types.get(type_name) is some(found) and found.width.holds(values)
+}
+
+pub fn promoted(target: Target, type_name: Str) -> Text {
+  target.promotions.get(type_name) else type_name
+}
+
+// The type of a binary operation on these two types, or none if they can't be mixed.
+pub fn common_type(target: Target, left_type: Str, right_type: Str) -> Text? {
+  left = promoted(target, left_type)
+  right = promoted(target, right_type)
+  if left == right { return left }
+  target.mixing.get((left, right)) else target.mixing.get((right, left))
+}
+
+// The first type that arithmetic can be done in and that holds these values.
+pub fn arithmetic_type(target: Target, preferred: [Text], values: Range) -> Text? {
+  for name in preferred {
+    if can_compute(target, name, values) { return name }
+  }
+
+  for name, _ in target.types {
+    if can_compute(target, name, values) { return name }
+  }
+
+  none
+}
+
+fn can_compute(target: Target, type_name: Str, values: Range) -> Bool {
+  not target.promotions.has(type_name) and holds(target, type_name, values)
+}
+
+// Says what's wrong with the rules, if one of them names no type or could never apply.
+pub fn flaw_in_rules(target: Target) -> Text? {
+  var results = List<Text>()
+  for from, to in target.promotions {
+    if not target.types.has(from) { return "{from} is promoted, but isn't one of the types" }
+    results.push(to)
+  }
+
+  for (left, right), common in target.mixing {
+    if left == right { return "{left} is mixed with itself" }
+    results.extend([left, right, common])
+  }
+
+  for name in results {
+    if not target.types.has(name) { return "a rule uses {name}, which isn't one of the types" }
+    if target.promotions.has(name) { return "a rule does arithmetic in {name}, which is promoted" }
+  }
+
+  none
+}
