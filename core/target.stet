@@ -30,7 +30,12 @@ pub fn Width.holds(self, values: Range) -> Bool {
 
 fn power_of_two(exponent: Size) -> Integer { Integer.from_int(1).shl(exponent) }
 
-pub data IntType { width: Width }
+pub data IntType {
+  width: Width,
+
+  // Writes the digits `{x}` as a value of this type, as in `{x}L`. Without it, they're cast.
+  literal: Text? = none,
+}
 
 pub data Target {
   // The types by the names that they have in code. Where several would do, the first is preferred.
@@ -46,6 +51,9 @@ pub data Target {
   // How the target's own two operators round. They needn't agree.
   quotient: Rounding,
   remainder: Rounding,
+
+  // Converts `{x}` to `{type}`.
+  cast: Text,
 }
 
 // The mixing rules of a language in which the lower of two types is converted to the higher.

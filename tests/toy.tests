@@ -2,7 +2,7 @@
 import ../core/target { IntType, Target, Width, by_rank }
 
 fn types(widths: [(Text, Width)]) -> Map<Text, IntType> {
-  Map.of(widths, ((name, width)) => (name, IntType { width }))
+  Map.of(widths, ((name, width)) => (name, IntType { width, literal: `{x}{type}` }))
 }
 
 // It has no promotions, and never mixes types.
@@ -18,6 +18,7 @@ pub fn strict() -> Target {
     ]),
     quotient: :toward_zero,
     remainder: :toward_zero,
+    cast: `{type}({x})`,
   }
 }
 

@@ -1,0 +1,11 @@
+// Expressions of the target language, before they're written as text. Each Text that isn't a
+// variable's name is the name of one of the target's types.
+import big { Integer }
+import ./formula { Arithmetic }
+
+pub type Code =
+  | literal(Text, Integer)  // It's never negative, since few languages have negative literals.
+  | variable(Text)
+  | cast(Text, Code)
+  | negation(Code)
+  | arithmetic(Arithmetic, Code, Code)
