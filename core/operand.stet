@@ -1,7 +1,7 @@
 // Builds the code for one operation: it chooses a type, and casts the operands that need it.
 import big { Integer }
 import ./code { Code }
-import ./formula { Arithmetic }
+import ./formula { Arithmetic, Extreme }
 import ./range { Range }
 import ./target as rules { Target }
 
@@ -54,6 +54,28 @@ pub fn arithmetic(
   type_name = choose_for(target, left, right, range)
   (left_code, right_code) = meet_in(target, type_name, left, right)
   Typed { code: :arithmetic(operator, left_code, right_code), type_name, range }
+}
+
+pub fn magnitude(target: Target, take operand: Typed) -> Typed {
+  // The helper negates its argument, so it couldn't even be written for an unsigned type.
+  if not operand.range.has_negatives() { return operand }
+
+  range = range.of_magnitude(operand.range)
+  type_name = choose(target, [rules.promoted(target, operand.type_name)], range.hull(operand.range))
+  Typed { code: :magnitude(type_name, convert(operand, type_name)), type_name, range }
+}
+
+pub fn extreme(
+  target: Target,
+  which: Extreme,
+  take left: Operand,
+  take right: Operand,
+  take range: Range,
+) -> Typed {
+  type_name = choose_for(target, left, right, range)
+  code: Code =
+    :extreme(which, type_name, in_type(target, type_name, left), in_type(target, type_name, right))
+  Typed { code, type_name, range }
 }
 
 // Chooses a type that holds both operands and the results. It prefers those that need fewer casts.

@@ -9,7 +9,7 @@ fn variable(name: Str, type_name: Str, low: Int, high: Int) -> Typed {
 fn number(value: Int) -> Operand { :constant(Integer.from_int(value)) }
 
 fn shown(target: Target, typed: Typed) -> Text {
-  "{printer.expression(target, typed.code).text}: {typed.type_name}"
+  "{printer.print(target, typed.code).expression}: {typed.type_name}"
 }
 
 fn product(target: Target, left: Operand, right: Operand) -> Text {
@@ -64,4 +64,34 @@ test "the lowest value of a type is written without a literal that's too large" 
 test "a type that has no literals gets a cast" {
   target = Target { ..toy.strict(), types: Map.of_pairs([("wide", IntType { width: :unbounded })]) }
   expect shown(target, settle(target, number(5))) == "wide(5): wide"
+}
+
+fn helpers_of(target: Target, typed: Typed) -> List<Text> {
+  printer.print(target, typed.code).helpers.values()
+}
+
+test "a magnitude is widened if the lowest value is possible, and left out if none is negative" {
+  target = toy.strict()
+  widened = magnitude(target, variable("x", "i8", -128, 0))
+  expect shown(target, widened) == "abs_i16(i16(x)): i16"
+  expect helpers_of(target, widened) == ["i16 abs_i16(i16 a) = a < 0i16 ? -a : a"]
+  expect shown(target, magnitude(target, variable("x", "i8", -127, 0))) == "abs_i8(x): i8"
+  expect shown(target, magnitude(target, variable("x", "u8", 0, 255))) == "x: u8"
+}
+
+test "a helper's arguments have its type, and it's defined once" {
+  target = toy.like_c()
+  x: Operand = :typed(variable("x", "u8", 0, 255))
+  inner = extreme(target, :min, x, :typed(variable("y", "i4", -8, 7)), Range(-8, 7))
+  outer = extreme(target, :min, :typed(inner), number(-1), Range(-8, -1))
+  expect shown(target, outer) == "min_i16(min_i16(i16(x), i16(y)), -1i16): i16"
+  expect helpers_of(target, outer) == ["i16 min_i16(i16 a, i16 b) = a < b ? a : b"]
+}
+
+test "a helper's name is one word, and begins with the target's prefix" {
+  var target = toy.strict()
+  target.types["long long"] = IntType { width: :signed(64), literal: `{x}LL` }
+  target.helpers.prefix = "fx_"
+  larger = extreme(target, :max, :typed(variable("x", "long long", 0, 9)), number(1), Range(1, 9))
+  expect shown(target, larger) == "fx_max_long_long(x, 1LL): long long"
 }

@@ -1,17 +1,36 @@
 // Writes code as text, in the target's syntax.
 import ./code { Code }
-import ./formula { Arithmetic }
+import ./formula { Arithmetic, Extreme }
 import ./target { IntType, Target }
-import ./template { Fragment, atom, fill }
+import ./template { Fragment, atom, fill, word_bytes }
 
-pub fn expression(target: Target, code: Code) -> Fragment {
+// `helpers` has the source of each function that the expression calls, by its name.
+pub data Source { expression: Text, helpers: Map<Text, Text> }
+
+pub fn print(target: Target, code: Code) -> Source {
+  var helpers = Map<Text, Text>()
+  whole = expression(target, code, edit helpers)
+  Source { expression: whole.text, helpers }
+}
+
+fn expression(target: Target, code: Code, edit helpers: Map<Text, Text>) -> Fragment {
   match code {
     :literal(type_name, value) => literal(target, type_name, value.decimal())
     :variable(name) => atom(name)
-    :cast(type_name, operand) => cast(target, type_name, expression(target, operand))
-    :negation(operand) => negation(expression(target, operand))
+    :cast(type_name, operand) => cast(target, type_name, expression(target, operand, edit helpers))
+    :negation(operand) => negation(expression(target, operand, edit helpers))
     :arithmetic(operator, left, right) => {
-      arithmetic(operator, expression(target, left), expression(target, right))
+      a = expression(target, left, edit helpers)
+      arithmetic(operator, a, expression(target, right, edit helpers))
+    }
+    :magnitude(type_name, operand) => {
+      a = expression(target, operand, edit helpers)
+      call(target, magnitude_helper(target, type_name), [a.text], edit helpers)
+    }
+    :extreme(which, type_name, left, right) => {
+      a = expression(target, left, edit helpers)
+      b = expression(target, right, edit helpers)
+      call(target, extreme_helper(which, type_name), [a.text, b.text], edit helpers)
     }
   }
 }
@@ -42,4 +61,63 @@ fn arithmetic(operator: Arithmetic, take left: Fragment, take right: Fragment) -
   text.add(" {operator.symbol} ")
   text.add(right.as_operand(if is_product { :atom } else { :product }))
   Fragment { text, binding: if is_product { :product } else { :sum } }
+}
+
+// A function of `a`, or of `a` and `b`. For one target, its purpose and its type decide the rest.
+data Helper { purpose: Text, type_name: Text, condition: Text, then: Text, otherwise: Text }
+
+fn magnitude_helper(target: Target, type_name: Str) -> Helper {
+  condition = "a < {literal(target, type_name, "0").as_operand(:sum)}"
+  Helper { purpose: "abs", type_name, condition, then: "-a", otherwise: "a" }
+}
+
+fn extreme_helper(which: Extreme, type_name: Str) -> Helper {
+  condition = match which {
+    :min => "a < b"
+    :max => "a > b"
+  }
+
+  Helper { purpose: which.name, type_name, condition, then: "a", otherwise: "b" }
+}
+
+fn call(
+  target: Target,
+  helper: Helper,
+  arguments: [Text],
+  edit helpers: Map<Text, Text>,
+) -> Fragment {
+  name = "{target.helpers.prefix}{helper.purpose}_{as_word(helper.type_name)}"
+  if not helpers.has(name) {
+    helpers[name] = definition(target, name, helper, arguments.size)
+  }
+
+  atom("{name}({arguments.join(", ")})")
+}
+
+// Makes a type's name, such as `long long`, fit to be part of a function's.
+fn as_word(type_name: Str) -> Text {
+  var word = ""
+  for byte in type_name.bytes {
+    word.push_char(if word_bytes.has(byte) { Char(byte) } else { '_' })
+  }
+
+  word
+}
+
+fn definition(target: Target, name: Str, helper: Helper, parameter_count: Size) -> Text {
+  parameters = ["a", "b"][..parameter_count].map(parameter => {
+    fill(target.helpers.parameter, [
+      ("name", atom(parameter)),
+      ("type", atom(helper.type_name)),
+    ]).text
+  })
+
+  fill(target.helpers.definition, [
+    ("name", atom(name)),
+    ("type", atom(helper.type_name)),
+    ("parameters", atom(parameters.join(", "))),
+    ("condition", atom(helper.condition)),
+    ("then", atom(helper.then)),
+    ("otherwise", atom(helper.otherwise)),
+  ]).text
 }

@@ -54,6 +54,21 @@ pub data Target {
 
   // Converts `{x}` to `{type}`.
   cast: Text,
+
+  helpers: HelperSyntax,
+}
+
+// How to define a function. Every helper tests one condition, and returns one of two values.
+pub data HelperSyntax {
+  // It has `{name}`, `{parameters}`, `{condition}`, `{then}` and `{otherwise}`, and may have
+  // `{type}`.
+  definition: Text,
+
+  // Declares one parameter. It has `{name}`, and may have `{type}`.
+  parameter: Text,
+
+  // Begins the name of every helper, to keep it apart from the names around it.
+  prefix: Text = "",
 }
 
 // The mixing rules of a language in which the lower of two types is converted to the higher.

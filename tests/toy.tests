@@ -1,5 +1,5 @@
 // Targets whose types are small enough to try every value.
-import ../core/target { IntType, Target, Width, by_rank }
+import ../core/target { HelperSyntax, IntType, Target, Width, by_rank }
 
 fn types(widths: [(Text, Width)]) -> Map<Text, IntType> {
   Map.of(widths, ((name, width)) => (name, IntType { width, literal: `{x}{type}` }))
@@ -19,6 +19,10 @@ pub fn strict() -> Target {
     quotient: :toward_zero,
     remainder: :toward_zero,
     cast: `{type}({x})`,
+    helpers: HelperSyntax {
+      definition: `{type} {name}({parameters}) = {condition} ? {then} : {otherwise}`,
+      parameter: `{type} {name}`,
+    },
   }
 }
 
