@@ -1,8 +1,8 @@
 // Builds the code for one operation: it chooses a type, and casts the operands that need it.
 import big { Integer }
-import ./code { Code }
-import ./formula { Arithmetic, Extreme }
-import ./range { Range }
+import ./code { Code, Correction }
+import ./formula { Arithmetic, Extreme, Part, Rounding }
+import ./range { Range, rounds_down }
 import ./target as rules { Target }
 
 // Code, with the type that it has and the values that it can have.
@@ -76,6 +76,90 @@ pub fn extreme(
   code: Code =
     :extreme(which, type_name, in_type(target, type_name, left), in_type(target, type_name, right))
   Typed { code, type_name, range }
+}
+
+pub fn division(
+  target: Target,
+  part: Part,
+  wanted: Rounding,
+  take left: Operand,
+  take right: Operand,
+  take range: Range,
+) -> Typed {
+  require not right.range().has_zero()
+
+  a = left.range()
+  b = right.range()
+  own_results = range.hull(own_division_range(target, part, a, b))
+  if correction_for(own_rounding(target, part), wanted, a, b) is some(correction) {
+    // A correction also tests the target's own remainder, to see whether the division is exact.
+    type_name = choose_for(
+      target,
+      left,
+      right,
+      own_results.hull(own_division_range(target, :remainder, a, b)),
+    )
+    code: Code = :corrected(
+      part,
+      correction,
+      type_name,
+      in_type(target, type_name, left),
+      in_type(target, type_name, right),
+    )
+    return Typed { code, type_name, range }
+  }
+
+  type_name = choose_for(target, left, right, own_results)
+  (left_code, right_code) = meet_in(target, type_name, left, right)
+  Typed { code: :division(part, type_name, left_code, right_code), type_name, range }
+}
+
+fn own_rounding(target: Target, part: Part) -> Rounding {
+  match part {
+    :quotient => target.quotient
+    :remainder => target.remainder
+  }
+}
+
+// What a type has to hold for the target's own operator to be safe. Even for a remainder that
+// includes the quotient, since `INT_MIN % -1` is undefined in C and panics in Rust.
+fn own_division_range(target: Target, part: Part, a: Range, b: Range) -> Range {
+  require not b.has_zero()
+
+  rounding = own_rounding(target, part)
+  quotients = range.of_division(:quotient, rounding, a, b)
+  match part {
+    :quotient => quotients
+    :remainder => quotients.hull(range.of_division(:remainder, rounding, a, b))
+  }
+}
+
+// Returns none if the two roundings agree for all of these dividends and divisors.
+fn correction_for(own: Rounding, wanted: Rounding, a: Range, b: Range) -> Correction? {
+  is_divisor_negative = b.has_negatives()
+  lowers_negatives = rounds_down(wanted, true, is_divisor_negative)
+  lowers_positives = rounds_down(wanted, false, is_divisor_negative)
+  differs_for_negatives = rounds_down(own, true, is_divisor_negative) != lowers_negatives
+  differs_for_positives = rounds_down(own, false, is_divisor_negative) != lowers_positives
+  if not ((differs_for_negatives and a.has_negatives())
+      or (differs_for_positives and a.has_positives())) {
+    return none
+  }
+
+  // The correction suits every dividend, and not just these, so that formulas can share a helper.
+  lowers = if differs_for_negatives { lowers_negatives } else { lowers_positives }
+  Correction {
+    dividends: if not differs_for_positives {
+      :negative
+    } else if differs_for_negatives {
+      :either
+    } else {
+      :positive
+    },
+    step: if lowers { :down } else { :up },
+    wanted,
+    is_divisor_negative,
+  }
 }
 
 // Chooses a type that holds both operands and the results. It prefers those that need fewer casts.

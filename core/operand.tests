@@ -95,3 +95,43 @@ test "a helper's name is one word, and begins with the target's prefix" {
   larger = extreme(target, :max, :typed(variable("x", "long long", 0, 9)), number(1), Range(1, 9))
   expect shown(target, larger) == "fx_max_long_long(x, 1LL): long long"
 }
+
+fn divide(target: Target, part: Part, rounding: Rounding, x: Typed, divisor: Int) -> Typed {
+  results = range.of_division(part, rounding, x.range, Range(divisor, divisor))
+  division(target, part, rounding, :typed(x), number(divisor), results)
+}
+
+test "the target's own division is used wherever it rounds the right way" {
+  target = toy.strict()
+  natural = variable("x", "i8", 0, 100)
+  signed = variable("x", "i8", -100, 100)
+  expect shown(target, divide(target, :quotient, :floor, natural, 7)) == "x / 7i8: i8"
+  expect shown(target, divide(target, :quotient, :ceiling, natural, -7)) == "x / (-7i8): i8"
+  expect shown(target, divide(target, :remainder, :toward_zero, signed, 7)) == "x % 7i8: i8"
+}
+
+test "a division is corrected for the dividends that the target rounds another way" {
+  target = toy.strict()
+  x = variable("x", "i8", -128, 127)
+  floor = divide(target, :quotient, :floor, x, 7)
+  expect shown(target, floor) == "floor_div_by_pos_i8(x, 7i8): i8"
+  expect helpers_of(target, floor)
+    == ["i8 floor_div_by_pos_i8(i8 a, i8 b) = a < 0i8 && (a % b) != 0i8 ? (a / b) - 1i8 : a / b"]
+
+  expect helpers_of(target, divide(target, :remainder, :floor, x, -7))
+    == ["i8 floor_rem_by_neg_i8(i8 a, i8 b) = a > 0i8 && (a % b) != 0i8 ? (a % b) + b : a % b"]
+}
+
+test "a target's quotient and remainder can round differently, as Dart's do" {
+  target = Target { ..toy.strict(), remainder: :euclidean }
+  x = variable("x", "i8", -128, 127)
+  expect shown(target, divide(target, :remainder, :floor, x, 7)) == "x % 7i8: i8"
+  expect shown(target, divide(target, :quotient, :floor, x, 7)) == "floor_div_by_pos_i8(x, 7i8): i8"
+}
+
+test "the lowest value is widened before it's divided by -1, even for a remainder" {
+  target = toy.strict()
+  x = variable("x", "i8", -128, 127)
+  expect shown(target, divide(target, :quotient, :toward_zero, x, -1)) == "i16(x) / (-1i16): i16"
+  expect shown(target, divide(target, :remainder, :toward_zero, x, -1)) == "i16(x) % (-1i16): i16"
+}

@@ -1,6 +1,6 @@
 // Writes code as text, in the target's syntax.
-import ./code { Code }
-import ./formula { Arithmetic, Extreme }
+import ./code { Code, Correction }
+import ./formula { Arithmetic, Extreme, Part }
 import ./target { IntType, Target }
 import ./template { Fragment, atom, fill, word_bytes }
 
@@ -23,6 +23,10 @@ fn expression(target: Target, code: Code, edit helpers: Map<Text, Text>) -> Frag
       a = expression(target, left, edit helpers)
       arithmetic(operator, a, expression(target, right, edit helpers))
     }
+    :division(part, type_name, left, right) => {
+      a = expression(target, left, edit helpers)
+      division(target, part, type_name, a, expression(target, right, edit helpers))
+    }
     :magnitude(type_name, operand) => {
       a = expression(target, operand, edit helpers)
       call(target, magnitude_helper(target, type_name), [a.text], edit helpers)
@@ -31,6 +35,12 @@ fn expression(target: Target, code: Code, edit helpers: Map<Text, Text>) -> Frag
       a = expression(target, left, edit helpers)
       b = expression(target, right, edit helpers)
       call(target, extreme_helper(which, type_name), [a.text, b.text], edit helpers)
+    }
+    :corrected(part, correction, type_name, left, right) => {
+      a = expression(target, left, edit helpers)
+      b = expression(target, right, edit helpers)
+      helper = correction_helper(target, part, correction, type_name)
+      call(target, helper, [a.text, b.text], edit helpers)
     }
   }
 }
@@ -63,6 +73,21 @@ fn arithmetic(operator: Arithmetic, take left: Fragment, take right: Fragment) -
   Fragment { text, binding: if is_product { :product } else { :sum } }
 }
 
+fn division(
+  target: Target,
+  part: Part,
+  type_name: Str,
+  take left: Fragment,
+  take right: Fragment,
+) -> Fragment {
+  form = match part {
+    :quotient => int_type(target, type_name).quotient
+    :remainder => int_type(target, type_name).remainder
+  }
+
+  fill(form, [("a", left), ("b", right), ("type", atom(type_name))])
+}
+
 // A function of `a`, or of `a` and `b`. For one target, its purpose and its type decide the rest.
 data Helper { purpose: Text, type_name: Text, condition: Text, then: Text, otherwise: Text }
 
@@ -79,6 +104,30 @@ fn extreme_helper(which: Extreme, type_name: Str) -> Helper {
 
   Helper { purpose: which.name, type_name, condition, then: "a", otherwise: "b" }
 }
+
+fn correction_helper(target: Target, part: Part, correction: Correction, type_name: Str) -> Helper {
+  zero = literal(target, type_name, "0").as_operand(:sum)
+  remainder = division(target, :remainder, type_name, atom("a"), atom("b")).as_operand(:sum)
+  is_inexact = join(target.helpers.not_equal, remainder, zero)
+  condition = match correction.dividends {
+    :negative => join(target.helpers.both, "a < {zero}", is_inexact)
+    :positive => join(target.helpers.both, "a > {zero}", is_inexact)
+    :either => is_inexact
+  }
+
+  own = division(target, part, type_name, atom("a"), atom("b"))
+  is_up = correction.step == :up
+  corrected = match part {
+    :quotient => arithmetic(if is_up { :add } else { :sub }, own, literal(target, type_name, "1"))
+    :remainder => arithmetic(if is_up { :sub } else { :add }, own, atom("b"))
+  }
+
+  divisors = if correction.is_divisor_negative { "neg" } else { "pos" }
+  purpose = "{correction.wanted.word}_{part.word}_by_{divisors}"
+  Helper { purpose, type_name, condition, then: corrected.text, otherwise: own.text }
+}
+
+fn join(form: Str, a: Str, b: Str) -> Text { fill(form, [("a", atom(a)), ("b", atom(b))]).text }
 
 fn call(
   target: Target,

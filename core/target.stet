@@ -35,6 +35,10 @@ pub data IntType {
 
   // Writes the digits `{x}` as a value of this type, as in `{x}L`. Without it, they're cast.
   literal: Text? = none,
+
+  // The target's own division of `{a}` by `{b}`, where they meet in this type.
+  quotient: Text = `{a} / {b}`,
+  remainder: Text = `{a} % {b}`,
 }
 
 pub data Target {
@@ -66,6 +70,10 @@ pub data HelperSyntax {
 
   // Declares one parameter. It has `{name}`, and may have `{type}`.
   parameter: Text,
+
+  // These two make up the conditions, along with `<` and `>`. `{a}` and `{b}` get no parentheses.
+  both: Text = `{a} && {b}`,
+  not_equal: Text = `{a} != {b}`,
 
   // Begins the name of every helper, to keep it apart from the names around it.
   prefix: Text = "",
