@@ -5,17 +5,30 @@ pub module
 
 import big { Integer }
 import ./core/formula
+import ./core/planner
+import ./core/printer
+import ./core/problem
+import ./core/range
+import ./core/target as rules
 
-pub type Extreme = formula.Extreme
-
-pub type Part = formula.Part
-
-pub type Arithmetic = formula.Arithmetic
-
-pub type Operator = formula.Operator
-
+// Formulas, and the parts that they're made of.
 pub type Formula = formula.Formula
 pub type Rounding = formula.Rounding
+pub type Operator = formula.Operator
+pub type Arithmetic = formula.Arithmetic
+pub type Part = formula.Part
+pub type Extreme = formula.Extreme
+
+// The description of a target.
+pub type Target = rules.Target
+pub type IntType = rules.IntType
+pub type Width = rules.Width
+pub type Bits = rules.Bits
+pub type HelperSyntax = rules.HelperSyntax
+
+pub type Input = planner.Input
+pub type Range = range.Range
+pub type Problem = problem.Problem
 
 // The input with this name.
 pub fn input(name: Str) -> Formula { :input(name) }
@@ -24,3 +37,42 @@ pub fn constant(value: i128) -> Formula { :constant(Integer.from_i128(value)) }
 
 // A constant of any size.
 pub fn big_constant(take value: Integer) -> Formula { :constant(value) }
+
+// A target's `mixing`, for a language in which the lower of two types is converted to the higher.
+pub fn by_rank(lowest_first: [Str]) -> Map<(Text, Text), Text> { rules.by_rank(lowest_first) }
+
+pub data Emitted {
+  // It has no parentheses around it, so add them if it's going into a larger expression.
+  expression: Text,
+
+  // The source of each function that the expression calls, by its name. For one target, a name
+  // always has the same source, so the helpers of several formulas can be merged.
+  helpers: Map<Text, Text>,
+
+  // The expression's type, and a range that its value is always in.
+  type_name: Text,
+  range: Range,
+
+  // The type that each input has to have, in the order that they were given.
+  input_types: Map<Text, Text>,
+}
+
+// Writes code that gives the formula's exact value whenever the inputs are in their ranges. If
+// there's a `result_type`, the expression has that type.
+pub fn emit(formula: Formula, inputs: [Input], target: Target, result_type: Str? = none) -> Emitted
+    fails Problem {
+  if rules.flaw_in_rules(target) is some(flaw) { fail :bad_target(flaw) }
+
+  plan = planner.plan(formula, inputs, target, result_type)
+  source = printer.print(target, plan.answer.code)
+  var input_types = Map<Text, Text>()
+  for name, variable in plan.variables { input_types[name] = variable.type_name }
+
+  Emitted {
+    expression: source.expression,
+    helpers: source.helpers,
+    type_name: plan.answer.type_name,
+    range: plan.answer.range,
+    input_types,
+  }
+}

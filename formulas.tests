@@ -1,3 +1,5 @@
+import ./tests/toy
+
 const x = input("x")
 const y = input("y")
 
@@ -14,4 +16,73 @@ test "a division prints with its rounding" {
 
 test "a constant can have any size" {
   expect "{big_constant(Integer.from_int(10).pow(40))}" == "1" + "0".repeat(40)
+}
+
+test "it returns the expression, its helpers, its type and its range" {
+  inputs = [Input("x", -100, 100), Input("y", 0, 15, "u4")]
+  expect emit(x.mul(y).div(constant(8), :floor), inputs, toy.like_c()) == Emitted {
+    expression: "floor_div_by_pos_i16(i16(x) * y, 8i16)",
+    helpers: Map.of_pairs([
+      (
+        "floor_div_by_pos_i16",
+        "i16 floor_div_by_pos_i16(i16 a, i16 b) = a < 0i16 && (a % b) != 0i16 ? (a / b) - 1i16 : a / b",
+      ),
+    ]),
+    type_name: "i16",
+    range: Range(-188, 187),
+    input_types: Map.of_pairs([("x", "i8"), ("y", "u4")]),
+  }
+}
+
+fn refusal(formula: Formula, inputs: [Input], result_type: Str? = none) -> Text {
+  emitted = emit(formula, inputs, toy.like_c(), result_type) catch problem { return "{problem}" }
+  "emitted {emitted.expression}"
+}
+
+test "the subexpression that's too wide is named, even if the final answer would fit" {
+  inputs = [Input("x", 0, 300), Input("y", 0, 300)]
+  product = x.add(constant(1)).mul(y)
+  whole = constant(7).add(product.div(constant(1000), :floor))
+  expect emit(whole, inputs, toy.like_c()) fails Problem.too_wide(product, Range(0, 90_300))
+  expect refusal(whole, inputs) == "no type is wide enough for (x + 1) * y, which needs 0..=90300"
+}
+
+test "an input or a constant that no type holds is named" {
+  expect refusal(x.neg(), [Input("x", -1, 40_000)])
+    == "no type is wide enough for x, which needs -1..=40000"
+  expect refusal(constant(70_000), [])
+    == "no type is wide enough for 70000, which needs 70000..=70000"
+}
+
+test "a division whose divisor may be zero is named" {
+  expect refusal(x.add(x.rem(y.sub(constant(1)), :floor)), [Input("x", 0, 9), Input("y", 1, 9)])
+    == "floor_rem(x, y - 1) may divide by zero, since its divisor is in 0..=8"
+  expect refusal(constant(1).div(constant(0), :floor), [])
+    == "floor_div(1, 0) may divide by zero, since its divisor is in 0..=0"
+}
+
+test "constants are worked out first, however large they get" {
+  huge = big_constant(Integer.from_int(10).pow(60))
+  seven = huge.add(constant(7)).neg().abs().rem(huge, :floor)
+  expect emit(x.mul(seven), [Input("x", 0, 9)], toy.like_c()).expression == "x * 7i8"
+}
+
+test "the result can be given a type that holds it" {
+  inputs = [Input("x", 0, 1000)]
+  digit = emit(x.rem(constant(10), :floor), inputs, toy.like_c(), "u4")
+  expect digit.expression == "u4(x % 10i16)" and digit.type_name == "u4"
+  expect refusal(x.add(x), inputs, "u8") == "x + x is in 0..=2000, which doesn't fit in u8"
+  expect refusal(x, inputs, "u9") == "the target has no type named u9"
+}
+
+test "each input needs one range, and a type that holds it" {
+  expect refusal(x.add(y), [Input("x", 0, 9)]) == "no range was given for y"
+  expect refusal(x, [Input("x", 0, 9), Input("x", 0, 9)]) == "two inputs are named x"
+  expect refusal(x, [Input("x", -1, 9, "u8")]) == "x is in -1..=9, which doesn't fit in u8"
+  expect refusal(x, [Input("x", 0, 9, "int")]) == "the target has no type named int"
+}
+
+test "a target with flawed rules is refused" {
+  target = Target { ..toy.strict(), mixing: by_rank(["i8", "long"]) }
+  expect emit(constant(1), [], target) fails :bad_target(_)
 }

@@ -1,0 +1,113 @@
+// Turns a formula into code for a target, from the inputs up.
+import ./formula { Formula, Operator }
+import ./operand as build { NoType, Operand, Typed }
+import ./problem { Problem }
+import ./range { Range }
+import ./target as rules { Target }
+
+// A variable of the generated code. If it has no type yet, the first that holds it is chosen.
+pub data Input { name: Text, range: Range, type_name: Text? = none }
+
+pub fn Input.new(name: Str, low: i128, high: i128, type_name: Str? = none) -> Input {
+  require low <= high
+
+  Input { name, range: Range(low, high), type_name }
+}
+
+// An input whose type is known.
+pub data Variable { range: Range, type_name: Text }
+
+pub data Plan { variables: Map<Text, Variable>, answer: Typed }
+
+pub fn plan(formula: Formula, inputs: [Input], target: Target, result_type: Str?) -> Plan {
+  variables = declare(inputs, target)
+  answer = build.settle(target, lower(formula, variables, target)) catch NoType(refusal) {
+    fail Problem.too_wide(formula, refusal.needed)
+  }
+
+  type_name = result_type else return Plan { variables, answer }
+  range = answer.range
+  check_fit(formula, range, type_name, target)
+  Plan { variables, answer: Typed { code: build.convert(answer, type_name), type_name, range } }
+}
+
+fn declare(inputs: [Input], target: Target) -> Map<Text, Variable> {
+  var variables = Map<Text, Variable>()
+  for input in inputs {
+    if variables.has(input.name) { fail Problem.duplicate_input(input.name) }
+    variables[input.name] = Variable { range: input.range, type_name: type_for(input, target) }
+  }
+
+  variables
+}
+
+fn type_for(input: Input, target: Target) -> Text {
+  if input.type_name is some(given) {
+    check_fit(:input(input.name), input.range, given, target)
+    return given
+  }
+
+  for name, _ in target.types {
+    if rules.holds(target, name, input.range) { return name }
+  }
+
+  fail Problem.too_wide(:input(input.name), input.range)
+}
+
+fn check_fit(formula: Formula, range: Range, type_name: Str, target: Target) {
+  if not target.types.has(type_name) { fail Problem.unknown_type(type_name) }
+  if not rules.holds(target, type_name, range) {
+    fail Problem.does_not_fit(formula, range, type_name)
+  }
+}
+
+// An operation on constants alone is worked out here, so its operands needn't fit any type.
+fn lower(formula: Formula, variables: Map<Text, Variable>, target: Target) -> Operand
+    fails Problem {
+  {
+    match formula {
+      :constant(value) => :constant(value)
+      :input(name) => {
+        variable = variables.get(name) else fail Problem.unknown_input(name)
+        :typed(Typed {
+          code: :variable(name),
+          type_name: variable.type_name,
+          range: variable.range,
+        })
+      }
+      :negation(inner) => match take lower(inner, variables, target) {
+        :constant(value) => :constant(value.neg())
+        :typed(typed) => :typed(build.negation(target, typed))
+      }
+      :magnitude(inner) => match take lower(inner, variables, target) {
+        :constant(value) => :constant(value.abs())
+        :typed(typed) => :typed(build.magnitude(target, typed))
+      }
+      :binary(operator, left, right) => {
+        a = lower(left, variables, target)
+        b = lower(right, variables, target)
+        results = range.of_binary(operator, a.range(), b.range())
+          else fail Problem.may_divide_by_zero(formula, b.range())
+
+        if a is :constant(_) and b is :constant(_) { return :constant(results.low) }
+        :typed(combine(target, operator, a, b, results))
+      }
+    }
+  } catch NoType(refusal) {
+    fail Problem.too_wide(formula, refusal.needed)
+  }
+}
+
+fn combine(
+  target: Target,
+  operator: Operator,
+  take a: Operand,
+  take b: Operand,
+  take results: Range,
+) -> Typed {
+  match operator {
+    :arithmetic(arithmetic) => build.arithmetic(target, arithmetic, a, b, results)
+    :division(part, rounding) => build.division(target, part, rounding, a, b, results)
+    :extreme(which) => build.extreme(target, which, a, b, results)
+  }
+}
