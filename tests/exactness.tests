@@ -1,0 +1,141 @@
+// Runs what's emitted for many targets and formulas, and compares it with the model.
+import random { Rng }
+import ../formulas { Formula, Input, IntType, Rounding, Target, Width, constant, emit, input }
+import ./machine { Machine }
+import ./model
+import ./toy
+
+data Span { low: Int, high: Int }
+
+// Emits a formula of x and y, and tries every pair of their values.
+fn expect_exact(
+  formula: Formula,
+  x: Span,
+  y: Span,
+  target: Target,
+  types: [Str?; 2] = [none, none],
+) {
+  inputs = [Input("x", x.low, x.high, types[0]), Input("y", y.low, y.high, types[1])]
+  emitted = emit(formula, inputs, target)
+  low = emitted.range.low.to_i128() else panic("the formulas are small")
+  high = emitted.range.high.to_i128() else panic("the formulas are small")
+  var machine = Machine { target, helpers: emitted.helpers, variables: Map() }
+  for x_value in x.low..=x.high {
+    for y_value in y.low..=y.high {
+      values = Map<Text, i128>.of_pairs([("x", x_value), ("y", y_value)])
+      for name, type_name in emitted.input_types {
+        machine.variables[name] =
+          machine.typed(type_name, values.get(name) else panic("it's x or y"))
+      }
+
+      answer = machine.run(emitted.expression)
+      expect answer.number == model.exact(formula, values)
+      expect answer.type_name == emitted.type_name and low <= answer.number <= high
+    }
+  }
+}
+
+test "every operation is exact at the ends of a type, however the target rounds" {
+  target = Target { ..toy.strict(), quotient: each(Rounding.all), remainder: each(Rounding.all) }
+  for operator in model.every_operator() {
+    for (x_low, x_high) in [(-8, 7), (-8, 0), (0, 7), (0, 15)] {
+      for (y_low, y_high) in [(1, 7), (-8, -1), (13, 15)] {
+        formula: Formula = :binary(operator, input("x"), input("y"))
+        expect_exact(
+          formula,
+          Span { low: x_low, high: x_high },
+          Span { low: y_low, high: y_high },
+          target,
+        )
+      }
+    }
+  }
+}
+
+fn pick<T: Copy>(edit rng: Rng, items: [T]) -> T { rng.choice(items) else panic("there are items") }
+
+// Its promotions and mixing rules needn't be sensible, and may lose values.
+fn random_target(edit rng: Rng) -> Target {
+  var target = Target {
+    ..toy.strict(),
+    types: Map(),
+    quotient: pick(edit rng, Rounding.all),
+    remainder: pick(edit rng, Rounding.all),
+  }
+
+  for index in 0..2 + rng.below(6) {
+    bits = 2 + rng.below(9)
+    width = pick<Width>(edit rng, [:signed(bits), :signed(bits), :unsigned(bits), :magnitude(bits)])
+    target.types["t{index}"] = IntType { width, literal: `{x}{type}` }
+  }
+
+  names = target.types.keys()
+  computing = names.first_items(1 + rng.below(names.size))
+  for name in names[computing.size..] { target.promotions[name] = pick(edit rng, computing) }
+  for left in computing {
+    for right in computing {
+      if left != right and rng.chance(0.5) {
+        target.mixing[(left, right)] = pick(edit rng, computing)
+      }
+    }
+  }
+
+  target
+}
+
+// The number is near a power of two, where types end.
+fn random_number(edit rng: Rng) -> Int {
+  pick(edit rng, [1, -1]) * (1 << rng.below(6)) + rng.below(3) - 1
+}
+
+fn random_span(edit rng: Rng) -> Span {
+  end = random_number(edit rng)
+  size = rng.below(9)
+  if end < 0 { Span { low: end, high: end + size } } else { Span { low: end - size, high: end } }
+}
+
+fn random_formula(edit rng: Rng, depth: Int) -> Formula {
+  match if depth == 0 { rng.below(3) } else { rng.below(14) } {
+    0 => input("x")
+    1 => input("y")
+    2 => constant(random_number(edit rng))
+    3 => random_formula(edit rng, depth - 1).neg()
+    4 => random_formula(edit rng, depth - 1).abs()
+    else => {
+      // The first three are the sum, the difference and the product.
+      operators = model.every_operator()
+      operator = pick(edit rng, if rng.chance(0.4) { operators[..3] } else { operators[..] })
+      left = random_formula(edit rng, depth - 1)
+      :binary(operator, left, random_formula(edit rng, depth - 1))
+    }
+  }
+}
+
+test "random formulas are exact on random targets" {
+  var rng = random.new(each(0..4)), emitted = 0
+  for _ in 0..1500 {
+    target = random_target(edit rng)
+    formula = random_formula(edit rng, 1 + rng.below(3))
+    x = random_span(edit rng)
+    y = random_span(edit rng)
+    x_type = pick(edit rng, target.types.keys())
+    expect_exact(formula, x, y, target, [x_type, none]) catch problem {
+      expect problem is :too_wide(_, _) | :may_divide_by_zero(_, _) | :does_not_fit(_, _, _)
+      continue
+    }
+
+    emitted += 1
+  }
+
+  expect emitted > 300  // Refusing everything mustn't pass.
+}
+
+test "nothing is too wide for a target that has an unbounded type" (seed: Int) {
+  var rng = random.new(seed), target = random_target(edit rng)
+  target.types["big"] = IntType { width: :unbounded, literal: `{x}{type}` }
+  formula = random_formula(edit rng, 4)
+  x = random_span(edit rng)
+  expect_exact(formula, x, random_span(edit rng), target) catch problem {
+    expect problem is :may_divide_by_zero(_, _)
+  }
+}
