@@ -9,6 +9,7 @@ import ./core/planner
 import ./core/printer
 import ./core/problem
 import ./core/range
+import ./core/syntax
 import ./core/target as rules
 
 // Formulas, and the parts that they're made of.
@@ -61,10 +62,14 @@ pub data Emitted {
 // there's a `result_type`, the expression has that type.
 pub fn emit(formula: Formula, inputs: [Input], target: Target, result_type: Str? = none) -> Emitted
     fails Problem {
-  if rules.flaw_in_rules(target) is some(flaw) { fail :bad_target(flaw) }
+  if (rules.flaw_in_rules(target) else syntax.flaw_in_syntax(target)) is some(flaw) {
+    fail :bad_target(flaw)
+  }
 
   plan = planner.plan(formula, inputs, target, result_type)
   source = printer.print(target, plan.answer.code)
+  check_names(inputs, target, source.helpers.keys())
+
   var input_types = Map<Text, Text>()
   for name, variable in plan.variables { input_types[name] = variable.type_name }
 
@@ -74,5 +79,14 @@ pub fn emit(formula: Formula, inputs: [Input], target: Target, result_type: Str?
     type_name: plan.answer.type_name,
     range: plan.answer.range,
     input_types,
+  }
+}
+
+fn check_names(inputs: [Input], target: Target, helper_names: [Text]) {
+  var in_use = syntax.words_in_use(target)
+  in_use.extend(helper_names)
+  for given in inputs {
+    if not syntax.is_input_name(given.name) { fail Problem.bad_name(given.name) }
+    if in_use.has(given.name.cut('.').0) { fail Problem.name_in_use(given.name) }
   }
 }

@@ -86,3 +86,40 @@ test "a target with flawed rules is refused" {
   target = Target { ..toy.strict(), mixing: by_rank(["i8", "long"]) }
   expect emit(constant(1), [], target) fails :bad_target(_)
 }
+
+test "an input is an identifier or a path" {
+  for name in ["x", "_Row2", "self.size.width", "a", "type"] {
+    expect refusal(input(name).neg(), [Input(name, 0, 9)]) == "emitted -{name}"
+  }
+
+  for name in ["", "a + b", "5", "-x", "x.", "x.5", "f()"] {
+    expect refusal(input(name), [Input(name, 0, 9)]) == "`{name}` can't be the name of an input"
+  }
+}
+
+test "an input can't hide a type or a helper" {
+  name = each("i16", "i16.x", "abs_i8")
+  expect refusal(input(name).abs(), [Input(name, -9, 9)])
+    == "an input named {name} would hide a name that the code uses"
+}
+
+fn syntax_flaw(change: fn(edit Target)) -> Text {
+  var target = toy.strict()
+  change(edit target)
+  _ = emit(constant(1), [], target) catch problem {
+    return "{problem}".trim_prefix("the target's description is wrong: ")
+  }
+
+  "none"
+}
+
+test "a target whose syntax would lose code or confuse two helpers is refused" {
+  expect syntax_flaw(target => target.cast = `({type})`) == "the template `(\{type})` lacks \{x}"
+  expect syntax_flaw(target => target.helpers.both = `{a}`) == "the template `\{a}` lacks \{b}"
+  expect syntax_flaw(target => target.types["z"] = IntType { width: :unbounded, quotient: "/" })
+    == "the template `/` lacks \{a}"
+  expect syntax_flaw(target => target.helpers.prefix = "2 * ") == "a name can't begin with `2 * `"
+  expect syntax_flaw(target => {
+    for name in ["a b", "a_b"] { target.types[name] = IntType { width: :unbounded } }
+  }) == "the helpers for a b and a_b would have the same names"
+}

@@ -1,8 +1,9 @@
 // Writes code as text, in the target's syntax.
 import ./code { Code, Correction }
 import ./formula { Arithmetic, Extreme, Part }
+import ./syntax { as_word }
 import ./target { IntType, Target }
-import ./template { Fragment, atom, fill, word_bytes }
+import ./template { Fragment, atom, fill }
 
 // `helpers` has the source of each function that the expression calls, by its name.
 pub data Source { expression: Text, helpers: Map<Text, Text> }
@@ -141,16 +142,6 @@ fn call(
   }
 
   atom("{name}({arguments.join(", ")})")
-}
-
-// Makes a type's name, such as `long long`, fit to be part of a function's.
-fn as_word(type_name: Str) -> Text {
-  var word = ""
-  for byte in type_name.bytes {
-    word.push_char(if word_bytes.has(byte) { Char(byte) } else { '_' })
-  }
-
-  word
 }
 
 fn definition(target: Target, name: Str, helper: Helper, parameter_count: Size) -> Text {

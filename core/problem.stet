@@ -11,6 +11,10 @@ pub type Problem =
   | does_not_fit(Formula, Range, Text)
   | unknown_input(Text)
   | duplicate_input(Text)
+  // An input's name isn't an identifier, or a path of them such as `size.width`.
+  | bad_name(Text)
+  // An input's name would hide something that the code needs, such as a type or a helper.
+  | name_in_use(Text)
   | unknown_type(Text)
   | bad_target(Text)
 
@@ -26,6 +30,8 @@ pub Problem is Shown {
       }
       :unknown_input(name) => "no range was given for {name}"
       :duplicate_input(name) => "two inputs are named {name}"
+      :bad_name(name) => "`{name}` can't be the name of an input"
+      :name_in_use(name) => "an input named {name} would hide a name that the code uses"
       :unknown_type(name) => "the target has no type named {name}"
       :bad_target(flaw) => "the target's description is wrong: {flaw}"
     }

@@ -1,0 +1,80 @@
+// Checks the text that callers supply, where a slip could give code that compiles but is wrong.
+import ./target { Target }
+import ./template { atom, fill, word_bytes }
+
+// Says what's wrong, if a template would drop part of the code or two helpers could share a name.
+pub fn flaw_in_syntax(target: Target) -> Text? {
+  helpers = target.helpers
+  var templates: List<(Str, List<Text>)> = [
+    (target.cast, ["x"]),
+    (helpers.definition, ["name", "parameters", "condition", "then", "otherwise"]),
+    (helpers.parameter, ["name"]),
+    (helpers.both, ["a", "b"]),
+    (helpers.not_equal, ["a", "b"]),
+  ]
+
+  var words = Map<Text, Text>()
+  for name, described in target.types {
+    if described.literal is some(literal) { templates.push((literal, ["x"])) }
+    templates.push((described.quotient, ["a", "b"]))
+    templates.push((described.remainder, ["a", "b"]))
+    if words.get(as_word(name)) is some(other) {
+      return "the helpers for {other} and {name} would have the same names"
+    }
+
+    words[as_word(name)] = name
+  }
+
+  for (template, slots) in templates {
+    for slot in slots {
+      if not template.contains("\{{slot}}") { return "the template `{template}` lacks \{{slot}}" }
+    }
+  }
+
+  if not helpers.prefix.is_empty() and not is_identifier(helpers.prefix) {
+    return "a name can't begin with `{helpers.prefix}`"
+  }
+
+  none
+}
+
+// Makes a type's name, such as `long long`, fit to be part of a function's.
+pub fn as_word(type_name: Str) -> Text {
+  var word = ""
+  for byte in type_name.bytes {
+    word.push_char(if word_bytes.has(byte) { Char(byte) } else { '_' })
+  }
+
+  word
+}
+
+// An input is an identifier, or a path such as `size.width`. Anything else, such as `a + b`, might
+// not hold together as an operand.
+pub fn is_input_name(name: Str) -> Bool { name.split('.').all(part => is_identifier(part)) }
+
+fn is_identifier(name: Str) -> Bool {
+  name.bytes.first() is some(first)
+    and not first.is_digit()
+    and name.bytes.all(byte => word_bytes.has(byte))
+}
+
+// The words that the target's expressions use, such as Go's `int64` or JavaScript's `Math`. A
+// variable with such a name would hide the real thing.
+pub fn words_in_use(target: Target) -> Set<Text> {
+  var words = Set<Text>()
+  for name, described in target.types {
+    slots = [("x", atom("0")), ("a", atom("0")), ("b", atom("0")), ("type", atom(name))]
+    for template in [
+      target.cast,
+      described.literal else "",
+      described.quotient,
+      described.remainder,
+    ] {
+      for word in fill(template, slots).text.split_in(other_bytes) { words.add(word) }
+    }
+  }
+
+  words
+}
+
+const other_bytes = ascii_set_where(byte => not word_bytes.has(byte))
