@@ -1,0 +1,34 @@
+import ./formulas { Input, constant, emit, input }
+
+// The cost in cents of some grams, at a price for each kilogram. A refund has negative grams.
+fn cost(target: Target) -> Text {
+  formula = input("grams").mul(input("price")).div(constant(1000), :floor)
+  emit(
+    formula,
+    [Input("grams", -1_000_000, 1_000_000), Input("price", 0, 50_000)],
+    target,
+  ).expression
+}
+
+test "each language gets its own casts and corrections" {
+  expect cost(c()) == "floor_div_by_pos_int64_t(((int64_t)grams) * price, INT64_C(1000))"
+  expect cost(java()) == "floor_div_by_pos_long(((long)grams) * price, 1000L)"
+  expect cost(go()) == "floor_div_by_pos_int64(int64(grams) * int64(price), int64(1000))"
+  expect cost(rust()) == "floor_div_by_pos_i64((grams as i64) * (price as i64), 1000i64)"
+  expect cost(javascript()) == "floor_div_by_pos_Number(grams * price, 1000)"
+  expect cost(python()) == "(grams * price) // 1000"
+}
+
+test "C multiplies two uint16_t as an int, so they're widened first" {
+  inputs = [Input("a", 0, 65_535, "uint16_t"), Input("b", 0, 65_535, "uint16_t")]
+  expect emit(input("a").mul(input("b")), inputs, c()).expression == "((uint32_t)a) * b"
+}
+
+test "the midpoint of two 64-bit numbers needs a type that only some languages have" {
+  sum = input("a").add(input("b"))
+  midpoint = sum.div(constant(2), :floor)
+  inputs = [Input("a", 0, Int.max_value()), Input("b", 0, Int.max_value())]
+  expect emit(midpoint, inputs, c()).expression == "(((uint64_t)a) + b) / UINT64_C(2)"
+  expect emit(midpoint, inputs, javascript()).expression == "(a + b) / 2n"
+  expect emit(midpoint, inputs, java()) fails :too_wide(_, _)
+}
