@@ -1,0 +1,185 @@
+// Compiles and runs what's emitted for each language that's installed, and compares the answers
+// with those of Python's fractions. C and Rust are built to stop at any signed overflow.
+import big { Integer }
+import exec
+import formulas { Target, big_constant, emit }
+import io
+import targets
+import ./support/cases { Case, names }
+
+const case_count = 400
+
+table Language | file: Str   | tool: Setting | command: Str {
+  c            | "main.c"    | "gcc"         | "gcc -std=c11 -fsanitize=undefined -fno-sanitize-recover main.c -o main && ./main"
+  java         | "Main.java" | "java"        | "java Main.java"
+  go           | "main.go"   | "go"          | "go run main.go"
+  rust         | "main.rs"   | "rustc"       | "rustc -C overflow-checks=on main.rs -o main && ./main"
+  javascript   | "main.js"   | "node"        | "node main.js"
+  python       | "main.py"   | "python3"     | "python3 main.py"
+}
+
+table target_of(language: Language) -> Target {
+  :c          => targets.c()
+  :java       => targets.java()
+  :go         => targets.go()
+  :rust       => targets.rust()
+  :javascript => targets.javascript()
+  :python     => targets.python()
+}
+
+// A function that prints the formula's value, and checks that it has the type that was promised.
+fn function(language: Language, name: Str, case: Case) -> Text {
+  value = case.emitted.expression
+  t = case.emitted.type_name
+  inputs = case.emitted.input_types
+  parameters = inputs
+    .map((input, input_type) => match language {
+      :c | :java => "{input_type} {input}"
+      :go => "{input} {input_type}"
+      :rust => "{input}: {input_type}"
+      :javascript | :python => "{input}"
+    })
+    .join(", ")
+
+  match language {
+    :c => "void {name}({parameters}) \{ SHOW(_Generic({value}, {t}: {value})); }"
+    :java =>
+      "static void {name}({parameters}) \{ {boxed(t)} v = {value}; System.out.println((long) v); }"
+    :go => "func {name}({parameters}) \{ var v {t} = {value}; fmt.Println(v) }"
+    :rust => "fn {name}({parameters}) \{ let v: {t} = {value}; show(v); }"
+    :javascript => "function {name}({parameters}) \{ show({value}, {t}); }"
+    :python => "def {name}({parameters}): print({value})"
+  }
+}
+
+// Java widens a primitive without being asked, but only boxes one into its own class.
+table boxed(type_name: Str) -> Str {
+  "byte"  => "Byte"
+  "short" => "Short"
+  "char"  => "Character"
+  "int"   => "Integer"
+  else    => "Long"
+}
+
+fn program(language: Language, all: [Case]) -> Text {
+  target = target_of(language)
+  var helpers = Map<Text, Text>(), functions = List<Text>(), calls = List<Text>()
+  for index, case in all {
+    for name, source in case.emitted.helpers {
+      if helpers.get_or_insert(name, source) != source { panic("two helpers are named {name}") }
+    }
+
+    functions.push(function(language, "f{index}", case))
+    types = case.emitted.input_types.values()
+    for point in case.points {
+      arguments = List.filled_by(
+        point.size,
+        at => emit(big_constant(point[at]), [], target, types[at]).expression,
+      )
+      calls.push("f{index}({arguments.join(", ")});")
+    }
+  }
+
+  definitions = (helpers.values() + functions).join("\n")
+  body = calls.join("\n")
+  match language {
+    :c => "{c_prelude}\n{definitions}\nint main(void) \{\n{body}\n}\n"
+    :java => "class Main \{\n{definitions}\n{java_main(calls)}\n}\n"
+    :go => "package main\nimport \"fmt\"\n{definitions}\nfunc main() \{\n{body}\n}\n"
+    :rust => "{rust_prelude}\n{definitions}\nfn main() \{\n{body}\n}\n"
+    :javascript => "{javascript_prelude}\n{definitions}\n{body}\n"
+    :python => "{definitions}\n{body}\n"
+  }
+}
+
+const c_prelude = """
+  #include <stdint.h>
+  #include <stdio.h>
+  #define SHOW(v) ((v) > 0 ? printf("%llu\\n", (unsigned long long)(v)) : printf("%lld\\n", (long long)(v)))
+  """
+
+const rust_prelude = `fn show<T: std::fmt::Display>(v: T) { println!("{v}"); }`
+
+const javascript_prelude =
+  `function show(v, type) { console.log(v.constructor === type ? String(v) : "wrong type"); }`
+
+// A Java method can only have 64 KB of code, so the calls are spread over several.
+fn java_main(calls: [Text]) -> Text {
+  var methods = "", body = ""
+  for index, chunk in calls.chunks(500).list() {
+    methods.add("static void part{index}() \{\n{chunk.join("\n")}\n}\n")
+    body.add("part{index}(); ")
+  }
+
+  "{methods}public static void main(String[] args) \{ {body}}"
+}
+
+// With these definitions, a printed formula is a Python expression.
+const reference_prelude = """
+  from fractions import Fraction
+  from math import ceil, floor, trunc
+  def floor_div(a, b): return floor(Fraction(a, b))
+  def ceil_div(a, b): return ceil(Fraction(a, b))
+  def trunc_div(a, b): return trunc(Fraction(a, b))
+  def euclid_div(a, b): return floor_div(a, b) if b > 0 else ceil_div(a, b)
+  def floor_rem(a, b): return a - b * floor_div(a, b)
+  def ceil_rem(a, b): return a - b * ceil_div(a, b)
+  def trunc_rem(a, b): return a - b * trunc_div(a, b)
+  def euclid_rem(a, b): return a - b * euclid_div(a, b)
+  """
+
+fn reference_program(all: [Case]) -> Text {
+  var lines: List<Text> = [reference_prelude]
+  for case in all {
+    points = case.points.map(point => "({point.map(value => value.decimal()).join(", ")})")
+    lines.push("for {names.join(", ")} in [{points.join(", ")}]: print({case.formula})")
+  }
+
+  lines.join("\n")
+}
+
+fn run(language: Language, source: Str) -> Text {
+  io.with_temp_folder(folder => {
+    io.save("{folder}/{language.file}", source)
+    command = exec.any_command(["sh", "-c", language.command])
+    exec.output(command, exec.Start { folder }, timeout: 5m)
+  })
+}
+
+fn check(language: Language) {
+  all = cases.generate(target_of(language), case_count)
+  printed = run(language, program(language, all))
+  expected = run(:python, reference_program(all))
+  answers = printed.lines()
+  references = expected.lines()
+  var at = 0
+  for case in all {
+    for point in case.points {
+      answer = Integer.parse_decimal(references[at]) else panic("Python printed {references[at]}")
+      range = case.emitted.range
+      is_in_range = range.low.compare(answer) <= 0 and answer.compare(range.high) <= 0
+      if answers[at] != references[at] or not is_in_range {
+        Log.line("{case.formula} at {point} is {answer}, and its range is {range}")
+        panic("in {language.name}, {case.emitted.expression} gave {answers[at]}")
+      }
+
+      at += 1
+    }
+  }
+
+  Console.print("{language.name}: {at} answers of {all.size} formulas are exact")
+}
+
+fn main() {
+  if exec.which("python3") is none {
+    return io.save("{Env.get("SKIP_FILE") else "/dev/stderr"}", "python3 isn't installed")
+  }
+
+  for language in Language.all {
+    if exec.which(language.tool) is none {
+      Console.print("{language.name}: skipped, since {language.tool} isn't installed")
+    } else {
+      check(language)
+    }
+  }
+}
