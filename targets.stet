@@ -86,7 +86,12 @@ pub fn javascript() -> Target {
     types: Map.of_pairs([
       (
         "Number",
-        IntType { width: :magnitude(53), literal: `{x}`, quotient: `Math.trunc({a} / {b})` },
+        IntType {
+          width: :magnitude(53),
+          literal: `{x}`,
+          quotient: `Math.trunc({a} / {b})`,
+          has_negative_zero: true,
+        },
       ),
       ("BigInt", IntType { width: :unbounded, literal: `{x}n` }),
     ]),

@@ -15,7 +15,7 @@ test "each language gets its own casts and corrections" {
   expect cost(java()) == "floor_div_by_pos_long(((long)grams) * price, 1000L)"
   expect cost(go()) == "floor_div_by_pos_int64(int64(grams) * int64(price), int64(1000))"
   expect cost(rust()) == "floor_div_by_pos_i64((grams as i64) * (price as i64), 1000i64)"
-  expect cost(javascript()) == "floor_div_by_pos_Number(grams * price, 1000)"
+  expect cost(javascript()) == "floor_div_by_pos_Number(grams * price, 1000) + 0"
   expect cost(python()) == "(grams * price) // 1000"
 }
 
@@ -31,4 +31,12 @@ test "the midpoint of two 64-bit numbers needs a type that only some languages h
   expect emit(midpoint, inputs, c()).expression == "(((uint64_t)a) + b) / UINT64_C(2)"
   expect emit(midpoint, inputs, javascript()).expression == "(a + b) / 2n"
   expect emit(midpoint, inputs, java()) fails :too_wide(_, _)
+}
+
+test "JavaScript gets a zero added only where the result might be -0" {
+  x = input("x")
+  inputs = [Input("x", -9, 9)]
+  expect emit(x.rem(constant(2), :toward_zero), inputs, javascript()).expression == "(x % 2) + 0"
+  expect emit(x.sub(x.mul(constant(2))), inputs, javascript()).expression == "x - x * 2"
+  expect emit(x.neg(), [Input("x", 1, 9)], javascript()).expression == "-x"
 }

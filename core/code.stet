@@ -27,3 +27,13 @@ pub data Correction {
 
 pub type Dividends = negative | positive | either
 pub type Step = down | up
+
+// Whether a floating-point type could make this -0, if no variable is.
+pub fn Code.may_be_negative_zero(self) -> Bool {
+  match self {
+    :literal(_, _) | :variable(_) => false
+    :cast(_, operand) | :arithmetic(:sub, operand, _) => operand.may_be_negative_zero()
+    :arithmetic(:add, left, right) => left.may_be_negative_zero() and right.may_be_negative_zero()
+    else => true
+  }
+}

@@ -162,6 +162,17 @@ fn correction_for(own: Rounding, wanted: Rounding, a: Range, b: Range) -> Correc
   }
 }
 
+// Adding zero turns -0 into 0, and changes nothing else.
+pub fn without_negative_zero(target: Target, take typed: Typed) -> Typed {
+  is_float = target.types.get(typed.type_name)?.has_negative_zero == true
+  if not (is_float and typed.range.has_zero() and typed.code.may_be_negative_zero()) {
+    return typed
+  }
+
+  range = typed.range
+  arithmetic(target, :add, :typed(typed), :constant(Integer.from_int(0)), range)
+}
+
 // Chooses a type that holds both operands and the results. It prefers those that need fewer casts.
 fn choose_for(target: Target, left: Operand, right: Operand, results: Range) -> Text {
   var preferred = List<Text>()

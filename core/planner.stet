@@ -21,7 +21,11 @@ pub data Plan { variables: Map<Text, Variable>, answer: Typed }
 
 pub fn plan(formula: Formula, inputs: [Input], target: Target, result_type: Str?) -> Plan {
   variables = declare(inputs, target)
-  answer = build.settle(target, lower(formula, variables, target)) catch NoType(refusal) {
+  operand = lower(formula, variables, target)
+  answer = build.without_negative_zero(
+    target,
+    build.settle(target, operand),
+  ) catch NoType(refusal) {
     fail Problem.too_wide(formula, refusal.needed)
   }
 

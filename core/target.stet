@@ -39,6 +39,10 @@ pub data IntType {
   // The target's own division of `{a}` by `{b}`, where they meet in this type.
   quotient: Text = `{a} / {b}`,
   remainder: Text = `{a} % {b}`,
+
+  // Whether it's a floating-point type, in which `0 * -1` is -0. That prints with its sign, so zero
+  // is added to a result that might be -0.
+  has_negative_zero: Bool = false,
 }
 
 pub data Target {

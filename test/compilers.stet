@@ -100,8 +100,7 @@ const c_prelude = """
 
 const rust_prelude = `fn show<T: std::fmt::Display>(v: T) { println!("{v}"); }`
 
-const javascript_prelude =
-  `function show(v, type) { console.log(v.constructor === type ? String(v) : "wrong type"); }`
+const javascript_prelude = `function show(v, type) { console.log(v.constructor === type ? (Object.is(v, -0) ? "-0" : String(v)) : "wrong type"); }`
 
 // A Java method can only have 64 KB of code, so the calls are spread over several.
 fn java_main(calls: [Text]) -> Text {
