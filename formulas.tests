@@ -67,6 +67,17 @@ test "constants are worked out first, however large they get" {
   expect emit(x.mul(seven), [Input("x", 0, 9)], toy.like_c()).expression == "x * 7i8"
 }
 
+test "a square is known not to be negative" {
+  inputs = [Input("x", -100, 100), Input("y", -100, 100)]
+  gap = x.sub(y)
+  expect emit(gap.mul(gap), inputs, toy.like_c()) fails Problem.too_wide(
+    gap.mul(gap),
+    Range(-200, 40_000),
+  )
+  falloff = emit(constant(99).div(x.mul(x).add(constant(1)), :floor), inputs, toy.like_c())
+  expect falloff.expression == "99i16 / (i16(x) * x + 1i16)" and falloff.range == Range(0, 99)
+}
+
 test "the result can be given a type that holds it" {
   inputs = [Input("x", 0, 1000)]
   digit = emit(x.rem(constant(10), :floor), inputs, toy.like_c(), "u4")

@@ -90,9 +90,14 @@ fn lower(formula: Formula, variables: Map<Text, Variable>, target: Target) -> Op
       :binary(operator, left, right) => {
         a = lower(left, variables, target)
         b = lower(right, variables, target)
-        results = range.of_binary(operator, a.range(), b.range())
-          else fail Problem.may_divide_by_zero(formula, b.range())
+        is_square = operator == :arithmetic(:mul) and left == right
+        bounds = if is_square {
+          some(range.of_square(a.range()))
+        } else {
+          range.of_binary(operator, a.range(), b.range())
+        }
 
+        results = bounds else fail Problem.may_divide_by_zero(formula, b.range())
         if a is :constant(_) and b is :constant(_) { return :constant(results.low) }
         :typed(combine(target, operator, a, b, results))
       }

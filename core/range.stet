@@ -50,6 +50,11 @@ pub fn of_magnitude(a: Range) -> Range {
   if a.has_zero() { Range { low: Integer.from_int(0), high: ends.high } } else { ends }
 }
 
+pub fn of_square(a: Range) -> Range {
+  sizes = of_magnitude(a)
+  spanning(sizes.low.mul(sizes.low), sizes.high.mul(sizes.high))
+}
+
 // Returns none for a division whose divisor may be zero.
 pub fn of_binary(operator: Operator, a: Range, b: Range) -> Range? {
   match operator {

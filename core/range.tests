@@ -34,11 +34,12 @@ test "a range has every result, and apart from a remainder's is the smallest tha
   }
 }
 
-test "the ranges of a negation and a magnitude are the smallest possible" {
+test "the ranges of a negation, a magnitude and a square are the smallest possible" {
   for (low, high) in small_ranges() {
     expect of_negation(Range(low, high)) == Range(-high, -low)
     nearest = if low > 0 { low } else if high < 0 { -high } else { 0 }
     expect of_magnitude(Range(low, high)) == Range(nearest, max(-low, high))
+    expect of_square(Range(low, high)) == Range(nearest * nearest, max(low * low, high * high))
   }
 }
 

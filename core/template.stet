@@ -23,7 +23,7 @@ pub fn fill(template: Str, slots: [(Str, Fragment)]) -> Fragment {
     if index > 0
         and rest is some(after)
         and slots.first_where(slot => slot.0 == name) is some(slot) {
-      text.add(slot.1.as_operand(if is_enclosed(shape, after) { :loose } else { :atom }))
+      text.add((copy slot.1).as_operand(if is_enclosed(shape, after) { :loose } else { :atom }))
       text.add(after)
       shape.add("x{after}")
     } else {
