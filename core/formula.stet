@@ -75,7 +75,10 @@ pub Formula is Shown {
   }
 }
 
+// allow(deep-input): It goes no deeper than the formula that the caller built.
 fn write(formula: Formula, edit out: Text) {
+  claim terminates
+
   match formula {
     :constant(value) => out.add("{value}")
     :input(name) => out.add(name)

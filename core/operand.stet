@@ -237,7 +237,7 @@ pub fn convert(take typed: Typed, type_name: Str) -> Code {
 }
 
 fn literal(target: Target, type_name: Str, value: Integer) -> Code {
-  if value.sign() >= 0 { return :literal(type_name, value) }
+  if range.sign_of(value) >= 0 { return :literal(type_name, value) }
   if rules.holds(target, type_name, Range.only(value.neg())) {
     return :negation(:literal(type_name, value.neg()))
   }

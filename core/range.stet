@@ -1,12 +1,25 @@
 // Ranges of whole numbers, and the range of each operation's result.
 import big { Integer }
 import ./formula { Arithmetic, Extreme, Operator, Part, Rounding }
+import ./meaning { apply, is_quotient, quotient, size_of }
+import ./proofs/arithmetic as facts
 
 // The numbers from `low` to `high`, including both.
 pub data Range { low: Integer, high: Integer } where low.compare(high) <= 0
 
 pub Range is Shown {
   fn text(self) -> Text { "{@low}..={@high}" }
+}
+
+pub spec fn Range.has(self, n: Int) -> Bool { @low.value() <= n <= @high.value() }
+
+pub spec fn Range.is_single(self) -> Bool { @low.value() == @high.value() }
+
+// Whether this range has the result for every number in `a` with every number in `b`.
+pub spec fn Range.bounds(self, operator: Operator, a: Range, b: Range) -> Bool {
+  every x in a.low.value()..=a.high.value() {
+    every y in b.low.value()..=b.high.value() { @has(apply(operator, x, y)) }
+  }
 }
 
 pub fn Range.new(low: i128, high: i128) -> Range {
@@ -22,16 +35,22 @@ pub fn Range.between(take low: Integer, take high: Integer) -> Range? {
 
 pub fn Range.only(take value: Integer) -> Range { Range { low: value, high: value } }
 
-pub fn Range.has_negatives(self) -> Bool { @low.sign() < 0 }
+pub fn Range.has_negatives(self) -> Bool { sign_of(@low) < 0 }
 
-pub fn Range.has_positives(self) -> Bool { @high.sign() > 0 }
+pub fn Range.has_positives(self) -> Bool { sign_of(@high) > 0 }
 
-pub fn Range.has_zero(self) -> Bool { @low.sign() <= 0 and @high.sign() >= 0 }
+pub fn Range.has_zero(self) -> Bool { sign_of(@low) <= 0 and sign_of(@high) >= 0 }
 
 // The smallest range that includes both.
 pub fn Range.hull(self, other: Range) -> Range {
+  claim result.low.value() == min(@low.value(), other.low.value())
+  claim result.high.value() == max(@high.value(), other.high.value())
+
   Range { low: lesser(@low, other.low), high: greater(@high, other.high) }
 }
+
+// It's the same as `n.sign()`, but `compare` has a claim that proofs can use.
+pub fn sign_of(n: Integer) -> Int { n.compare(Integer.from_int(0)) }
 
 fn lesser(a: Integer, b: Integer) -> Integer {
   if a.compare(b) <= 0 { a } else { b }
@@ -51,12 +70,25 @@ pub fn of_magnitude(a: Range) -> Range {
 }
 
 pub fn of_square(a: Range) -> Range {
+  claim every x in a.low.value()..=a.high.value() { result.has(apply(:arithmetic(:mul), x, x)) }
+  claim if a.is_single() { result.is_single() }
+
   sizes = of_magnitude(a)
+  prove every x in a.low.value()..=a.high.value() {
+    sizes.low.value() * sizes.low.value() <= x * x <= sizes.high.value() * sizes.high.value()
+  } by {
+    facts.square_follows_size(sizes.low.value(), x, sizes.high.value())
+  }
+
   spanning(sizes.low.mul(sizes.low), sizes.high.mul(sizes.high))
 }
 
 // Returns none for a division whose divisor may be zero.
 pub fn of_binary(operator: Operator, a: Range, b: Range) -> Range? {
+  claim (result is none) == (operator is :division(_, _) and b.has(0))
+  claim if result is some(range) { range.bounds(operator, a, b) }
+  claim if result is some(range) and a.is_single() and b.is_single() { range.is_single() }
+
   match operator {
     :arithmetic(arithmetic) => of_arithmetic(arithmetic, a, b)
     :extreme(extreme) => of_extreme(extreme, a, b)
@@ -65,14 +97,37 @@ pub fn of_binary(operator: Operator, a: Range, b: Range) -> Range? {
 }
 
 fn of_arithmetic(operator: Arithmetic, a: Range, b: Range) -> Range {
+  claim result.bounds(:arithmetic(operator), a, b)
+  claim if a.is_single() and b.is_single() { result.is_single() }
+
   match operator {
     :add => Range { low: a.low.add(b.low), high: a.high.add(b.high) }
     :sub => Range { low: a.low.sub(b.high), high: a.high.sub(b.low) }
-    :mul => scaled(a, b.low).hull(scaled(a, b.high))
+    :mul => of_product(a, b)
   }
 }
 
-fn scaled(a: Range, factor: Integer) -> Range { spanning(a.low.mul(factor), a.high.mul(factor)) }
+fn of_product(a: Range, b: Range) -> Range {
+  claim result.bounds(:arithmetic(:mul), a, b)
+  claim if a.is_single() and b.is_single() { result.is_single() }
+
+  range = scaled(a, b.low).hull(scaled(a, b.high))
+  prove every x in a.low.value()..=a.high.value() {
+    every y in b.low.value()..=b.high.value() { range.has(x * y) }
+  } by {
+    prove range.has(x * b.low.value()) and range.has(x * b.high.value())
+    facts.product_follows_factor(x, b.low.value(), b.high.value())
+  }
+
+  range
+}
+
+fn scaled(a: Range, factor: Integer) -> Range {
+  claim every x in a.low.value()..=a.high.value() { result.has(x * factor.value()) }
+  claim if a.is_single() { result.is_single() }
+
+  spanning(a.low.mul(factor), a.high.mul(factor))
+}
 
 fn of_extreme(extreme: Extreme, a: Range, b: Range) -> Range {
   match extreme {
@@ -83,21 +138,51 @@ fn of_extreme(extreme: Extreme, a: Range, b: Range) -> Range {
 
 pub fn of_division(part: Part, rounding: Rounding, a: Range, b: Range) -> Range {
   require not b.has_zero()
+  claim result.bounds(:division(part, rounding), a, b)
+  claim if a.is_single() and b.is_single() { result.is_single() }
 
   match part {
-    :quotient => divided(a, b.low, rounding).hull(divided(a, b.high, rounding))
+    :quotient => of_quotient(rounding, a, b)
     :remainder => of_remainder(rounding, a, b)
   }
 }
 
+fn of_quotient(rounding: Rounding, a: Range, b: Range) -> Range {
+  require not b.has_zero()
+  claim result.bounds(:division(:quotient, rounding), a, b)
+  claim if a.is_single() and b.is_single() { result.is_single() }
+
+  prove every x in a.low.value()..=a.high.value() {
+    every y in b.low.value()..=b.high.value() {
+      min(quotient(x, b.low.value(), rounding), quotient(x, b.high.value(), rounding))
+        <= quotient(x, y, rounding)
+        <= max(quotient(x, b.low.value(), rounding), quotient(x, b.high.value(), rounding))
+    }
+  } by {
+    facts.quotient_follows_divisor(x, b.low.value(), b.high.value(), rounding)
+  }
+
+  divided(a, b.low, rounding).hull(divided(a, b.high, rounding))
+}
+
 fn divided(a: Range, divisor: Integer, rounding: Rounding) -> Range {
   require not divisor.is_zero()
+  claim every x in a.low.value()..=a.high.value() {
+    result.has(quotient(x, divisor.value(), rounding))
+  } by {
+    facts.quotient_follows_dividend(a.low.value(), x, divisor.value(), rounding)
+    facts.quotient_follows_dividend(x, a.high.value(), divisor.value(), rounding)
+  }
+
+  claim if a.is_single() { result.is_single() }
 
   spanning(divide(a.low, divisor, rounding), divide(a.high, divisor, rounding))
 }
 
 fn of_remainder(rounding: Rounding, a: Range, b: Range) -> Range {
   require not b.has_zero()
+  claim result.bounds(:division(:remainder, rounding), a, b)
+  claim if a.is_single() and b.is_single() { result.is_single() }
 
   // With one divisor and one quotient, the remainder just follows the dividend. This is also what
   // makes the remainder of two constants a constant.
@@ -116,10 +201,17 @@ fn of_remainder(rounding: Rounding, a: Range, b: Range) -> Range {
 // The remainders of the dividends that lie between zero and `farthest`.
 fn remainders_up_to(farthest: Integer, b: Range, rounding: Rounding) -> Range {
   require not b.has_zero()
+  claim every x in min(farthest.value(), 0)..=max(farthest.value(), 0) {
+    every y in b.low.value()..=b.high.value() {
+      x == 0 or result.has(apply(:division(:remainder, rounding), x, y))
+    }
+  } by {
+    facts.remainder_is_within_dividend(x, b.low.value(), b.high.value(), rounding)
+  }
 
   zero = Integer.from_int(0)
   limit = greater(b.low.abs(), b.high.abs()).sub_int(1)
-  is_dividend_negative = farthest.sign() < 0
+  is_dividend_negative = sign_of(farthest) < 0
   is_remainder_negative =
     rounds_down(rounding, is_dividend_negative, b.has_negatives()) == b.has_negatives()
 
@@ -135,9 +227,12 @@ fn remainders_up_to(farthest: Integer, b: Range, rounding: Rounding) -> Range {
 
 fn divide(a: Integer, b: Integer, rounding: Rounding) -> Integer {
   require not b.is_zero()
+  claim result.value() == quotient(a.value(), b.value(), rounding) by {
+    facts.quotient_is_unique(result.value(), a.value(), b.value(), rounding)
+  }
 
   floored = a.div_rem_floor(b) else panic("the divisor isn't zero")
-  if floored.remainder.is_zero() or rounds_down(rounding, a.sign() < 0, b.sign() < 0) {
+  if floored.remainder.is_zero() or rounds_down(rounding, sign_of(a) < 0, sign_of(b) < 0) {
     floored.quotient
   } else {
     floored.quotient.add_int(1)

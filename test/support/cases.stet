@@ -70,8 +70,11 @@ fn inside(edit rng: Rng, range: Range) -> Integer {
   range.low.add(range.high.sub(range.low).mul(Integer.from_i128(rng.next())).shr(64))
 }
 
+// allow(deep-input): `depth` counts down.
 fn random_formula(edit rng: Rng, depth: Int) -> Formula {
-  if depth == 0 or rng.chance(0.1) {
+  claim terminates
+
+  if depth <= 0 or rng.chance(0.1) {
     return if rng.chance(0.3) {
       big_constant(random_number(edit rng))
     } else {
