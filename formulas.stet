@@ -4,7 +4,9 @@
 pub module
 
 import big { Integer }
+import ./core/execution { State }
 import ./core/formula
+import ./core/meaning { Values, exact }
 import ./core/planner
 import ./core/printer
 import ./core/problem
@@ -62,6 +64,16 @@ pub data Emitted {
 // there's a `result_type`, the expression has that type.
 pub fn emit(formula: Formula, inputs: [Input], target: Target, result_type: Str? = none) -> Emitted
     fails Problem {
+  // The formula never divides by zero, and its value is in the range that's returned. The claims
+  // about the code itself are on `planner.plan`.
+  claim if succeeds {
+    every values: Values {
+      if planner.is_in_range(inputs, values) {
+        exact(formula, values) is some(answer) and result.range.has(answer)
+      }
+    }
+  }
+
   if (rules.flaw_in_rules(target) else syntax.flaw_in_syntax(target)) is some(flaw) {
     fail :bad_target(flaw)
   }
@@ -72,6 +84,13 @@ pub fn emit(formula: Formula, inputs: [Input], target: Target, result_type: Str?
 
   var input_types = Map<Text, Text>()
   for name, variable in plan.variables { input_types[name] = variable.type_name }
+  prove every values: Values {
+    if planner.is_in_range(inputs, values) {
+      exact(formula, values) is some(answer) and plan.answer.range.has(answer)
+    }
+  } by {
+    prove planner.is_declared(plan.variables, State { types: input_types, values })
+  }
 
   Emitted {
     expression: source.expression,

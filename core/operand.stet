@@ -1,9 +1,12 @@
 // Builds the code for one operation: it chooses a type, and casts the operands that need it.
 import big { Integer }
-import ./code { Code, Correction }
-import ./formula { Arithmetic, Extreme, Part, Rounding }
-import ./range { Range, rounds_down }
-import ./target as rules { Target }
+import ./code { Code }
+import ./corrections
+import ./execution { State, fits, meet, run }
+import ./formula { Arithmetic, Extreme, Operator, Part, Rounding }
+import ./meaning { apply, size_of }
+import ./range { Range }
+import ./target as rules { Target, suits }
 
 // Code, with the type that it has and the values that it can have.
 pub data Typed { code: Code, type_name: Text, range: Range }
@@ -14,6 +17,44 @@ pub type Operand = constant(Integer) | typed(Typed)
 // None of the types that arithmetic can be done in holds all of these values.
 pub data NoType { needed: Range }
 
+// The value of the code, if nothing goes wrong and it keeps to its type and its range.
+pub spec fn Typed.value(self, target: Target, state: State) -> Int? {
+  value = try run(@code, target, state)
+  if value.type_name == @type_name and @range.has(value.number) { value.number } else { none }
+}
+
+pub spec fn Operand.value(self, target: Target, state: State) -> Int? {
+  match self {
+    :constant(value) => value.value()
+    :typed(typed) => typed.value(target, state)
+  }
+}
+
+// Whether this has the operation's exact value, wherever both operands have values and that's in
+// range.
+pub spec fn Typed.computes(
+  self,
+  operator: Operator,
+  left: Operand,
+  right: Operand,
+  range: Range,
+  target: Target,
+) -> Bool {
+  every state: State {
+    if left.value(target, state) is some(a)
+        and right.value(target, state) is some(b)
+        and range.has(apply(operator, a, b)) {
+      @value(target, state) == apply(operator, a, b)
+    }
+  }
+}
+
+spec fn gives(code: Code, type_name: Text, number: Int, target: Target, state: State) -> Bool {
+  run(code, target, state) is some(value)
+    and value.type_name == type_name
+    and value.number == number
+}
+
 pub fn Operand.range(self) -> Range {
   match self {
     :constant(value) => Range.only(value)
@@ -23,6 +64,12 @@ pub fn Operand.range(self) -> Range {
 
 // Gives an operand a type, if it's a constant.
 pub fn settle(target: Target, take operand: Operand) -> Typed {
+  claim if succeeds {
+    every state: State {
+      result.value(target, state) == (old operand).value(target, state)
+    }
+  }
+
   match take operand {
     :typed(typed) => typed
     :constant(value) => {
@@ -34,6 +81,12 @@ pub fn settle(target: Target, take operand: Operand) -> Typed {
 }
 
 pub fn negation(target: Target, take operand: Typed) -> Typed {
+  claim if succeeds {
+    every state: State {
+      if (old operand).value(target, state) is some(n) { result.value(target, state) == -n }
+    }
+  }
+
   range = range.of_negation(operand.range)
 
   // Rust can't negate an unsigned number even if it's always zero, so the type has to hold -1.
@@ -51,12 +104,22 @@ pub fn arithmetic(
   take right: Operand,
   take range: Range,
 ) -> Typed {
+  claim if succeeds {
+    result.computes(:arithmetic(operator), old left, old right, old range, target)
+  }
+
   type_name = choose_for(target, left, right, range)
   (left_code, right_code) = meet_in(target, type_name, left, right)
   Typed { code: :arithmetic(operator, left_code, right_code), type_name, range }
 }
 
 pub fn magnitude(target: Target, take operand: Typed) -> Typed {
+  claim if succeeds {
+    every state: State {
+      if (old operand).value(target, state) is some(n) { result.value(target, state) == size_of(n) }
+    }
+  }
+
   // The helper negates its argument, so it couldn't even be written for an unsigned type.
   if not operand.range.has_negatives() { return operand }
 
@@ -72,6 +135,10 @@ pub fn extreme(
   take right: Operand,
   take range: Range,
 ) -> Typed {
+  claim if succeeds {
+    result.computes(:extreme(which), old left, old right, old range, target)
+  }
+
   type_name = choose_for(target, left, right, range)
   code: Code =
     :extreme(which, type_name, in_type(target, type_name, left), in_type(target, type_name, right))
@@ -87,83 +154,54 @@ pub fn division(
   take range: Range,
 ) -> Typed {
   require not right.range().has_zero()
+  claim if succeeds {
+    result.computes(:division(part, wanted), old left, old right, old range, target)
+  }
 
   a = left.range()
   b = right.range()
-  own_results = range.hull(own_division_range(target, part, a, b))
-  if correction_for(own_rounding(target, part), wanted, a, b) is some(correction) {
-    // A correction also tests the target's own remainder, to see whether the division is exact.
-    type_name = choose_for(
-      target,
-      left,
-      right,
-      own_results.hull(own_division_range(target, :remainder, a, b)),
-    )
-    code: Code = :corrected(
+  correction = corrections.correction_for(target, part, wanted, a, b)
+  needed = range.hull(corrections.own_results(target, part, correction is not none, a, b))
+  type_name = choose_for(target, left, right, needed)
+  prove every state: State {
+    if left.value(target, state) is some(x)
+        and right.value(target, state) is some(y)
+        and range.has(apply(:division(part, wanted), x, y)) {
+      corrections.is_exact(target, part, wanted, correction, type_name, x, y)
+    }
+  } by {
+    if left.value(target, state) is some(x)
+        and right.value(target, state) is some(y)
+        and range.has(apply(:division(part, wanted), x, y)) {
+      prove a.has(x) and b.has(y)
+      corrections.fitting_is_enough(target, part, wanted, correction, type_name, x, y)
+    }
+  }
+
+  code: Code = if correction is some(fix) {
+    :corrected(
       part,
-      correction,
+      fix,
       type_name,
       in_type(target, type_name, left),
       in_type(target, type_name, right),
     )
-    return Typed { code, type_name, range }
+  } else {
+    (left_code, right_code) = meet_in(target, type_name, left, right)
+    :division(part, type_name, left_code, right_code)
   }
 
-  type_name = choose_for(target, left, right, own_results)
-  (left_code, right_code) = meet_in(target, type_name, left, right)
-  Typed { code: :division(part, type_name, left_code, right_code), type_name, range }
-}
-
-fn own_rounding(target: Target, part: Part) -> Rounding {
-  match part {
-    :quotient => target.quotient
-    :remainder => target.remainder
-  }
-}
-
-// What a type has to hold for the target's own operator to be safe. Even for a remainder that
-// includes the quotient, since `INT_MIN % -1` is undefined in C and panics in Rust.
-fn own_division_range(target: Target, part: Part, a: Range, b: Range) -> Range {
-  require not b.has_zero()
-
-  rounding = own_rounding(target, part)
-  quotients = range.of_division(:quotient, rounding, a, b)
-  match part {
-    :quotient => quotients
-    :remainder => quotients.hull(range.of_division(:remainder, rounding, a, b))
-  }
-}
-
-// Returns none if the two roundings agree for all of these dividends and divisors.
-fn correction_for(own: Rounding, wanted: Rounding, a: Range, b: Range) -> Correction? {
-  is_divisor_negative = b.has_negatives()
-  lowers_negatives = rounds_down(wanted, true, is_divisor_negative)
-  lowers_positives = rounds_down(wanted, false, is_divisor_negative)
-  differs_for_negatives = rounds_down(own, true, is_divisor_negative) != lowers_negatives
-  differs_for_positives = rounds_down(own, false, is_divisor_negative) != lowers_positives
-  if not ((differs_for_negatives and a.has_negatives())
-      or (differs_for_positives and a.has_positives())) {
-    return none
-  }
-
-  // The correction suits every dividend, and not just these, so that formulas can share a helper.
-  lowers = if differs_for_negatives { lowers_negatives } else { lowers_positives }
-  Correction {
-    dividends: if not differs_for_positives {
-      :negative
-    } else if differs_for_negatives {
-      :either
-    } else {
-      :positive
-    },
-    step: if lowers { :down } else { :up },
-    wanted,
-    is_divisor_negative,
-  }
+  Typed { code, type_name, range }
 }
 
 // Adding zero turns -0 into 0, and changes nothing else.
 pub fn without_negative_zero(target: Target, take typed: Typed) -> Typed {
+  claim if succeeds {
+    every state: State {
+      if (old typed).value(target, state) is some(n) { result.value(target, state) == n }
+    }
+  }
+
   is_float = target.types.get(typed.type_name)?.has_negative_zero == true
   if not (is_float and typed.range.has_zero() and typed.code.may_be_negative_zero()) {
     return typed
@@ -175,6 +213,20 @@ pub fn without_negative_zero(target: Target, take typed: Typed) -> Typed {
 
 // Chooses a type that holds both operands and the results. It prefers those that need fewer casts.
 fn choose_for(target: Target, left: Operand, right: Operand, results: Range) -> Text {
+  claim if succeeds {
+    suits(target, result, left.range())
+      and suits(target, result, right.range())
+      and suits(target, result, results)
+  }
+
+  claim if fails {
+    every name, _ in target.types {
+      not (suits(target, name, left.range())
+        and suits(target, name, right.range())
+        and suits(target, name, results))
+    }
+  }
+
   var preferred = List<Text>()
   if left is :typed(a)
       and right is :typed(b)
@@ -199,6 +251,17 @@ fn meet_in(
   take left: Operand,
   take right: Operand,
 ) -> (Code, Code) {
+  proved require suits(target, type_name, left.range()), suits(target, type_name, right.range())
+  claim every state: State {
+    if (old left).value(target, state) is some(x) and (old right).value(target, state) is some(y) {
+      run(result.0, target, state) is some(a)
+        and run(result.1, target, state) is some(b)
+        and a.number == x
+        and b.number == y
+        and meet(target, a, b) == type_name
+    }
+  }
+
   a = in_own_type(target, type_name, left)
   b = in_own_type(target, type_name, right)
   if rules.common_type(target, a.type_name, b.type_name) == type_name {
@@ -215,6 +278,15 @@ fn meet_in(
 // Leaves an operand as it is, unless it's a constant or its promotion could change its value. Those
 // are given the operation's type.
 fn in_own_type(target: Target, type_name: Str, take operand: Operand) -> Typed {
+  proved require suits(target, type_name, operand.range())
+  claim every state: State {
+    if (old operand).value(target, state) is some(n) {
+      gives(result.code, result.type_name, n, target, state)
+        and fits(target, type_name, n)
+        and fits(target, target.promotions.get(result.type_name) else result.type_name, n)
+    }
+  }
+
   range = operand.range()
   if operand is :typed(typed)
       and rules.holds(target, rules.promoted(target, typed.type_name), range) {
@@ -226,6 +298,11 @@ fn in_own_type(target: Target, type_name: Str, take operand: Operand) -> Typed {
 
 // Returns code that has exactly this type.
 fn in_type(target: Target, type_name: Str, take operand: Operand) -> Code {
+  proved require suits(target, type_name, operand.range())
+  claim every state: State {
+    if (old operand).value(target, state) is some(n) { gives(result, type_name, n, target, state) }
+  }
+
   match take operand {
     :constant(value) => literal(target, type_name, value)
     :typed(typed) => convert(typed, type_name)
@@ -237,6 +314,9 @@ pub fn convert(take typed: Typed, type_name: Str) -> Code {
 }
 
 fn literal(target: Target, type_name: Str, value: Integer) -> Code {
+  proved require suits(target, type_name, Range.only(value))
+  claim every state: State { gives(result, type_name, value.value(), target, state) }
+
   if range.sign_of(value) >= 0 { return :literal(type_name, value) }
   if rules.holds(target, type_name, Range.only(value.neg())) {
     return :negation(:literal(type_name, value.neg()))

@@ -1,5 +1,7 @@
 // Turns a formula into code for a target, from the inputs up.
+import ./execution { State }
 import ./formula { Formula, Operator }
+import ./meaning { exact }
 import ./operand as build { NoType, Operand, Typed }
 import ./problem { Problem }
 import ./range { Range }
@@ -19,7 +21,31 @@ pub data Variable { range: Range, type_name: Text }
 
 pub data Plan { variables: Map<Text, Variable>, answer: Typed }
 
+// Whether each input has a value within its range.
+pub spec fn is_in_range(inputs: [Input], values: meaning.Values) -> Bool {
+  every input in inputs {
+    values.get(input.name) is some(value) and input.range.has(value.value())
+  }
+}
+
+// Whether each variable has its planned type.
+pub spec fn is_declared(variables: Map<Text, Variable>, state: State) -> Bool {
+  every name, variable in variables { state.types.get(name) == variable.type_name }
+}
+
 pub fn plan(formula: Formula, inputs: [Input], target: Target, result_type: Str?) -> Plan {
+  // The code runs with no overflow, and gives the exact answer in its stated type and range.
+  claim if succeeds {
+    every state: State {
+      if is_in_range(inputs, state.values) and is_declared(result.variables, state) {
+        exact(formula, state.values) is some(answer)
+          and result.answer.value(target, state) == answer
+      }
+    }
+  }
+
+  claim if succeeds and result_type is some(wanted) { result.answer.type_name == wanted }
+
   variables = declare(inputs, target)
   operand = lower(formula, variables, target)
   answer = build.without_negative_zero(
@@ -36,6 +62,13 @@ pub fn plan(formula: Formula, inputs: [Input], target: Target, result_type: Str?
 }
 
 fn declare(inputs: [Input], target: Target) -> Map<Text, Variable> {
+  claim if succeeds {
+    every name, variable in result {
+      rules.holds(target, variable.type_name, variable.range)
+        and any input in inputs { input.name == name and input.range == variable.range }
+    }
+  }
+
   var variables = Map<Text, Variable>()
   for input in inputs {
     if variables.has(input.name) { fail Problem.duplicate_input(input.name) }
@@ -46,6 +79,8 @@ fn declare(inputs: [Input], target: Target) -> Map<Text, Variable> {
 }
 
 fn type_for(input: Input, target: Target) -> Text {
+  claim if succeeds { rules.holds(target, result, input.range) }
+
   if input.type_name is some(given) {
     check_fit(:input(input.name), input.range, given, target)
     return given
@@ -65,9 +100,26 @@ fn check_fit(formula: Formula, range: Range, type_name: Str, target: Target) {
   }
 }
 
+spec fn is_ready(variables: Map<Text, Variable>, target: Target, state: State) -> Bool {
+  every name, variable in variables {
+    state.types.get(name) == variable.type_name
+      and state.values.get(name) is some(value)
+      and variable.range.has(value.value())
+      and execution.fits(target, variable.type_name, value.value())
+  }
+}
+
 // An operation on constants alone is worked out here, so its operands needn't fit any type.
 fn lower(formula: Formula, variables: Map<Text, Variable>, target: Target) -> Operand
     fails Problem {
+  claim if succeeds {
+    every state: State {
+      if is_ready(variables, target, state) {
+        exact(formula, state.values) is some(answer) and result.value(target, state) == answer
+      }
+    }
+  }
+
   {
     match formula {
       :constant(value) => :constant(value)
@@ -114,6 +166,8 @@ fn combine(
   take b: Operand,
   take results: Range,
 ) -> Typed {
+  claim if succeeds { result.computes(operator, old a, old b, old results, target) }
+
   match operator {
     :arithmetic(arithmetic) => build.arithmetic(target, arithmetic, a, b, results)
     :division(part, rounding) => build.division(target, part, rounding, a, b, results)

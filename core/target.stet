@@ -1,5 +1,6 @@
 // The description of a target language.
 import big { Integer }
+import ./execution { fits, is_within }
 import ./formula { Rounding }
 import ./range { Range }
 
@@ -14,6 +15,8 @@ pub type Width =
   | unbounded
 
 pub fn Width.holds(self, values: Range) -> Bool {
+  claim result == (is_within(self, values.low.value()) and is_within(self, values.high.value()))
+
   match self {
     :signed(bits) => {
       limit = power_of_two(bits - 1)
@@ -110,8 +113,20 @@ pub fn common_type(target: Target, left_type: Str, right_type: Str) -> Text? {
   target.mixing.get((left, right)) else target.mixing.get((right, left))
 }
 
+// Whether arithmetic can be done in this type, and it holds all of these values.
+pub spec fn suits(target: Target, type_name: Text, values: Range) -> Bool {
+  not target.promotions.has(type_name)
+    and fits(target, type_name, values.low.value())
+    and fits(target, type_name, values.high.value())
+}
+
 // The first type that arithmetic can be done in and that holds these values.
 pub fn arithmetic_type(target: Target, preferred: [Text], values: Range) -> Text? {
+  claim if result is some(name) { suits(target, name, values) }
+  claim if result is none {
+    every name, _ in target.types { not suits(target, name, values) }
+  }
+
   for name in preferred {
     if can_compute(target, name, values) { return name }
   }

@@ -1,0 +1,148 @@
+// What code does under a target's described rules. The claims are stated in these terms, and no
+// code uses them. Anything that a real target might get wrong or reject has no value here.
+import big
+import ./code { Code, Correction }
+import ./formula { Part }
+import ./meaning { Values, apply, quotient, size_of }
+import ./target { Target, Width }
+
+// The type and the value of each variable.
+pub data State { types: Map<Text, Text>, values: Values }
+
+pub spec data Value { type_name: Text, number: Int }
+
+pub spec fn run(code: Code, target: Target, state: State) -> Value? {
+  claim if result is some(value) { fits(target, value.type_name, value.number) }
+
+  match code {
+    :literal(type_name, n) => if n.value() < 0 {
+      none
+    } else {
+      stored(target, type_name, n.value())
+    }
+    :variable(name) =>
+      stored(target, try state.types.get(name), (try state.values.get(name)).value())
+    :cast(type_name, operand) => stored(target, type_name, (try run(operand, target, state)).number)
+    :negation(operand) => negate(target, try promote(target, try run(operand, target, state)))
+    :arithmetic(operator, left, right) => {
+      a = try run(left, target, state)
+      b = try run(right, target, state)
+      stored(target, try meet(target, a, b), apply(:arithmetic(operator), a.number, b.number))
+    }
+    :division(part, type_name, left, right) => {
+      a = try run(left, target, state)
+      b = try run(right, target, state)
+      if meet(target, a, b) != type_name { return none }
+      divide(target, part, type_name, a.number, b.number)
+    }
+    :magnitude(type_name, operand) => {
+      a = try run(operand, target, state)
+      if not is_argument(target, type_name, a) or not fits(target, type_name, -1) { return none }
+      stored(target, type_name, size_of(a.number))
+    }
+    :extreme(which, type_name, left, right) => {
+      a = try run(left, target, state)
+      b = try run(right, target, state)
+      if not is_argument(target, type_name, a) or not is_argument(target, type_name, b) {
+        return none
+      }
+
+      stored(target, type_name, apply(:extreme(which), a.number, b.number))
+    }
+    :corrected(part, correction, type_name, left, right) => {
+      a = try run(left, target, state)
+      b = try run(right, target, state)
+      if not is_argument(target, type_name, a) or not is_argument(target, type_name, b) {
+        return none
+      }
+
+      correct(target, part, correction, type_name, a.number, b.number)
+    }
+  }
+}
+
+pub spec fn is_within(width: Width, n: Int) -> Bool {
+  match width {
+    :signed(bits) => -big.power(2, bits - 1) <= n < big.power(2, bits - 1)
+    :unsigned(bits) => 0 <= n < big.power(2, bits)
+    :magnitude(bits) => size_of(n) < big.power(2, bits)
+    :unbounded => true
+  }
+}
+
+pub spec fn fits(target: Target, type_name: Text, n: Int) -> Bool {
+  target.types.get(type_name) is some(found) and is_within(found.width, n)
+}
+
+// Every literal, conversion and result goes through this, so nothing may overflow or wrap.
+pub spec fn stored(target: Target, type_name: Text, number: Int) -> Value? {
+  if fits(target, type_name, number) { Value { type_name, number } } else { none }
+}
+
+pub spec fn promote(target: Target, value: Value) -> Value? {
+  stored(target, target.promotions.get(value.type_name) else value.type_name, value.number)
+}
+
+// An unsigned type can't be negated at all.
+pub spec fn negate(target: Target, value: Value) -> Value? {
+  if fits(target, value.type_name, -1) {
+    stored(target, value.type_name, -value.number)
+  } else {
+    none
+  }
+}
+
+// The type that both operands of an operator are converted to.
+pub spec fn meet(target: Target, left: Value, right: Value) -> Text? {
+  a = (try promote(target, left)).type_name
+  b = (try promote(target, right)).type_name
+  common = if a == b {
+    a
+  } else {
+    try (target.mixing.get((a, b)) else target.mixing.get((b, a)))
+  }
+
+  if fits(target, common, left.number) and fits(target, common, right.number) {
+    common
+  } else {
+    none
+  }
+}
+
+// An argument has exactly the helper's type, which stays the same in the helper's own arithmetic.
+pub spec fn is_argument(target: Target, type_name: Text, value: Value) -> Bool {
+  value.type_name == type_name and not target.promotions.has(type_name)
+}
+
+// The target's own operator. Even a remainder goes wrong if its quotient doesn't fit.
+pub spec fn divide(target: Target, part: Part, type_name: Text, a: Int, b: Int) -> Value? {
+  rounding = if part == :quotient { target.quotient } else { target.remainder }
+  if b == 0 or not fits(target, type_name, quotient(a, b, rounding)) { return none }
+  stored(target, type_name, apply(:division(part, rounding), a, b))
+}
+
+// The body of a helper that corrects a division.
+pub spec fn correct(
+  target: Target,
+  part: Part,
+  correction: Correction,
+  type_name: Text,
+  a: Int,
+  b: Int,
+) -> Value? {
+  own = try divide(target, part, type_name, a, b)
+  is_inexact = (try divide(target, :remainder, type_name, a, b)).number != 0
+  applies = match correction.dividends {
+    :negative => a < 0
+    :positive => a > 0
+    :either => true
+  }
+
+  if not (applies and is_inexact) { return own }
+  step = if correction.step == :up { 1 } else { -1 }
+  stored(
+    target,
+    type_name,
+    if part == :quotient { own.number + step } else { own.number - step * b },
+  )
+}
