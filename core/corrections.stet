@@ -158,6 +158,5 @@ pub proof fn fitting_is_enough(
   claim is_exact(target, part, wanted, correction, type_name, a, b)
 
   rises_from_floor(a, b, wanted)
-  rises_from_floor(a, b, target.quotient)
   rises_from_floor(a, b, target.remainder)
 }

@@ -1,7 +1,7 @@
 // Ranges of whole numbers, and the range of each operation's result.
 import big { Integer }
 import ./formula { Arithmetic, Extreme, Operator, Part, Rounding }
-import ./meaning { apply, is_quotient, quotient, size_of }
+import ./meaning { apply, quotient }
 import ./proofs/arithmetic as facts
 
 // The numbers from `low` to `high`, including both.
@@ -111,15 +111,7 @@ fn of_product(a: Range, b: Range) -> Range {
   claim result.bounds(:arithmetic(:mul), a, b)
   claim if a.is_single() and b.is_single() { result.is_single() }
 
-  range = scaled(a, b.low).hull(scaled(a, b.high))
-  prove every x in a.low.value()..=a.high.value() {
-    every y in b.low.value()..=b.high.value() { range.has(x * y) }
-  } by {
-    prove range.has(x * b.low.value()) and range.has(x * b.high.value())
-    facts.product_follows_factor(x, b.low.value(), b.high.value())
-  }
-
-  range
+  scaled(a, b.low).hull(scaled(a, b.high))
 }
 
 fn scaled(a: Range, factor: Integer) -> Range {
@@ -227,9 +219,7 @@ fn remainders_up_to(farthest: Integer, b: Range, rounding: Rounding) -> Range {
 
 fn divide(a: Integer, b: Integer, rounding: Rounding) -> Integer {
   require not b.is_zero()
-  claim result.value() == quotient(a.value(), b.value(), rounding) by {
-    facts.quotient_is_unique(result.value(), a.value(), b.value(), rounding)
-  }
+  claim result.value() == quotient(a.value(), b.value(), rounding)
 
   floored = a.div_rem_floor(b) else panic("the divisor isn't zero")
   if floored.remainder.is_zero() or rounds_down(rounding, sign_of(a) < 0, sign_of(b) < 0) {

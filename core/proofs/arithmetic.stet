@@ -1,19 +1,10 @@
 // Facts about products and quotients.
 import ../formula { Rounding }
-import ../meaning { is_quotient, quotient, size_of }
-
-pub proof fn product_follows_factor(x: Int, low: Int, high: Int) {
-  claim every y in low..=high { min(x * low, x * high) <= x * y <= max(x * low, x * high) }
-}
+import ../meaning { quotient, size_of }
 
 pub proof fn square_follows_size(low: Int, x: Int, high: Int) {
   require 0 <= low <= size_of(x) <= high
   claim low * low <= x * x <= high * high
-}
-
-pub proof fn quotient_is_unique(q: Int, a: Int, b: Int, rounding: Rounding) {
-  require is_quotient(q, a, b, rounding)
-  claim q == quotient(a, b, rounding)
 }
 
 pub proof fn quotient_follows_dividend(low: Int, high: Int, b: Int, rounding: Rounding) {
