@@ -1,7 +1,7 @@
 // Runs what's emitted for many targets and formulas, and compares it with the model.
 import random { Rng }
 import ../formulas { Formula, Input, IntType, Rounding, Target, Width, constant, emit, input }
-import ./machine { Machine }
+import ./machine { Machine, fits }
 import ./model
 import ./toy
 
@@ -138,4 +138,43 @@ test "nothing is too wide for a target that has an unbounded type" (seed: Int) {
   expect_exact(formula, x, random_span(edit rng), target) catch problem {
     expect problem is :may_divide_by_zero(_, _)
   }
+}
+
+test "a sum, difference or product is refused only if no type holds the values that it really meets" {
+  var rng = random.new(7), refused = 0
+  for _ in 0..2000 {
+    target = random_target(edit rng)
+    operator = pick(edit rng, model.every_operator()[..3])
+    x = random_span(edit rng)
+    y = random_span(edit rng)
+    var met: List<i128> = [x.low, x.high, y.low, y.high]
+    for a in x.low..=x.high {
+      for b in y.low..=y.high {
+        met.push(model.apply(operator, a, b) else panic("no division"))
+      }
+    }
+
+    has_room = target.types.any((name, found) => {
+      not target.promotions.has(name) and met.all(number => fits(found.width, number))
+    })
+
+    expect_exact(:binary(operator, input("x"), input("y")), x, y, target) catch problem {
+      expect problem is :too_wide(_, _) and not has_room
+      refused += 1
+      continue
+    }
+
+    expect has_room
+  }
+
+  expect 200 < refused < 1800
+}
+
+test "a formula can be ten thousand operations deep" {
+  var formula = input("x")
+  for term in 1..=10_000 {
+    formula = formula.add(input("x").mul(constant(term % 3 - 1)))
+  }
+
+  expect_exact(formula, Span { low: -2, high: 2 }, Span { low: 0, high: 0 }, toy.like_c())
 }

@@ -2,7 +2,7 @@
 // wrong or reject, such as an overflow, a conversion that loses a value or types that can't mix.
 import scan
 import ../core/formula { Operator }
-import ../core/target { Target }
+import ../core/target { Target, Width }
 import ./model
 
 pub data Value { type_name: Text, number: i128 }
@@ -138,13 +138,15 @@ fn Machine.promote(self, value: Value) -> Value {
 
 pub fn Machine.typed(self, type_name: Str, number: i128) -> Value {
   found = @target.types.get(type_name) else panic("no type is named {type_name}")
-  fits = match found.width {
+  if not fits(found.width, number) { panic("{number} doesn't fit in {type_name}") }
+  Value { type_name, number }
+}
+
+pub fn fits(width: Width, number: i128) -> Bool {
+  match width {
     :signed(bits) => -(i128(1) << (bits - 1)) <= number < i128(1) << (bits - 1)
     :unsigned(bits) => 0 <= number < i128(1) << bits
     :magnitude(bits) => number.abs() < i128(1) << bits
     :unbounded => true
   }
-
-  if not fits { panic("{number} doesn't fit in {type_name}") }
-  Value { type_name, number }
 }
