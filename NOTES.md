@@ -11,3 +11,14 @@
 4. The answer is always inside the range that I'm given, and has the type that I'm told.
 5. If no type is wide enough, I get no code, and I'm told which subexpression is at fault.
 6. An operation isn't refused as too wide while the target can do arithmetic in a type that holds its bounds.
+
+## Other rules
+- If several subexpressions are at fault, the innermost is named, and then the leftmost.
+- An operation on constants alone is worked out by the package, so only its result has to fit a type.
+- An operation stays in a type that its operands already have, if that's wide enough. Otherwise it takes the first of the target's types that is. An input with no type takes the first that holds it.
+- Every input that's listed needs a type that holds it, even if the formula doesn't use it.
+- A remainder's type has to hold the quotient too, on every target, since `INT_MIN % -1` goes wrong in C and Rust. A negation is never done in an unsigned type.
+- An input's name is an ASCII identifier, or a path of them such as `size.width`. It can't hide a type, a helper or another word that the code uses. The target's keywords aren't checked.
+- A helper that corrects a division is only right for divisors of the sign in its name.
+- In a type that has a negative zero, as JavaScript's Number does, the answer is never -0 unless an input is.
+- `Input` and `Range` panic if the low end is above the high one. `Range.between` returns none instead.
