@@ -134,3 +134,9 @@ test "a target whose syntax would lose code or confuse two helpers is refused" {
     for name in ["a b", "a_b"] { target.types[name] = IntType { width: :unbounded } }
   }) == "the helpers for a b and a_b would have the same names"
 }
+
+test "a target that has no literals at all is refused" {
+  expect syntax_flaw(target => target.types =
+      Map.of_pairs([("wide", IntType { width: :unbounded })]))
+    == "no type has a `literal`, so no number can be written"
+}

@@ -40,3 +40,10 @@ test "JavaScript gets a zero added only where the result might be -0" {
   expect emit(x.sub(x.mul(constant(2))), inputs, javascript()).expression == "x - x * 2"
   expect emit(x.neg(), [Input("x", 1, 9)], javascript()).expression == "-x"
 }
+
+test "a constant that's too large for any of C's literals isn't written as one" {
+  var target = c()
+  target.types["__int128"] = IntType { width: :signed(128) }
+  expect emit(input("x").add(constant(1 << 64)), [Input("x", 0, 9)], target).expression
+    == "((__int128)x) + ((__int128)INT64_C(4294967296)) * ((__int128)INT64_C(4294967296))"
+}

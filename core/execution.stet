@@ -15,7 +15,7 @@ pub spec fn run(code: Code, target: Target, state: State) -> Value? {
   claim if result is some(value) { fits(target, value.type_name, value.number) }
 
   match code {
-    :literal(type_name, n) => if n.value() < 0 {
+    :literal(type_name, n) => if n.value() < 0 or not has_literals(target, type_name) {
       none
     } else {
       stored(target, type_name, n.value())
@@ -61,6 +61,12 @@ pub spec fn run(code: Code, target: Target, state: State) -> Value? {
   }
 }
 
+pub spec fn gives(code: Code, type_name: Text, number: Int, target: Target, state: State) -> Bool {
+  run(code, target, state) is some(value)
+    and value.type_name == type_name
+    and value.number == number
+}
+
 pub spec fn is_within(width: Width, n: Int) -> Bool {
   match width {
     :signed(bits) => -big.power(2, bits - 1) <= n < big.power(2, bits - 1)
@@ -72,6 +78,10 @@ pub spec fn is_within(width: Width, n: Int) -> Bool {
 
 pub spec fn fits(target: Target, type_name: Text, n: Int) -> Bool {
   target.types.get(type_name) is some(found) and is_within(found.width, n)
+}
+
+pub spec fn has_literals(target: Target, type_name: Text) -> Bool {
+  target.types.get(type_name) is some(found) and found.literal is not none
 }
 
 // Every literal, conversion and result goes through this, so nothing may overflow or wrap.

@@ -2,9 +2,10 @@
 import big { Integer }
 import ./code { Code }
 import ./corrections
-import ./execution { State, fits, meet, run }
+import ./execution { State, fits, gives, meet, run }
 import ./formula { Arithmetic, Extreme, Operator, Part, Rounding }
 import ./meaning { apply, size_of }
+import ./numbers { number }
 import ./range { Range }
 import ./target as rules { Target, suits }
 
@@ -49,12 +50,6 @@ pub spec fn Typed.computes(
   }
 }
 
-spec fn gives(code: Code, type_name: Text, number: Int, target: Target, state: State) -> Bool {
-  run(code, target, state) is some(value)
-    and value.type_name == type_name
-    and value.number == number
-}
-
 pub fn Operand.range(self) -> Range {
   match self {
     :constant(value) => Range.only(value)
@@ -75,7 +70,7 @@ pub fn settle(target: Target, take operand: Operand) -> Typed {
     :constant(value) => {
       range = Range.only(value)
       type_name = choose(target, [], range)
-      Typed { code: literal(target, type_name, value), type_name, range }
+      Typed { code: number(target, type_name, value), type_name, range }
     }
   }
 }
@@ -304,25 +299,11 @@ fn in_type(target: Target, type_name: Str, take operand: Operand) -> Code {
   }
 
   match take operand {
-    :constant(value) => literal(target, type_name, value)
+    :constant(value) => number(target, type_name, value)
     :typed(typed) => convert(typed, type_name)
   }
 }
 
 pub fn convert(take typed: Typed, type_name: Str) -> Code {
   if typed.type_name == type_name { typed.code } else { :cast(type_name, typed.code) }
-}
-
-fn literal(target: Target, type_name: Str, value: Integer) -> Code {
-  proved require suits(target, type_name, Range.only(value))
-  claim every state: State { gives(result, type_name, value.value(), target, state) }
-
-  if range.sign_of(value) >= 0 { return :literal(type_name, value) }
-  if rules.holds(target, type_name, Range.only(value.neg())) {
-    return :negation(:literal(type_name, value.neg()))
-  }
-
-  // The lowest value of a signed type is one further from zero than any of its literals.
-  highest: Code = :literal(type_name, value.neg().sub_int(1))
-  :arithmetic(:sub, :negation(highest), :literal(type_name, Integer.from_int(1)))
 }

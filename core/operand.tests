@@ -6,7 +6,7 @@ fn variable(name: Str, type_name: Str, low: Int, high: Int) -> Typed {
   Typed { code: :variable(name), type_name, range: Range(low, high) }
 }
 
-fn number(value: Int) -> Operand { :constant(Integer.from_int(value)) }
+fn constant(value: Int) -> Operand { :constant(Integer.from_int(value)) }
 
 fn shown(target: Target, typed: Typed) -> Text {
   "{printer.print(target, typed.code).expression}: {typed.type_name}"
@@ -27,7 +27,7 @@ test "a cast is left out where the target's rules make it" {
   a: Operand = :typed(variable("a", "u4", 0, 15))
   expect product(toy.like_c(), a, :typed(variable("b", "i4", -8, 7))) == "a * b: i8"
   expect product(toy.like_c(), a, :typed(variable("b", "i8", -99, 99))) == "i16(a) * b: i16"
-  expect product(toy.like_c(), a, number(1000)) == "a * 1000i16: i16"
+  expect product(toy.like_c(), a, constant(1000)) == "a * 1000i16: i16"
 }
 
 test "a negative operand is kept from turning unsigned" {
@@ -45,7 +45,7 @@ test "a promotion that could lose a value is avoided" {
 
 test "the type has to hold the operands as well as the result" {
   a: Operand = :typed(variable("a", "u16", 0, 32_768))
-  expect product(toy.strict(), a, number(-1)) fails NoType { needed: Range(-32_768, 32_768) }
+  expect product(toy.strict(), a, constant(-1)) fails NoType { needed: Range(-32_768, 32_768) }
 }
 
 test "a negation is done in a signed type that holds it" {
@@ -57,13 +57,8 @@ test "a negation is done in a signed type that holds it" {
 
 test "the lowest value of a type is written without a literal that's too large" {
   target = toy.like_c()
-  expect shown(target, settle(target, number(-127))) == "-127i8: i8"
-  expect shown(target, settle(target, number(-128))) == "(-127i8) - 1i8: i8"
-}
-
-test "a type that has no literals gets a cast" {
-  target = Target { ..toy.strict(), types: Map.of_pairs([("wide", IntType { width: :unbounded })]) }
-  expect shown(target, settle(target, number(5))) == "wide(5): wide"
+  expect shown(target, settle(target, constant(-127))) == "-127i8: i8"
+  expect shown(target, settle(target, constant(-128))) == "(-127i8) - 1i8: i8"
 }
 
 fn helpers_of(target: Target, typed: Typed) -> List<Text> {
@@ -83,7 +78,7 @@ test "a helper's arguments have its type, and it's defined once" {
   target = toy.like_c()
   x: Operand = :typed(variable("x", "u8", 0, 255))
   inner = extreme(target, :min, x, :typed(variable("y", "i4", -8, 7)), Range(-8, 7))
-  outer = extreme(target, :min, :typed(inner), number(-1), Range(-8, -1))
+  outer = extreme(target, :min, :typed(inner), constant(-1), Range(-8, -1))
   expect shown(target, outer) == "min_i16(min_i16(i16(x), i16(y)), -1i16): i16"
   expect helpers_of(target, outer) == ["i16 min_i16(i16 a, i16 b) = a < b ? a : b"]
 }
@@ -92,13 +87,13 @@ test "a helper's name is one word, and begins with the target's prefix" {
   var target = toy.strict()
   target.types["long long"] = IntType { width: :signed(64), literal: `{x}LL` }
   target.helpers.prefix = "fx_"
-  larger = extreme(target, :max, :typed(variable("x", "long long", 0, 9)), number(1), Range(1, 9))
+  larger = extreme(target, :max, :typed(variable("x", "long long", 0, 9)), constant(1), Range(1, 9))
   expect shown(target, larger) == "fx_max_long_long(x, 1LL): long long"
 }
 
 fn divide(target: Target, part: Part, rounding: Rounding, x: Typed, divisor: Int) -> Typed {
   results = range.of_division(part, rounding, x.range, Range(divisor, divisor))
-  division(target, part, rounding, :typed(x), number(divisor), results)
+  division(target, part, rounding, :typed(x), constant(divisor), results)
 }
 
 test "the target's own division is used wherever it rounds the right way" {

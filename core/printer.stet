@@ -1,6 +1,8 @@
 // Writes code as text, in the target's syntax.
+import big { Integer }
 import ./code { Code, Correction }
 import ./formula { Arithmetic, Extreme, Part }
+import ./numbers { number }
 import ./syntax { as_word }
 import ./target { IntType, Target }
 import ./template { Fragment, atom, fill }
@@ -51,8 +53,14 @@ fn int_type(target: Target, type_name: Str) -> read IntType {
 }
 
 fn literal(target: Target, type_name: Str, digits: Str) -> Fragment {
-  form = int_type(target, type_name).literal else target.cast
+  form = int_type(target, type_name).literal else panic("code only has the target's literals")
   fill(form, [("x", atom(digits)), ("type", atom(type_name))])
+}
+
+// allow(may-not-terminate): A number calls no helpers.
+fn small(target: Target, type_name: Str, value: Int) -> Fragment {
+  var no_helpers = Map<Text, Text>()
+  expression(target, number(target, type_name, Integer.from_int(value)), edit no_helpers)
 }
 
 fn cast(target: Target, type_name: Str, take operand: Fragment) -> Fragment {
@@ -93,7 +101,7 @@ fn division(
 data Helper { purpose: Text, type_name: Text, condition: Text, then: Text, otherwise: Text }
 
 fn magnitude_helper(target: Target, type_name: Str) -> Helper {
-  condition = "a < {literal(target, type_name, "0").as_operand(:sum)}"
+  condition = "a < {small(target, type_name, 0).as_operand(:sum)}"
   Helper { purpose: "abs", type_name, condition, then: "-a", otherwise: "a" }
 }
 
@@ -107,7 +115,7 @@ fn extreme_helper(which: Extreme, type_name: Str) -> Helper {
 }
 
 fn correction_helper(target: Target, part: Part, correction: Correction, type_name: Str) -> Helper {
-  zero = literal(target, type_name, "0").as_operand(:sum)
+  zero = small(target, type_name, 0).as_operand(:sum)
   remainder = division(target, :remainder, type_name, atom("a"), atom("b")).as_operand(:sum)
   is_inexact = join(target.helpers.not_equal, remainder, zero)
   condition = match correction.dividends {
@@ -119,7 +127,7 @@ fn correction_helper(target: Target, part: Part, correction: Correction, type_na
   own = division(target, part, type_name, atom("a"), atom("b"))
   is_up = correction.step == :up
   corrected = match part {
-    :quotient => arithmetic(if is_up { :add } else { :sub }, own, literal(target, type_name, "1"))
+    :quotient => arithmetic(if is_up { :add } else { :sub }, own, small(target, type_name, 1))
     :remainder => arithmetic(if is_up { :sub } else { :add }, own, atom("b"))
   }
 

@@ -2,7 +2,8 @@
 import ./target { Target }
 import ./template { atom, fill, word_bytes }
 
-// Says what's wrong, if a template would drop part of the code or two helpers could share a name.
+// Says what's wrong, if a template is missing or would drop part of the code, or if two helpers
+// could share a name.
 pub fn flaw_in_syntax(target: Target) -> Text? {
   helpers = target.helpers
   var templates: List<(Str, List<Text>)> = [
@@ -23,6 +24,10 @@ pub fn flaw_in_syntax(target: Target) -> Text? {
     }
 
     words[as_word(name)] = name
+  }
+
+  if target.types.all((_, described) => described.literal is none) {
+    return "no type has a `literal`, so no number can be written"
   }
 
   for (template, slots) in templates {

@@ -36,7 +36,9 @@ fn power_of_two(exponent: Size) -> Integer { Integer.from_int(1).shl(exponent) }
 pub data IntType {
   width: Width,
 
-  // Writes the digits `{x}` as a value of this type, as in `{x}L`. Without it, they're cast.
+  // Writes the digits `{x}` as a value of this type, as in `{x}L`. It has to be exact for every
+  // value of the type that isn't negative. Without it, numbers are built from other types'
+  // literals.
   literal: Text? = none,
 
   // The target's own division of `{a}` by `{b}`, where they meet in this type.

@@ -66,7 +66,8 @@ fn random_target(edit rng: Rng) -> Target {
   for index in 0..2 + rng.below(6) {
     bits = 2 + rng.below(9)
     width = pick<Width>(edit rng, [:signed(bits), :signed(bits), :unsigned(bits), :magnitude(bits)])
-    target.types["t{index}"] = IntType { width, literal: `{x}{type}` }
+    literal: Text? = if index == 0 or rng.chance(0.7) { `{x}{type}` } else { none }
+    target.types["t{index}"] = IntType { width, literal }
   }
 
   names = target.types.keys()

@@ -61,6 +61,7 @@ fn Machine.factor(self, edit input: scan.Scanner) -> Value {
   number = input.eat_while(digits)
   name = input.eat_while(word)
   if not number.is_empty() {
+    if @target.types.get(name)?.literal is none { panic("{number}{name} isn't a literal") }
     return @typed(name, i128.parse(number) catch _ { panic("too long") })
   }
 

@@ -1,4 +1,5 @@
 // Facts about products and quotients.
+import big
 import ../formula { Rounding }
 import ../meaning { quotient, size_of }
 
@@ -49,4 +50,9 @@ pub proof fn remainder_is_within_dividend(a: Int, low: Int, high: Int, rounding:
       (remainder < 0) != (a < 0) or size_of(remainder) <= size_of(a)
     }
   }
+}
+
+pub proof fn power_grows(low: Int, high: Int) {
+  require 0 <= low < high
+  claim big.power(2, low) < big.power(2, high)
 }
