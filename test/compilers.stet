@@ -2,7 +2,7 @@
 // with those of Python's fractions. C and Rust are built to stop at any signed overflow.
 import big { Integer }
 import exec
-import formulas { Target, big_constant, emit }
+import formulas { IntType, Target, big_constant, emit }
 import io
 import targets
 import ./support/cases { Case, names }
@@ -13,18 +13,50 @@ table Language | file: Str   | tool: Setting | command: Str {
   c            | "main.c"    | "gcc"         | "gcc -std=c11 -fsanitize=undefined -fno-sanitize-recover main.c -o main && ./main"
   java         | "Main.java" | "java"        | "java Main.java"
   go           | "main.go"   | "go"          | "go run main.go"
-  rust         | "main.rs"   | "rustc"       | "rustc -C overflow-checks=on main.rs -o main && ./main"
+  rust         | "main.rs"   | "rustc"       | "rustc --edition 2021 -C overflow-checks=on main.rs -o main && ./main"
   javascript   | "main.js"   | "node"        | "node main.js"
   python       | "main.py"   | "python3"     | "python3 main.py"
 }
 
-table target_of(language: Language) -> Target {
-  :c          => targets.c()
-  :java       => targets.java()
-  :go         => targets.go()
-  :rust       => targets.rust()
-  :javascript => targets.javascript()
-  :python     => targets.python()
+// A description to check, and the language that it describes.
+data Subject { title: Text, language: Language, target: Target }
+
+fn subjects() -> List<Subject> {
+  [
+    Subject { title: "C", language: :c, target: targets.c() },
+    Subject { title: "Java", language: :java, target: targets.java() },
+    Subject { title: "Go", language: :go, target: targets.go() },
+    Subject { title: "Rust", language: :rust, target: targets.rust() },
+    Subject { title: "JavaScript", language: :javascript, target: targets.javascript() },
+    Subject { title: "Python", language: :python, target: targets.python() },
+    Subject { title: "C with 128 bits", language: :c, target: wide_c() },
+    Subject { title: "Rust with methods", language: :rust, target: rust_with_methods() },
+  ]
+}
+
+// These two types have no literals, and hold numbers that no other type's literals do.
+fn wide_c() -> Target {
+  var target = targets.c()
+  target.types["__int128"] = IntType { width: :signed(128) }
+  target.types["unsigned __int128"] = IntType { width: :unsigned(128) }
+  target
+}
+
+// Its divisions are Euclidean, and its casts panic if they would lose a value.
+fn rust_with_methods() -> Target {
+  var target = Target {
+    ..targets.rust(),
+    quotient: :euclidean,
+    remainder: :euclidean,
+    cast: `{type}::try_from({x}).unwrap()`,
+  }
+
+  for _, edit described in target.types {
+    described.quotient = `{a}.div_euclid({b})`
+    described.remainder = `{a}.rem_euclid({b})`
+  }
+
+  target
 }
 
 // A function that prints the formula's value, and checks that it has the type that was promised.
@@ -61,8 +93,7 @@ table boxed(type_name: Str) -> Str {
   else    => "Long"
 }
 
-fn program(language: Language, all: [Case]) -> Text {
-  target = target_of(language)
+fn program(language: Language, target: Target, all: [Case]) -> Text {
   var helpers = Map<Text, Text>(), functions = List<Text>(), calls = List<Text>()
   for index, case in all {
     for name, source in case.emitted.helpers {
@@ -95,7 +126,8 @@ fn program(language: Language, all: [Case]) -> Text {
 const c_prelude = """
   #include <stdint.h>
   #include <stdio.h>
-  #define SHOW(v) ((v) > 0 ? printf("%llu\\n", (unsigned long long)(v)) : printf("%lld\\n", (long long)(v)))
+  static void digits(unsigned __int128 v) \{ if (v > 9) digits(v / 10); putchar('0' + v % 10); }
+  #define SHOW(v) ((v) < 0 ? (putchar('-'), digits(-(unsigned __int128)(v))) : digits(v), putchar('\\n'))
   """
 
 const rust_prelude = `fn show<T: std::fmt::Display>(v: T) { println!("{v}"); }`
@@ -145,9 +177,9 @@ fn run(language: Language, source: Str) -> Text {
   })
 }
 
-fn check(language: Language) {
-  all = cases.generate(target_of(language), case_count)
-  printed = run(language, program(language, all))
+fn check(subject: Subject) {
+  all = cases.generate(subject.target, case_count)
+  printed = run(subject.language, program(subject.language, subject.target, all))
   expected = run(:python, reference_program(all))
   answers = printed.lines()
   references = expected.lines()
@@ -159,14 +191,14 @@ fn check(language: Language) {
       is_in_range = range.low.compare(answer) <= 0 and answer.compare(range.high) <= 0
       if answers[at] != references[at] or not is_in_range {
         Log.line("{case.formula} at {point} is {answer}, and its range is {range}")
-        panic("in {language.name}, {case.emitted.expression} gave {answers[at]}")
+        panic("in {subject.title}, {case.emitted.expression} gave {answers[at]}")
       }
 
       at += 1
     }
   }
 
-  Console.print("{language.name}: {at} answers of {all.size} formulas are exact")
+  Console.print("{subject.title}: {at} answers of {all.size} formulas are exact")
 }
 
 fn main() {
@@ -174,11 +206,11 @@ fn main() {
     return io.save("{Env.get("SKIP_FILE") else "/dev/stderr"}", "python3 isn't installed")
   }
 
-  for language in Language.all {
-    if exec.which(language.tool) is none {
-      Console.print("{language.name}: skipped, since {language.tool} isn't installed")
+  for subject in subjects() {
+    if exec.which(subject.language.tool) is none {
+      Console.print("{subject.title}: skipped, since {subject.language.tool} isn't installed")
     } else {
-      check(language)
+      check(subject)
     }
   }
 }
