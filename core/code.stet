@@ -13,20 +13,22 @@ pub type Code =
   // The rest are calls of helpers, whose parameters and results have the type that's given.
   | magnitude(Text, Code)
   | extreme(Extreme, Text, Code, Code)
-  | corrected(Part, Correction, Text, Code, Code)
+  | corrected(Division, Text, Code, Code)
 
-// Turns the target's own division into another. If the dividend is one of `dividends` and the
-// division isn't exact, the quotient takes a step of one, and the remainder moves to match.
-// `wanted` and `is_divisor_negative` say what that achieves, and only serve to name the helper.
-pub data Correction {
-  dividends: Dividends,
-  step: Step,
-  wanted: Rounding,
-  is_divisor_negative: Bool,
-}
+// A division that the target's own operator would round another way, by divisors of one sign.
+pub data Division { part: Part, rounding: Rounding, is_divisor_negative: Bool }
 
-pub type Dividends = negative | positive | either
-pub type Step = down | up
+// A function that the code calls. For one target, this decides both its name and its source.
+pub data Helper { purpose: Purpose, type_name: Text }
+
+pub type Purpose = magnitude | extreme(Extreme) | division(Division)
+
+// What a helper returns. Its parameters are the variables `a` and `b`, or just `a` for a magnitude.
+pub data Body { condition: Condition, then: Code, otherwise: Code }
+
+pub type Condition = only(Comparison) | both(Comparison, Comparison)
+pub data Comparison { left: Code, relation: Relation, right: Code }
+pub type Relation = less | greater | not_equal
 
 // Whether a floating-point type could make this -0, if no variable is.
 pub fn Code.may_be_negative_zero(self) -> Bool {

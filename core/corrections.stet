@@ -1,50 +1,55 @@
 // Works out how to get the division that's wanted from the target's own.
-import ./code { Correction }
-import ./execution { correct, divide, fits }
+import ./code { Division }
 import ./formula { Part, Rounding }
 import ./meaning { apply, quotient }
 import ./range { Range, rounds_down }
 import ./target { Target }
 
-// Returns none if the target already rounds that way for all of these dividends and divisors.
-pub fn correction_for(
-  target: Target,
-  part: Part,
-  wanted: Rounding,
-  a: Range,
-  b: Range,
-) -> Correction? {
+// Turns the target's own division into another. If the dividend is one of `dividends` and the
+// division isn't exact, the quotient takes a step of one, and the remainder moves to match.
+pub data Correction { dividends: Dividends, step: Step }
+
+pub type Dividends = negative | positive | either
+pub type Step = down | up
+
+// Returns false if the target already rounds that way for all of these dividends and divisors.
+pub fn is_needed(target: Target, part: Part, wanted: Rounding, a: Range, b: Range) -> Bool {
   require not b.has_zero()
   claim every x in a.low.value()..=a.high.value() {
     every y in b.low.value()..=b.high.value() {
-      bridges(result, own_rounding(target, part), wanted, x, y)
+      result or quotient(x, y, own_rounding(target, part)) == quotient(x, y, wanted)
     }
   }
 
-  own = own_rounding(target, part)
-  is_divisor_negative = b.has_negatives()
-  lowers_negatives = rounds_down(wanted, true, is_divisor_negative)
-  lowers_positives = rounds_down(wanted, false, is_divisor_negative)
-  differs_for_negatives = rounds_down(own, true, is_divisor_negative) != lowers_negatives
-  differs_for_positives = rounds_down(own, false, is_divisor_negative) != lowers_positives
-  if not ((differs_for_negatives and a.has_negatives())
-      or (differs_for_positives and a.has_positives())) {
-    return none
-  }
+  division = Division { part, rounding: wanted, is_divisor_negative: b.has_negatives() }
+  (a.has_negatives() and differs(target, division, true))
+    or (a.has_positives() and differs(target, division, false))
+}
 
-  // The correction suits every dividend, and not just these, so that formulas can share a helper.
-  lowers = if differs_for_negatives { lowers_negatives } else { lowers_positives }
+fn differs(target: Target, division: Division, is_dividend_negative: Bool) -> Bool {
+  own = own_rounding(target, division.part)
+  rounds_down(own, is_dividend_negative, division.is_divisor_negative)
+    != rounds_down(division.rounding, is_dividend_negative, division.is_divisor_negative)
+}
+
+// The correction suits every dividend, and not just one formula's.
+pub fn correction_for(target: Target, division: Division) -> Correction {
+  claim bridges(result, own_rounding(target, division.part), division)
+
+  for_negatives = differs(target, division, true)
+  for_positives = differs(target, division, false)
+  if not (for_negatives or for_positives) { panic("only a division that needs it is corrected") }
+
+  lowers = rounds_down(division.rounding, for_negatives, division.is_divisor_negative)
   Correction {
-    dividends: if not differs_for_positives {
+    dividends: if not for_positives {
       :negative
-    } else if differs_for_negatives {
+    } else if for_negatives {
       :either
     } else {
       :positive
     },
     step: if lowers { :down } else { :up },
-    wanted,
-    is_divisor_negative,
   }
 }
 
@@ -88,23 +93,17 @@ pub spec fn has_own(range: Range, target: Target, part: Part, a: Int, b: Int) ->
     and range.has(apply(:division(part, rounding), a, b))
 }
 
-// Whether the correction's step is the gap between the two roundings, if `a / b` isn't whole.
-pub spec fn bridges(
-  correction: Correction?,
-  own: Rounding,
-  wanted: Rounding,
-  a: Int,
-  b: Int,
-) -> Bool {
-  step = if correction is some(fix)
-      and not (fix.dividends == :negative and a >= 0)
-      and not (fix.dividends == :positive and a <= 0) {
-    if fix.step == :up { 1 } else { -1 }
-  } else {
-    0
-  }
+// Whether the correction's step is the gap between the two roundings, for dividends of both signs.
+pub spec fn bridges(correction: Correction, own: Rounding, wanted: Division) -> Bool {
+  b = if wanted.is_divisor_negative { -1 } else { 1 }
+  rise(wanted.rounding, -1, b) == rise(own, -1, b) + correction.step_for(-1)
+    and rise(wanted.rounding, 1, b) == rise(own, 1, b) + correction.step_for(1)
+}
 
-  a == 0 or rise(wanted, a, b) == rise(own, a, b) + step
+// The step that the quotient takes, if the division of this dividend isn't exact.
+pub spec fn Correction.step_for(self, a: Int) -> Int {
+  if (@dividends == :negative and a >= 0) or (@dividends == :positive and a <= 0) { return 0 }
+  if @step == :up { 1 } else { -1 }
 }
 
 // How far a quotient that isn't whole is above the floor.
@@ -121,42 +120,31 @@ proof fn rises_from_floor(a: Int, b: Int, rounding: Rounding) {
   claim if a == 0 { a == b * floor }
 }
 
-// Whether the target's division, with this correction if there is one, gives the wanted answer.
-pub spec fn is_exact(
+pub proof fn step_is_exact(
   target: Target,
-  part: Part,
-  wanted: Rounding,
-  correction: Correction?,
-  type_name: Text,
-  a: Int,
-  b: Int,
-) -> Bool {
-  outcome = if correction is some(fix) {
-    correct(target, part, fix, type_name, a, b)
-  } else {
-    divide(target, part, type_name, a, b)
-  }
-
-  outcome is some(value)
-    and value.type_name == type_name
-    and value.number == apply(:division(part, wanted), a, b)
-}
-
-pub proof fn fitting_is_enough(
-  target: Target,
-  part: Part,
-  wanted: Rounding,
-  correction: Correction?,
-  type_name: Text,
+  wanted: Division,
+  correction: Correction,
   a: Int,
   b: Int,
 ) {
-  require bridges(correction, own_rounding(target, part), wanted, a, b)
-  require fits(target, type_name, apply(:division(part, wanted), a, b))
-  require divide(target, part, type_name, a, b) is not none
-  require correction is none or divide(target, :remainder, type_name, a, b) is not none
-  claim is_exact(target, part, wanted, correction, type_name, a, b)
+  require bridges(correction, own_rounding(target, wanted.part), wanted)
+  require b != 0, (b < 0) == wanted.is_divisor_negative
 
-  rises_from_floor(a, b, wanted)
+  spec own = apply(:division(wanted.part, own_rounding(target, wanted.part)), a, b)
+  spec is_whole = apply(:division(:remainder, target.remainder), a, b) == 0
+  spec step = if is_whole { 0 } else { correction.step_for(a) }
+  claim apply(:division(wanted.part, wanted.rounding), a, b)
+    == if step == 0 {
+      own
+    } else if wanted.part == :quotient {
+      own + step
+    } else if step == 1 {
+      own - b
+    } else {
+      own + b
+    }
+
+  rises_from_floor(a, b, wanted.rounding)
+  rises_from_floor(a, b, target.quotient)
   rises_from_floor(a, b, target.remainder)
 }

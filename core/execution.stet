@@ -1,7 +1,7 @@
 // What code does under a target's described rules. The claims are stated in these terms, and no
 // code uses them. Anything that a real target might get wrong or reject has no value here.
 import big
-import ./code { Code, Correction }
+import ./code { Body, Code, Comparison, Condition, Division }
 import ./formula { Part }
 import ./meaning { Values, apply, quotient, size_of }
 import ./target { Target, Width }
@@ -11,6 +11,7 @@ pub data State { types: Map<Text, Text>, values: Values }
 
 pub spec data Value { type_name: Text, number: Int }
 
+// `helpers.body_of` proves that each helper's body does what a call of it does here.
 pub spec fn run(code: Code, target: Target, state: State) -> Value? {
   claim if result is some(value) { fits(target, value.type_name, value.number) }
 
@@ -49,15 +50,46 @@ pub spec fn run(code: Code, target: Target, state: State) -> Value? {
 
       stored(target, type_name, apply(:extreme(which), a.number, b.number))
     }
-    :corrected(part, correction, type_name, left, right) => {
+    :corrected(division, type_name, left, right) => {
       a = try run(left, target, state)
       b = try run(right, target, state)
       if not is_argument(target, type_name, a) or not is_argument(target, type_name, b) {
         return none
       }
 
-      correct(target, part, correction, type_name, a.number, b.number)
+      correct(target, division, type_name, a.number, b.number)
     }
+  }
+}
+
+// A helper evaluates all of its condition, and then only the value that it returns.
+pub spec fn run_body(body: Body, target: Target, state: State) -> Value? {
+  if try decide(body.condition, target, state) {
+    run(body.then, target, state)
+  } else {
+    run(body.otherwise, target, state)
+  }
+}
+
+pub spec fn decide(condition: Condition, target: Target, state: State) -> Bool? {
+  match condition {
+    :only(comparison) => compare(comparison, target, state)
+    :both(first, second) => {
+      is_first_true = try compare(first, target, state)
+      is_second_true = try compare(second, target, state)
+      is_first_true and is_second_true
+    }
+  }
+}
+
+spec fn compare(comparison: Comparison, target: Target, state: State) -> Bool? {
+  a = try run(comparison.left, target, state)
+  b = try run(comparison.right, target, state)
+  if meet(target, a, b) is none { return none }
+  match comparison.relation {
+    :less => a.number < b.number
+    :greater => a.number > b.number
+    :not_equal => a.number != b.number
   }
 }
 
@@ -131,28 +163,14 @@ pub spec fn divide(target: Target, part: Part, type_name: Text, a: Int, b: Int) 
   stored(target, type_name, apply(:division(part, rounding), a, b))
 }
 
-// The body of a helper that corrects a division.
-pub spec fn correct(
-  target: Target,
-  part: Part,
-  correction: Correction,
-  type_name: Text,
-  a: Int,
-  b: Int,
-) -> Value? {
-  own = try divide(target, part, type_name, a, b)
-  is_inexact = (try divide(target, :remainder, type_name, a, b)).number != 0
-  applies = match correction.dividends {
-    :negative => a < 0
-    :positive => a > 0
-    :either => true
+// A helper that corrects a division. It needs a divisor of its own sign, and it uses the target's
+// operators, including the remainder.
+pub spec fn correct(target: Target, division: Division, type_name: Text, a: Int, b: Int) -> Value? {
+  if (b < 0) != division.is_divisor_negative
+      or divide(target, division.part, type_name, a, b) is none
+      or divide(target, :remainder, type_name, a, b) is none {
+    return none
   }
 
-  if not (applies and is_inexact) { return own }
-  step = if correction.step == :up { 1 } else { -1 }
-  stored(
-    target,
-    type_name,
-    if part == :quotient { own.number + step } else { own.number - step * b },
-  )
+  stored(target, type_name, apply(:division(division.part, division.rounding), a, b))
 }

@@ -1,8 +1,8 @@
 // Builds the code for one operation: it chooses a type, and casts the operands that need it.
 import big { Integer }
-import ./code { Code }
+import ./code { Code, Division }
 import ./corrections
-import ./execution { State, fits, gives, meet, run }
+import ./execution { State, Value, fits, gives, meet, run }
 import ./formula { Arithmetic, Extreme, Operator, Part, Rounding }
 import ./meaning { apply, size_of }
 import ./numbers { number }
@@ -155,32 +155,30 @@ pub fn division(
 
   a = left.range()
   b = right.range()
-  correction = corrections.correction_for(target, part, wanted, a, b)
-  needed = range.hull(corrections.own_results(target, part, correction is not none, a, b))
+  fix = Division { part, rounding: wanted, is_divisor_negative: b.has_negatives() }
+  is_corrected = corrections.is_needed(target, part, wanted, a, b)
+  needed = range.hull(corrections.own_results(target, part, is_corrected, a, b))
   type_name = choose_for(target, left, right, needed)
   prove every state: State {
     if left.value(target, state) is some(x)
         and right.value(target, state) is some(y)
         and range.has(apply(:division(part, wanted), x, y)) {
-      corrections.is_exact(target, part, wanted, correction, type_name, x, y)
+      outcome = if is_corrected {
+        execution.correct(target, fix, type_name, x, y)
+      } else {
+        execution.divide(target, part, type_name, x, y)
+      }
+
+      outcome == Value { type_name, number: apply(:division(part, wanted), x, y) }
     }
   } by {
-    if left.value(target, state) is some(x)
-        and right.value(target, state) is some(y)
-        and range.has(apply(:division(part, wanted), x, y)) {
+    if left.value(target, state) is some(x) and right.value(target, state) is some(y) {
       prove a.has(x) and b.has(y)
-      corrections.fitting_is_enough(target, part, wanted, correction, type_name, x, y)
     }
   }
 
-  code: Code = if correction is some(fix) {
-    :corrected(
-      part,
-      fix,
-      type_name,
-      in_type(target, type_name, left),
-      in_type(target, type_name, right),
-    )
+  code: Code = if is_corrected {
+    :corrected(fix, type_name, in_type(target, type_name, left), in_type(target, type_name, right))
   } else {
     (left_code, right_code) = meet_in(target, type_name, left, right)
     :division(part, type_name, left_code, right_code)

@@ -1,8 +1,7 @@
 // Writes code as text, in the target's syntax.
-import big { Integer }
-import ./code { Code, Correction }
-import ./formula { Arithmetic, Extreme, Part }
-import ./numbers { number }
+import ./code { Code, Comparison, Condition, Helper }
+import ./formula { Arithmetic, Part }
+import ./helpers { body_of }
 import ./syntax { as_word }
 import ./target { IntType, Target }
 import ./template { Fragment, atom, fill }
@@ -11,39 +10,42 @@ import ./template { Fragment, atom, fill }
 pub data Source { expression: Text, helpers: Map<Text, Text> }
 
 pub fn print(target: Target, code: Code) -> Source {
-  var helpers = Map<Text, Text>()
-  whole = expression(target, code, edit helpers)
+  var called = Set<Helper>(), helpers = Map<Text, Text>()
+  whole = expression(target, code, edit called)
+  for helper in called {
+    helpers[name_of(target, helper)] = definition(target, helper)
+  }
+
   Source { expression: whole.text, helpers }
 }
 
-fn expression(target: Target, code: Code, edit helpers: Map<Text, Text>) -> Fragment {
+fn expression(target: Target, code: Code, edit called: Set<Helper>) -> Fragment {
   match code {
     :literal(type_name, value) => literal(target, type_name, value.decimal())
     :variable(name) => atom(name)
-    :cast(type_name, operand) => cast(target, type_name, expression(target, operand, edit helpers))
-    :negation(operand) => negation(expression(target, operand, edit helpers))
+    :cast(type_name, operand) => cast(target, type_name, expression(target, operand, edit called))
+    :negation(operand) => negation(expression(target, operand, edit called))
     :arithmetic(operator, left, right) => {
-      a = expression(target, left, edit helpers)
-      arithmetic(operator, a, expression(target, right, edit helpers))
+      a = expression(target, left, edit called)
+      arithmetic(operator, a, expression(target, right, edit called))
     }
     :division(part, type_name, left, right) => {
-      a = expression(target, left, edit helpers)
-      division(target, part, type_name, a, expression(target, right, edit helpers))
+      a = expression(target, left, edit called)
+      division(target, part, type_name, a, expression(target, right, edit called))
     }
     :magnitude(type_name, operand) => {
-      a = expression(target, operand, edit helpers)
-      call(target, magnitude_helper(target, type_name), [a.text], edit helpers)
+      a = expression(target, operand, edit called)
+      call(target, Helper { purpose: :magnitude, type_name }, [a.text], edit called)
     }
     :extreme(which, type_name, left, right) => {
-      a = expression(target, left, edit helpers)
-      b = expression(target, right, edit helpers)
-      call(target, extreme_helper(which, type_name), [a.text, b.text], edit helpers)
+      a = expression(target, left, edit called)
+      b = expression(target, right, edit called)
+      call(target, Helper { purpose: :extreme(which), type_name }, [a.text, b.text], edit called)
     }
-    :corrected(part, correction, type_name, left, right) => {
-      a = expression(target, left, edit helpers)
-      b = expression(target, right, edit helpers)
-      helper = correction_helper(target, part, correction, type_name)
-      call(target, helper, [a.text, b.text], edit helpers)
+    :corrected(wanted, type_name, left, right) => {
+      a = expression(target, left, edit called)
+      b = expression(target, right, edit called)
+      call(target, Helper { purpose: :division(wanted), type_name }, [a.text, b.text], edit called)
     }
   }
 }
@@ -55,12 +57,6 @@ fn int_type(target: Target, type_name: Str) -> read IntType {
 fn literal(target: Target, type_name: Str, digits: Str) -> Fragment {
   form = int_type(target, type_name).literal else panic("code only has the target's literals")
   fill(form, [("x", atom(digits)), ("type", atom(type_name))])
-}
-
-// allow(may-not-terminate): A number calls no helpers.
-fn small(target: Target, type_name: Str, value: Int) -> Fragment {
-  var no_helpers = Map<Text, Text>()
-  expression(target, number(target, type_name, Integer.from_int(value)), edit no_helpers)
 }
 
 fn cast(target: Target, type_name: Str, take operand: Fragment) -> Fragment {
@@ -97,62 +93,33 @@ fn division(
   fill(form, [("a", left), ("b", right), ("type", atom(type_name))])
 }
 
-// A function of `a`, or of `a` and `b`. For one target, its purpose and its type decide the rest.
-data Helper { purpose: Text, type_name: Text, condition: Text, then: Text, otherwise: Text }
-
-fn magnitude_helper(target: Target, type_name: Str) -> Helper {
-  condition = "a < {small(target, type_name, 0).as_operand(:sum)}"
-  Helper { purpose: "abs", type_name, condition, then: "-a", otherwise: "a" }
-}
-
-fn extreme_helper(which: Extreme, type_name: Str) -> Helper {
-  condition = match which {
-    :min => "a < b"
-    :max => "a > b"
-  }
-
-  Helper { purpose: which.name, type_name, condition, then: "a", otherwise: "b" }
-}
-
-fn correction_helper(target: Target, part: Part, correction: Correction, type_name: Str) -> Helper {
-  zero = small(target, type_name, 0).as_operand(:sum)
-  remainder = division(target, :remainder, type_name, atom("a"), atom("b")).as_operand(:sum)
-  is_inexact = join(target.helpers.not_equal, remainder, zero)
-  condition = match correction.dividends {
-    :negative => join(target.helpers.both, "a < {zero}", is_inexact)
-    :positive => join(target.helpers.both, "a > {zero}", is_inexact)
-    :either => is_inexact
-  }
-
-  own = division(target, part, type_name, atom("a"), atom("b"))
-  is_up = correction.step == :up
-  corrected = match part {
-    :quotient => arithmetic(if is_up { :add } else { :sub }, own, small(target, type_name, 1))
-    :remainder => arithmetic(if is_up { :sub } else { :add }, own, atom("b"))
-  }
-
-  divisors = if correction.is_divisor_negative { "neg" } else { "pos" }
-  purpose = "{correction.wanted.word}_{part.word}_by_{divisors}"
-  Helper { purpose, type_name, condition, then: corrected.text, otherwise: own.text }
-}
-
-fn join(form: Str, a: Str, b: Str) -> Text { fill(form, [("a", atom(a)), ("b", atom(b))]).text }
-
 fn call(
   target: Target,
-  helper: Helper,
+  take helper: Helper,
   arguments: [Text],
-  edit helpers: Map<Text, Text>,
+  edit called: Set<Helper>,
 ) -> Fragment {
-  name = "{target.helpers.prefix}{helper.purpose}_{as_word(helper.type_name)}"
-  if not helpers.has(name) {
-    helpers[name] = definition(target, name, helper, arguments.size)
-  }
-
-  atom("{name}({arguments.join(", ")})")
+  text = "{name_of(target, helper)}({arguments.join(", ")})"
+  called.add(helper)
+  atom(text)
 }
 
-fn definition(target: Target, name: Str, helper: Helper, parameter_count: Size) -> Text {
+// No purpose's words begin with another's, so two helpers can't have the same name.
+fn name_of(target: Target, helper: Helper) -> Text {
+  purpose: Text = match helper.purpose {
+    :magnitude => "abs"
+    :extreme(which) => which.name
+    :division(wanted) => {
+      divisors = if wanted.is_divisor_negative { "neg" } else { "pos" }
+      "{wanted.rounding.word}_{wanted.part.word}_by_{divisors}"
+    }
+  }
+
+  "{target.helpers.prefix}{purpose}_{as_word(helper.type_name)}"
+}
+
+fn definition(target: Target, helper: Helper) -> Text {
+  parameter_count = if helper.purpose == :magnitude { 1 } else { 2 }
   parameters = ["a", "b"][..parameter_count].map(parameter => {
     fill(target.helpers.parameter, [
       ("name", atom(parameter)),
@@ -160,12 +127,40 @@ fn definition(target: Target, name: Str, helper: Helper, parameter_count: Size) 
     ]).text
   })
 
+  body = body_of(target, helper)
   fill(target.helpers.definition, [
-    ("name", atom(name)),
+    ("name", atom(name_of(target, helper))),
     ("type", atom(helper.type_name)),
     ("parameters", atom(parameters.join(", "))),
-    ("condition", atom(helper.condition)),
-    ("then", atom(helper.then)),
-    ("otherwise", atom(helper.otherwise)),
+    ("condition", atom(condition(target, body.condition))),
+    ("then", atom(inside_helper(target, body.then).text)),
+    ("otherwise", atom(inside_helper(target, body.otherwise).text)),
   ]).text
+}
+
+fn condition(target: Target, test: Condition) -> Text {
+  match test {
+    :only(only) => comparison(target, only)
+    :both(first, second) =>
+      join(target.helpers.both, comparison(target, first), comparison(target, second))
+  }
+}
+
+fn comparison(target: Target, compared: Comparison) -> Text {
+  a = inside_helper(target, compared.left).as_operand(:sum)
+  b = inside_helper(target, compared.right).as_operand(:sum)
+  match compared.relation {
+    :less => "{a} < {b}"
+    :greater => "{a} > {b}"
+    :not_equal => join(target.helpers.not_equal, a, b)
+  }
+}
+
+fn join(form: Str, a: Str, b: Str) -> Text { fill(form, [("a", atom(a)), ("b", atom(b))]).text }
+
+fn inside_helper(target: Target, code: Code) -> Fragment {
+  var called = Set<Helper>()
+  written = expression(target, code, edit called)
+  if not called.is_empty() { panic("a helper calls no others") }
+  written
 }
