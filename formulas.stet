@@ -4,7 +4,8 @@
 pub module
 
 import big { Integer }
-import ./core/execution { State }
+import ./core/code { Code }
+import ./core/execution { State, run }
 import ./core/formula
 import ./core/meaning { Values, exact }
 import ./core/planner
@@ -64,8 +65,14 @@ pub data Emitted {
 // there's a `result_type`, the expression has that type.
 pub fn emit(formula: Formula, inputs: [Input], target: Target, result_type: Str? = none) -> Emitted
     fails Problem {
-  // The formula never divides by zero, and its value is in the range that's returned. The claims
-  // about the code itself are on `planner.plan`.
+  // The text is the printed form of some code that's right.
+  claim if succeeds {
+    any code: Code {
+      is_printed(result, code, target) and is_right(result, code, formula, inputs, target)
+    }
+  }
+
+  // The formula never divides by zero, and its value is in the range that's returned.
   claim if succeeds {
     every values: Values {
       if planner.is_in_range(inputs, values) {
@@ -73,6 +80,10 @@ pub fn emit(formula: Formula, inputs: [Input], target: Target, result_type: Str?
       }
     }
   }
+
+  // Each input has a type that holds its range, and the types that the caller gave are kept.
+  claim if succeeds { planner.are_types_for(inputs, result.input_types, target) }
+  claim if succeeds and result_type is some(wanted) { result.type_name == wanted }
 
   if (rules.flaw_in_rules(target) else syntax.flaw_in_syntax(target)) is some(flaw) {
     fail :bad_target(flaw)
@@ -82,22 +93,40 @@ pub fn emit(formula: Formula, inputs: [Input], target: Target, result_type: Str?
   source = printer.print(target, plan.answer.code)
   check_names(inputs, target, source.helpers.keys())
 
-  var input_types = Map<Text, Text>()
-  for name, variable in plan.variables { input_types[name] = variable.type_name }
-  prove every values: Values {
-    if planner.is_in_range(inputs, values) {
-      exact(formula, values) is some(answer) and plan.answer.range.has(answer)
-    }
-  } by {
-    prove planner.is_declared(plan.variables, State { types: input_types, values })
-  }
-
-  Emitted {
+  spec planned = plan.answer.code
+  emitted = Emitted {
     expression: source.expression,
     helpers: source.helpers,
     type_name: plan.answer.type_name,
     range: plan.answer.range,
-    input_types,
+    input_types: plan.input_types,
+  }
+
+  prove is_printed(emitted, planned, target)
+  prove is_right(emitted, planned, formula, inputs, target)
+  emitted
+}
+
+spec fn is_printed(emitted: Emitted, code: Code, target: Target) -> Bool {
+  source = printer.print(target, code)
+  emitted.expression == source.expression and identical(emitted.helpers, source.helpers)
+}
+
+// Whether the code runs with nothing going wrong, and gives the formula's exact value in the type
+// that the caller is told, wherever the inputs have the types that the caller is told.
+spec fn is_right(
+  emitted: Emitted,
+  code: Code,
+  formula: Formula,
+  inputs: [Input],
+  target: Target,
+) -> Bool {
+  every values: Values {
+    if planner.is_in_range(inputs, values) {
+      run(code, target, State { types: emitted.input_types, values }) is some(answer)
+        and exact(formula, values) == answer.number
+        and answer.type_name == emitted.type_name
+    }
   }
 }
 

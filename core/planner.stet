@@ -1,7 +1,7 @@
 // Turns a formula into code for a target, from the inputs up.
 import ./execution { State }
 import ./formula { Formula, Operator }
-import ./meaning { exact }
+import ./meaning { Values, exact }
 import ./operand as build { NoType, Operand, Typed }
 import ./problem { Problem }
 import ./range { Range }
@@ -17,37 +17,54 @@ pub fn Input.new(name: Str, low: i128, high: i128, type_name: Str? = none) -> In
 }
 
 // An input whose type is known.
-pub data Variable { range: Range, type_name: Text }
+data Variable { range: Range, type_name: Text }
 
-pub data Plan { variables: Map<Text, Variable>, answer: Typed }
+pub data Plan { input_types: Map<Text, Text>, answer: Typed }
 
 // Whether each input has a value within its range.
-pub spec fn is_in_range(inputs: [Input], values: meaning.Values) -> Bool {
+pub spec fn is_in_range(inputs: [Input], values: Values) -> Bool {
   every input in inputs {
     values.get(input.name) is some(value) and input.range.has(value.value())
   }
 }
 
-// Whether each variable has its planned type.
-pub spec fn is_declared(variables: Map<Text, Variable>, state: State) -> Bool {
-  every name, variable in variables { state.types.get(name) == variable.type_name }
+// Whether the type holds the input's range, and is the caller's own if the input has one.
+spec fn is_type_for(input: Input, type_name: Text, target: Target) -> Bool {
+  execution.fits(target, type_name, input.range.low.value())
+    and execution.fits(target, type_name, input.range.high.value())
+    and (input.type_name is none or input.type_name == type_name)
+}
+
+// Whether there's such a type for each input, in the same order.
+pub spec fn are_types_for(inputs: [Input], types: Map<Text, Text>, target: Target) -> Bool {
+  types.keys() == inputs.map(input => input.name) and every input in inputs {
+    types.get(input.name) is some(type_name) and is_type_for(input, type_name, target)
+  }
 }
 
 pub fn plan(formula: Formula, inputs: [Input], target: Target, result_type: Str?) -> Plan {
   // The code runs with no overflow, and gives the exact answer in its stated type and range.
   claim if succeeds {
-    every state: State {
-      if is_in_range(inputs, state.values) and is_declared(result.variables, state) {
-        exact(formula, state.values) is some(answer)
-          and result.answer.value(target, state) == answer
+    every values: Values {
+      if is_in_range(inputs, values) {
+        exact(formula, values) is some(answer)
+          and result.answer.value(target, State { types: result.input_types, values }) == answer
       }
     }
   }
 
+  claim if succeeds { are_types_for(inputs, result.input_types, target) }
   claim if succeeds and result_type is some(wanted) { result.answer.type_name == wanted }
 
   variables = declare(inputs, target)
   operand = lower(formula, variables, target)
+  input_types = types_of(variables)
+  prove every values: Values {
+    if is_in_range(inputs, values) {
+      is_ready(variables, target, State { types: input_types, values })
+    }
+  }
+
   answer = build.without_negative_zero(
     target,
     build.settle(target, operand),
@@ -55,10 +72,10 @@ pub fn plan(formula: Formula, inputs: [Input], target: Target, result_type: Str?
     fail Problem.too_wide(formula, refusal.needed)
   }
 
-  type_name = result_type else return Plan { variables, answer }
+  type_name = result_type else return Plan { input_types, answer }
   range = answer.range
   check_fit(formula, range, type_name, target)
-  Plan { variables, answer: Typed { code: build.convert(answer, type_name), type_name, range } }
+  Plan { input_types, answer: Typed { code: build.convert(answer, type_name), type_name, range } }
 }
 
 fn declare(inputs: [Input], target: Target) -> Map<Text, Variable> {
@@ -69,8 +86,12 @@ fn declare(inputs: [Input], target: Target) -> Map<Text, Variable> {
     }
   }
 
+  claim if succeeds { are_for(result, inputs, target) }
+
   var variables = Map<Text, Variable>()
-  for input in inputs {
+  for done, input in inputs {
+    invariant are_for(variables, inputs[..done], target)
+
     if variables.has(input.name) { fail Problem.duplicate_input(input.name) }
     variables[input.name] = Variable { range: input.range, type_name: type_for(input, target) }
   }
@@ -78,8 +99,32 @@ fn declare(inputs: [Input], target: Target) -> Map<Text, Variable> {
   variables
 }
 
+spec fn are_for(variables: Map<Text, Variable>, inputs: [Input], target: Target) -> Bool {
+  variables.keys() == inputs.map(input => input.name) and every input in inputs {
+    variables.get(input.name) is some(variable) and is_type_for(input, variable.type_name, target)
+  }
+}
+
+fn types_of(variables: Map<Text, Variable>) -> Map<Text, Text> {
+  claim result.keys() == variables.keys()
+  claim every name, variable in variables { result.get(name) == variable.type_name }
+
+  var types = Map<Text, Text>()
+  names = variables.keys()
+  for done, name in names {
+    invariant types.keys() == names[..done]
+    invariant every earlier in names[..done] {
+      types.get(earlier) == variables.get(earlier)?.type_name
+    }
+
+    types[name] = variables[name].type_name
+  }
+
+  types
+}
+
 fn type_for(input: Input, target: Target) -> Text {
-  claim if succeeds { rules.holds(target, result, input.range) }
+  claim if succeeds { is_type_for(input, result, target) }
 
   if input.type_name is some(given) {
     check_fit(:input(input.name), input.range, given, target)
