@@ -5,7 +5,7 @@ pub module
 
 import big { Integer }
 import ./core/code { Code }
-import ./core/execution { State, run }
+import ./core/execution { State, risks_negative_zero, run }
 import ./core/formula
 import ./core/meaning { Values, exact }
 import ./core/planner
@@ -123,9 +123,11 @@ spec fn is_right(
 ) -> Bool {
   every values: Values {
     if planner.is_in_range(inputs, values) {
-      run(code, target, State { types: emitted.input_types, values }) is some(answer)
+      state = State { types: emitted.input_types, values }
+      run(code, target, state) is some(answer)
         and exact(formula, values) == answer.number
         and answer.type_name == emitted.type_name
+        and not risks_negative_zero(code, target, state)
     }
   }
 }

@@ -1,7 +1,9 @@
 // Expressions of the target language, before they're written as text. Each Text that isn't a
 // variable's name is the name of one of the target's types.
 import big { Integer }
+import ./execution { State, risks_negative_zero }
 import ./formula { Arithmetic, Extreme, Part, Rounding }
+import ./target { Target }
 
 pub type Code =
   | literal(Text, Integer)  // It's never negative, since few languages have negative literals.
@@ -32,6 +34,10 @@ pub type Relation = less | greater | not_equal
 
 // Whether a floating-point type could make this -0, if no variable is.
 pub fn Code.may_be_negative_zero(self) -> Bool {
+  claim every target: Target {
+    every state: State { result or not risks_negative_zero(self, target, state) }
+  }
+
   match self {
     :literal(_, _) | :variable(_) => false
     :cast(_, operand) | :arithmetic(:sub, operand, _) => operand.may_be_negative_zero()

@@ -93,6 +93,23 @@ spec fn compare(comparison: Comparison, target: Target, state: State) -> Bool? {
   }
 }
 
+// Whether the code's value could be -0, if no variable's is. By IEEE 754, a sum is -0 only if both
+// of its operands are, and a difference only if the first is. Any other zero is taken to be at
+// risk.
+pub spec fn risks_negative_zero(code: Code, target: Target, state: State) -> Bool {
+  value = run(code, target, state) else return false
+  found = target.types.get(value.type_name) else return false
+  if value.number != 0 or not found.has_negative_zero { return false }
+  match code {
+    :literal(_, _) | :variable(_) => false
+    :cast(_, operand) | :arithmetic(:sub, operand, _) => risks_negative_zero(operand, target, state)
+    :arithmetic(:add, left, right) => {
+      risks_negative_zero(left, target, state) and risks_negative_zero(right, target, state)
+    }
+    else => true
+  }
+}
+
 pub spec fn gives(code: Code, type_name: Text, number: Int, target: Target, state: State) -> Bool {
   run(code, target, state) is some(value)
     and value.type_name == type_name

@@ -1,7 +1,7 @@
 // Writes a constant as code of a given type.
 import big { Integer }
 import ./code { Code }
-import ./execution { State, fits, gives, has_literals }
+import ./execution { State, fits, gives, has_literals, risks_negative_zero }
 import ./formula { Arithmetic }
 import ./meaning { apply }
 import ./proofs/arithmetic as facts
@@ -12,6 +12,10 @@ import ./target as rules { Target }
 pub fn number(target: Target, type_name: Str, value: Integer) -> Code {
   claim if not target.promotions.has(type_name) and fits(target, type_name, value.value()) {
     every state: State { gives(result, type_name, value.value(), target, state) }
+  }
+
+  claim if value.value() == 0 {
+    every state: State { not risks_negative_zero(result, target, state) }
   }
 
   if range.sign_of(value) >= 0 { return natural(target, type_name, value) }
@@ -33,6 +37,7 @@ fn natural(target: Target, type_name: Str, value: Integer) -> Code {
     every state: State { gives(result, type_name, value.value(), target, state) }
   }
 
+  claim if value.value() == 0 { result is :literal(_, _) | :cast(_, :literal(_, _)) }
   claim terminates
   decreases value.value()
 

@@ -2,7 +2,7 @@
 import big { Integer }
 import ./code { Code, Division }
 import ./corrections
-import ./execution { State, Value, fits, gives, meet, run }
+import ./execution { State, Value, fits, gives, meet, risks_negative_zero, run }
 import ./formula { Arithmetic, Extreme, Operator, Part, Rounding }
 import ./meaning { apply, size_of }
 import ./numbers { number }
@@ -48,6 +48,12 @@ pub spec fn Typed.computes(
       @value(target, state) == apply(operator, a, b)
     }
   }
+}
+
+spec fn Operand.is_zero(self) -> Bool { self is :constant(value) and value.value() == 0 }
+
+spec fn never_negative_zero(code: Code, target: Target) -> Bool {
+  every state: State { not risks_negative_zero(code, target, state) }
 }
 
 pub fn Operand.range(self) -> Range {
@@ -101,6 +107,10 @@ pub fn arithmetic(
 ) -> Typed {
   claim if succeeds {
     result.computes(:arithmetic(operator), old left, old right, old range, target)
+  }
+
+  claim if succeeds and operator == :add and (old right).is_zero() {
+    never_negative_zero(result.code, target)
   }
 
   type_name = choose_for(target, left, right, range)
@@ -191,7 +201,9 @@ pub fn division(
 pub fn without_negative_zero(target: Target, take typed: Typed) -> Typed {
   claim if succeeds {
     every state: State {
-      if (old typed).value(target, state) is some(n) { result.value(target, state) == n }
+      if (old typed).value(target, state) is some(n) {
+        result.value(target, state) == n and not risks_negative_zero(result.code, target, state)
+      }
     }
   }
 
@@ -255,6 +267,8 @@ fn meet_in(
     }
   }
 
+  claim if (old right).is_zero() { never_negative_zero(result.1, target) }
+
   a = in_own_type(target, type_name, left)
   b = in_own_type(target, type_name, right)
   if rules.common_type(target, a.type_name, b.type_name) == type_name {
@@ -280,6 +294,10 @@ fn in_own_type(target: Target, type_name: Str, take operand: Operand) -> Typed {
     }
   }
 
+  claim if (old operand).is_zero() {
+    result.type_name == type_name and never_negative_zero(result.code, target)
+  }
+
   range = operand.range()
   if operand is :typed(typed)
       and rules.holds(target, rules.promoted(target, typed.type_name), range) {
@@ -295,6 +313,8 @@ fn in_type(target: Target, type_name: Str, take operand: Operand) -> Code {
   claim every state: State {
     if (old operand).value(target, state) is some(n) { gives(result, type_name, n, target, state) }
   }
+
+  claim if (old operand).is_zero() { never_negative_zero(result, target) }
 
   match take operand {
     :constant(value) => number(target, type_name, value)

@@ -1,5 +1,5 @@
 // Turns a formula into code for a target, from the inputs up.
-import ./execution { State }
+import ./execution { State, risks_negative_zero }
 import ./formula { Formula, Operator }
 import ./meaning { Values, exact }
 import ./operand as build { NoType, Operand, Typed }
@@ -43,12 +43,15 @@ pub spec fn are_types_for(inputs: [Input], types: Map<Text, Text>, target: Targe
 }
 
 pub fn plan(formula: Formula, inputs: [Input], target: Target, result_type: Str?) -> Plan {
-  // The code runs with no overflow, and gives the exact answer in its stated type and range.
+  // The code runs with no overflow, and gives the exact answer in its stated type and range. A zero
+  // is never -0.
   claim if succeeds {
     every values: Values {
       if is_in_range(inputs, values) {
+        state = State { types: result.input_types, values }
         exact(formula, values) is some(answer)
-          and result.answer.value(target, State { types: result.input_types, values }) == answer
+          and result.answer.value(target, state) == answer
+          and not risks_negative_zero(result.answer.code, target, state)
       }
     }
   }
