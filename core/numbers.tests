@@ -31,8 +31,8 @@ test "a number that no literal holds is built from smaller ones" {
 
 test "every value of a type can be written, however narrow the literals are" {
   target = with_literals_of(each(:signed(2), :unsigned(2), :magnitude(5), :unbounded))
-  machine = Machine { target, helpers: Map(), variables: Map() }
   for value in -512..512 {
-    expect machine.run(written(target, value)) == Value { type_name: "wide", number: value }
+    expect Machine(target, written(target, value)).run()
+      == Value { type_name: "wide", number: value }
   }
 }

@@ -1,7 +1,9 @@
 // Runs what's emitted for many targets and formulas, and compares it with the model.
 import random { Rng }
-import ../formulas { Formula, Input, IntType, Rounding, Target, Width, constant, emit, input }
-import ./machine { Machine, fits }
+import ../formulas {
+  Formula, HelperSyntax, Input, IntType, Rounding, Target, Width, constant, emit, input,
+}
+import ./machine { Machine, Value, fits }
 import ./model
 import ./toy
 
@@ -19,16 +21,16 @@ fn expect_exact(
   emitted = emit(formula, inputs, target)
   low = emitted.range.low.to_i128() else panic("the formulas are small")
   high = emitted.range.high.to_i128() else panic("the formulas are small")
-  var machine = Machine { target, helpers: emitted.helpers, variables: Map() }
+  machine = Machine(target, emitted.expression, emitted.helpers)
   for x_value in x.low..=x.high {
     for y_value in y.low..=y.high {
       values = Map<Text, i128>.of_pairs([("x", x_value), ("y", y_value)])
+      var variables = Map<Text, Value>()
       for name, type_name in emitted.input_types {
-        machine.variables[name] =
-          machine.typed(type_name, values.get(name) else panic("it's x or y"))
+        variables[name] = machine.typed(type_name, values[name])
       }
 
-      answer = machine.run(emitted.expression)
+      answer = machine.run(variables)
       expect answer.number == model.exact(formula, values)
       expect answer.type_name == emitted.type_name and low <= answer.number <= high
     }
@@ -54,20 +56,35 @@ test "every operation is exact at the ends of a type, however the target rounds"
 
 fn pick<T: Copy>(edit rng: Rng, items: [T]) -> T { rng.choice(items) else panic("there are items") }
 
-// Its promotions and mixing rules needn't be sensible, and may lose values.
+// Its promotions and mixing rules needn't be sensible, and may lose values. Its syntax is any mix
+// of the toy forms.
 fn random_target(edit rng: Rng) -> Target {
   var target = Target {
-    ..toy.strict(),
     types: Map(),
     quotient: pick(edit rng, Rounding.all),
     remainder: pick(edit rng, Rounding.all),
+    cast: pick(edit rng, toy.casts),
+    helpers: HelperSyntax {
+      definition: pick(edit rng, toy.definitions),
+      parameter: pick(edit rng, toy.parameters),
+      both: pick(edit rng, toy.conjunctions),
+      not_equal: pick(edit rng, toy.inequalities),
+      prefix: pick(edit rng, ["", "fx_"]),
+    },
   }
 
   for index in 0..2 + rng.below(6) {
     bits = 2 + rng.below(9)
     width = pick<Width>(edit rng, [:signed(bits), :signed(bits), :unsigned(bits), :magnitude(bits)])
-    literal: Text? = if index == 0 or rng.chance(0.7) { `{x}{type}` } else { none }
-    target.types["t{index}"] = IntType { width, literal }
+
+    // Only one type can have bare digits as its literals.
+    literal = pick(edit rng, toy.literals[min(index, 1)..])
+    target.types["t{index}"] = IntType {
+      width,
+      literal: if index == 0 or rng.chance(0.7) { literal } else { none },
+      quotient: pick(edit rng, toy.quotients),
+      remainder: pick(edit rng, toy.remainders),
+    }
   }
 
   names = target.types.keys()

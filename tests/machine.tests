@@ -1,117 +1,99 @@
 // Runs emitted text by a toy target's rules. It panics at anything that a real target might get
 // wrong or reject, such as an overflow, a conversion that loses a value or types that can't mix.
-import scan
 import ../core/formula { Operator }
-import ../core/target { Target, Width }
+import ../core/target { IntType, Target, Width }
 import ./model
+import ./reader { Comparison, Function, Node }
 
 pub data Value { type_name: Text, number: i128 }
 
-pub data Machine { target: Target, helpers: Map<Text, Text>, variables: Map<Text, Value> }
+pub type Variables = Map<Text, Value>
 
-const digits = ascii_set("0123456789")
-const word = ascii_set("abcdefghijklmnopqrstuvwxyz_0123456789")
+pub type Machine { target: Target, functions: Map<Text, Function>, expression: Node }
 
-pub fn Machine.run(self, text: Str) -> Value {
-  var input = scan.new(text)
-  value = @sum(edit input)
-  if not input.is_at_end() { panic("can't read {text}") }
-  value
+pub fn Machine.new(target: Target, expression: Str, helpers: Map<Text, Text> = Map()) -> Machine {
+  var functions = Map<Text, Function>()
+  for name, source in helpers {
+    function = reader.read_function(target, source)
+    if function.name != name { panic("{source} is listed as {name}") }
+    functions[name] = function
+  }
+
+  Machine { target, functions, expression: reader.read_expression(target, expression) }
 }
 
-fn Machine.sum(self, edit input: scan.Scanner) -> Value {
-  var value = @product(edit input)
-  loop {
-    operator: Operator = if input.eat(" + ") {
-      :arithmetic(:add)
-    } else if input.eat(" - ") {
-      :arithmetic(:sub)
-    } else {
-      return value
+pub fn Machine.run(self, variables: Variables = Map()) -> Value {
+  @evaluate(@expression, variables)
+}
+
+fn Machine.evaluate(self, node: Node, variables: Variables) -> Value {
+  match node {
+    :literal(form, type_name, number) => {
+      if @described(type_name).literal != form { panic("{type_name} has no literal like {form}") }
+      @typed(type_name, number)
+    }
+    :variable(name) => variables.get(name) else panic("nothing is named {name}")
+    :cast(form, type_name, operand) => {
+      if form != @target.cast { panic("the target has no cast like {form}") }
+      @typed(type_name, @evaluate(operand, variables).number)
+    }
+    :negation(inner) => {
+      operand = @promote(@evaluate(inner, variables))
+      _ = @typed(operand.type_name, -1)  // An unsigned type can't be negated.
+      @typed(operand.type_name, -operand.number)
+    }
+    :arithmetic(operator, left, right) => {
+      @apply(:arithmetic(operator), @evaluate(left, variables), @evaluate(right, variables))
+    }
+    :division(form, part, left, right) => {
+      rounding = if part == :quotient { @target.quotient } else { @target.remainder }
+      value =
+        @apply(:division(part, rounding), @evaluate(left, variables), @evaluate(right, variables))
+      described = @described(value.type_name)
+      own_form = if part == :quotient { described.quotient } else { described.remainder }
+      if form != own_form { panic("{value.type_name} isn't divided by {form}") }
+      value
+    }
+    :call(name, arguments) => {
+      function = @functions.get(name) else panic("no helper is named {name}")
+      @call(function, arguments.map(argument => @evaluate(argument, variables)))
+    }
+  }
+}
+
+fn Machine.call(self, function: Function, arguments: [Value]) -> Value {
+  if function.parameters.size != arguments.size { panic("{function.name} has other parameters") }
+  var variables = Map<Text, Value>()
+  for index, parameter in function.parameters {
+    if parameter.type_name is some(wanted) and arguments[index].type_name != wanted {
+      panic("{function.name} has other parameters")
     }
 
-    value = @apply(operator, value, @product(edit input))
-  }
-}
-
-fn Machine.product(self, edit input: scan.Scanner) -> Value {
-  var value = @factor(edit input)
-  loop {
-    operator: Operator = if input.eat(" * ") {
-      :arithmetic(:mul)
-    } else if input.eat(" / ") {
-      :division(:quotient, @target.quotient)
-    } else if input.eat(" % ") {
-      :division(:remainder, @target.remainder)
-    } else {
-      return value
-    }
-
-    value = @apply(operator, value, @factor(edit input))
-  }
-}
-
-fn Machine.factor(self, edit input: scan.Scanner) -> Value {
-  if input.eat("-") {
-    operand = @promote(@factor(edit input))
-    _ = @typed(operand.type_name, -1)  // An unsigned type can't be negated.
-    return @typed(operand.type_name, -operand.number)
+    variables[parameter.name] = arguments[index]
   }
 
-  number = input.eat_while(digits)
-  name = input.eat_while(word)
-  if not number.is_empty() {
-    if @target.types.get(name)?.literal is none { panic("{number}{name} isn't a literal") }
-    return @typed(name, i128.parse(number) catch _ { panic("too long") })
+  // Every comparison is made, since a target's `both` needn't stop at the first that's false.
+  holds = function.condition.count(comparison => not @is_true(comparison, variables)) == 0
+  returned = if holds {
+    @evaluate(function.then, variables)
+  } else {
+    @evaluate(function.otherwise, variables)
   }
 
-  if not input.eat("(") {
-    return @variables.get(name) else panic("nothing is named {name}")
+  if function.type_name is some(declared) and returned.type_name != declared {
+    panic("{function.name} returns another type")
   }
 
-  var arguments: List<Value> = [@sum(edit input)]
-  while input.eat(", ") { arguments.push(@sum(edit input)) }
-  if not input.eat(")") { panic("a parenthesis isn't closed") }
-  if @helpers.get(name) is some(source) { return @call(source, arguments) }
-  [only] = arguments else panic("no helper is named {name}")
-  if name.is_empty() { only } else { @typed(name, only.number) }
-}
-
-// The source is like `i8 min_i8(i8 a, i8 b) = a < b ? a : b`.
-fn Machine.call(self, source: Str, arguments: [Value]) -> Value {
-  (head, body) = split(source, ") = ")
-  (condition, branches) = split(body, " ? ")
-  (then, otherwise) = split(branches, " : ")
-  parameters = split(head, "(").1.split_text(", ").list()
-  if parameters.size != arguments.size { panic("{source} has other parameters") }
-
-  var inner = Machine { target: @target, helpers: Map(), variables: Map() }
-  for index, parameter in parameters {
-    (type_name, name) = split(parameter, " ")
-    if arguments[index].type_name != type_name { panic("{source} has other parameters") }
-    inner.variables[name] = arguments[index]
-  }
-
-  holds = condition.split_text(" && ").all(comparison => inner.is_true(comparison))
-  returned = inner.run(if holds { then } else { otherwise })
-  if returned.type_name != split(head, " ").0 { panic("{source} returns another type") }
   returned
 }
 
-fn Machine.is_true(self, comparison: Str) -> Bool {
-  symbol = [" < ", " > ", " != "].first_where(s => comparison.contains(s)) else panic("no symbol")
-  (left, right) = split(comparison, symbol)
-  (a, b) = @meet(@run(left), @run(right))
-  match symbol {
-    " < " => a.number < b.number
-    " > " => a.number > b.number
+fn Machine.is_true(self, comparison: Comparison, variables: Variables) -> Bool {
+  (a, b) = @meet(@evaluate(comparison.left, variables), @evaluate(comparison.right, variables))
+  match comparison.symbol {
+    "<" => a.number < b.number
+    ">" => a.number > b.number
     else => a.number != b.number
   }
-}
-
-fn split(text: Str, separator: Str) -> (Str, Str) {
-  (before, after) = text.cut_text(separator)
-  (before, after else panic("{text} has no {separator}"))
 }
 
 fn Machine.apply(self, operator: Operator, left: Value, right: Value) -> Value {
@@ -138,9 +120,12 @@ fn Machine.promote(self, value: Value) -> Value {
 }
 
 pub fn Machine.typed(self, type_name: Str, number: i128) -> Value {
-  found = @target.types.get(type_name) else panic("no type is named {type_name}")
-  if not fits(found.width, number) { panic("{number} doesn't fit in {type_name}") }
+  if not fits(@described(type_name).width, number) { panic("{number} doesn't fit in {type_name}") }
   Value { type_name, number }
+}
+
+fn Machine.described(self, type_name: Str) -> read IntType {
+  @target.types.get(type_name) else panic("no type is named {type_name}")
 }
 
 pub fn fits(width: Width, number: i128) -> Bool {

@@ -34,3 +34,42 @@ pub fn like_c() -> Target {
     mixing: by_rank(["i8", "u8", "i16", "u16"]),
   }
 }
+
+// The ways that a caller might write each template. reader.tests reads them all.
+pub const literals: List<Text> = [`{x}`, `{x}{type}`, `{type} #{x}`, `{type}.of("{x}")`]
+
+pub const casts: List<Text> = [
+  `{type}({x})`,
+  `({type}){x}`,
+  `{x} as {type}`,
+  `{x}::{type}`,
+  `{x}.to_{type}()`,
+  `CAST({x} AS {type})`,
+  `convert({type}, {x})`,
+  `cast<{type}>({x})`,
+]
+
+pub const quotients: List<Text> = [
+  `{a} / {b}`,
+  `{a} div {b}`,
+  `{a}.div({b})`,
+  `div_into({b}, {a})`,
+  `Math.round({a} / {b})`,
+]
+
+pub const remainders: List<Text> = [
+  `{a} % {b}`,
+  `{a} rem {b}`,
+  `{a}.rem({b})`,
+  `rem_into({b}, {a})`,
+]
+
+pub const definitions: List<Text> = [
+  `{type} {name}({parameters}) = {condition} ? {then} : {otherwise}`,
+  `def {name}({parameters}): return {then} if {condition} else {otherwise}`,
+  `FUNCTION {name}({parameters}) RETURNS {type} CASE WHEN {condition} THEN {then} ELSE {otherwise} END`,
+]
+
+pub const parameters: List<Text> = [`{type} {name}`, `{name}: {type}`, `{name}`]
+pub const conjunctions: List<Text> = [`{a} && {b}`, `({a}) and ({b})`, `all({a}; {b})`]
+pub const inequalities: List<Text> = [`{a} != {b}`, `{a} <> {b}`, `not ({a} == {b})`]

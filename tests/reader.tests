@@ -1,0 +1,265 @@
+// Reads emitted text, in a language that has every form of toy.tests at once.
+//
+// It only knows that `*` binds more tightly than `+` and `-`, and that those group to the left. It
+// panics at text that needs any other precedence, such as `a div b * c`, so what it reads means the
+// same in a language that has any.
+import scan { Scanner }
+import ../core/formula { Arithmetic, Part }
+import ../core/target { Target }
+
+// A `Form` is the template that the text was written from.
+pub type Form = Text
+
+pub type Node =
+  | literal(Form, Text, i128)
+  | variable(Text)
+  | cast(Form, Text, Node)
+  | negation(Node)
+  | arithmetic(Arithmetic, Node, Node)
+  | division(Form, Part, Node, Node)
+  | call(Text, List<Node>)
+
+pub data Comparison { left: Node, symbol: Text, right: Node }
+pub data Parameter { name: Text, type_name: Text? }
+
+pub data Function {
+  name: Text,
+  parameters: List<Parameter>,
+  type_name: Text?,
+  condition: List<Comparison>,
+  then: Node,
+  otherwise: Node,
+}
+
+const digits = ascii_set("0123456789")
+const word = ascii_set("abcdefghijklmnopqrstuvwxyz_0123456789")
+
+pub fn read_expression(target: Target, text: Str) -> Node {
+  read_all(text, (edit input) => expression(target, edit input))
+}
+
+fn read_all(text: Str, read: fn(edit Scanner) -> Node) -> Node {
+  var input = scan.new(text)
+  node = read(edit input)
+  if not input.is_at_end() { panic("can't read past byte {input.offset()} of {text}") }
+  node
+}
+
+fn skip(edit input: Scanner, text: Str) {
+  if not input.eat(text) { panic("`{text}` is missing at byte {input.offset()}") }
+}
+
+fn number(edit input: Scanner) -> i128 {
+  i128.parse(input.eat_while(digits)) catch _ { panic("a number is missing") }
+}
+
+// Reads a type's name, if one comes next between these two texts.
+fn type_between(target: Target, edit input: Scanner, before: Str, after: Str) -> Text? {
+  var ahead = copy input
+  if not ahead.eat(before) { return none }
+  name = ahead.eat_while(word)
+  if not (target.types.has(name) and ahead.eat(after)) { return none }
+  skip(edit input, "{before}{name}{after}")
+  name
+}
+
+// A form with an open end has to be a whole expression, and its operands have to be atoms.
+fn expression(target: Target, edit input: Scanner) -> Node {
+  if input.eat("-") { return :negation(atom(target, edit input)) }
+  if type_between(target, edit input, "(", ")") is some(name) {
+    return :cast(`({type}){x}`, name, atom(target, edit input))
+  }
+
+  if type_between(target, edit input, "", " #") is some(name) {
+    return :literal(`{type} #{x}`, name, number(edit input))
+  }
+
+  first = atom(target, edit input)
+  for infix in [" as ", "::"] {
+    if type_between(target, edit input, infix, "") is some(name) {
+      return :cast("\{x}{infix}\{type}", name, first)
+    }
+  }
+
+  for (infix, part) in [
+    (" / ", Part.quotient),
+    (" div ", :quotient),
+    (" % ", :remainder),
+    (" rem ", :remainder),
+  ] {
+    if input.eat(infix) {
+      return :division("\{a}{infix}\{b}", part, first, atom(target, edit input))
+    }
+  }
+
+  sum(target, first, edit input)
+}
+
+fn sum(target: Target, take first: Node, edit input: Scanner) -> Node {
+  var node = product(target, first, edit input)
+  loop {
+    operator: Arithmetic = if input.eat(" + ") {
+      :add
+    } else if input.eat(" - ") {
+      :sub
+    } else {
+      return node
+    }
+
+    next = atom(target, edit input)
+    node = :arithmetic(operator, node, product(target, next, edit input))
+  }
+}
+
+fn product(target: Target, take first: Node, edit input: Scanner) -> Node {
+  var node = first
+  while input.eat(" * ") { node = :arithmetic(:mul, node, atom(target, edit input)) }
+  node
+}
+
+fn atom(target: Target, edit input: Scanner) -> Node {
+  var node = primary(target, edit input)
+  while input.eat(".") {
+    if type_between(target, edit input, "to_", "()") is some(name) {
+      node = :cast(`{x}.to_{type}()`, name, node)
+      continue
+    }
+
+    part = division_word(edit input, "(") else panic("no such method")
+    node = :division("\{a}.{part.word}(\{b})", part, node, expression(target, edit input))
+    skip(edit input, ")")
+  }
+
+  node
+}
+
+fn division_word(edit input: Scanner, after: Str) -> Part? {
+  for part in Part.all {
+    if input.eat("{part.word}{after}") { return part }
+  }
+
+  none
+}
+
+fn primary(target: Target, edit input: Scanner) -> Node {
+  if input.peek_byte() is some('0'..='9') {
+    value = number(edit input)
+    if type_between(target, edit input, "", "") is some(name) {
+      return :literal(`{x}{type}`, name, value)
+    }
+
+    plain =
+      target.types.filter_map((name, found) => if found.literal == `{x}` { name } else { none })
+    return :literal(`{x}`, plain.first() else panic("bare digits have no type"), value)
+  }
+
+  if bracketed(target, edit input) is some(node) {
+    skip(edit input, ")")
+    return node
+  }
+
+  :variable(input.eat_while(word))
+}
+
+// Reads a form that ends with a parenthesis, up to that parenthesis.
+fn bracketed(target: Target, edit input: Scanner) -> Node? {
+  for (before, after) in [("", "("), ("convert(", ", "), ("cast<", ">(")] {
+    if type_between(target, edit input, before, after) is some(name) {
+      return :cast("{before}\{type}{after}\{x})", name, expression(target, edit input))
+    }
+  }
+
+  if input.eat("CAST(") {
+    operand = atom(target, edit input)
+    name = type_between(target, edit input, " AS ", "") else panic("a cast has no type")
+    return :cast(`CAST({x} AS {type})`, name, operand)
+  }
+
+  if type_between(target, edit input, "", `.of("`) is some(name) {
+    value = number(edit input)
+    skip(edit input, `"`)
+    return :literal(`{type}.of("{x}")`, name, value)
+  }
+
+  if input.eat("Math.round(") {
+    a = atom(target, edit input)
+    skip(edit input, " / ")
+    return :division(`Math.round({a} / {b})`, :quotient, a, atom(target, edit input))
+  }
+
+  if division_word(edit input, "_into(") is some(part) {
+    b = expression(target, edit input)
+    skip(edit input, ", ")
+    return :division("{part.word}_into(\{b}, \{a})", part, expression(target, edit input), b)
+  }
+
+  var ahead = copy input
+  name = ahead.eat_while(word)
+  if not input.eat("{name}(") { return none }
+  var arguments: List<Node> = [expression(target, edit input)]
+  if name.is_empty() { return arguments.pop() }
+  while input.eat(", ") { arguments.push(expression(target, edit input)) }
+  :call(name, arguments)
+}
+
+// What the text has in each of the template's slots, or none if it doesn't have that shape.
+fn slots_of(template: Str, text: Str) -> Map<Text, Text>? {
+  pieces = template.split('{').list()
+  var rest = try text.strip_prefix(pieces[0]), slots = Map<Text, Text>()
+  for index in 1..pieces.size {
+    (slot, following) = pieces[index].cut('}')
+    separator = try following
+    if index == pieces.size - 1 {
+      slots[slot] = try rest.strip_suffix(separator)
+    } else {
+      (value, after) = rest.cut_text(separator)
+      slots[slot] = value
+      rest = try after
+    }
+  }
+
+  slots
+}
+
+pub fn read_function(target: Target, source: Str) -> Function {
+  syntax = target.helpers
+  slots = slots_of(syntax.definition, source) else panic("can't read {source}")
+  parameters = slots["parameters"].split_text(", ").map(text => {
+    parts = slots_of(syntax.parameter, text) else panic("can't read {text}")
+    Parameter { name: parts["name"], type_name: parts.get("type") }
+  })
+
+  comparisons = slots_of(syntax.both, slots["condition"])?.values() else [slots["condition"]]
+  Function {
+    name: slots["name"],
+    parameters,
+    type_name: slots.get("type"),
+    condition: comparisons.map(text => read_comparison(target, text)),
+    then: read_expression(target, slots["then"]),
+    otherwise: read_expression(target, slots["otherwise"]),
+  }
+}
+
+fn read_comparison(target: Target, text: Str) -> Comparison {
+  for (symbol, template) in [
+    ("<", `{a} < {b}`),
+    (">", `{a} > {b}`),
+    ("!=", target.helpers.not_equal[..]),
+  ] {
+    slots = slots_of(template, text) else continue
+    return Comparison {
+      left: read_sum(target, slots["a"]),
+      symbol,
+      right: read_sum(target, slots["b"]),
+    }
+  }
+
+  panic("can't read {text}")
+}
+
+fn read_sum(target: Target, text: Str) -> Node {
+  read_all(text, (edit input) => {
+    first = atom(target, edit input)
+    sum(target, first, edit input)
+  })
+}
