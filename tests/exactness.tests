@@ -16,9 +16,10 @@ fn expect_exact(
   y: Span,
   target: Target,
   types: [Str?; 2] = [none, none],
+  result_type: Str? = none,
 ) {
   inputs = [Input("x", x.low, x.high, types[0]), Input("y", y.low, y.high, types[1])]
-  emitted = emit(formula, inputs, target)
+  emitted = emit(formula, inputs, target, result_type)
   low = emitted.range.low.to_i128() else panic("the formulas are small")
   high = emitted.range.high.to_i128() else panic("the formulas are small")
   machine = Machine(target, emitted.expression, emitted.helpers)
@@ -33,7 +34,20 @@ fn expect_exact(
       answer = machine.run(variables)
       expect answer.number == model.exact(formula, values)
       expect answer.type_name == emitted.type_name and low <= answer.number <= high
+      expect not answer.is_negative_zero
     }
+  }
+}
+
+test "the machine gives -0 where floats do" {
+  float = IntType { width: :magnitude(8), literal: `{x}`, has_negative_zero: true }
+  target = Target { ..toy.strict(), types: Map.of_pairs([("float", float)]) }
+  for text in ["-0", "0 * (-1)", "(-1) / 2", "(-2) % 2", "(-0) + (-0)", "(-0) - 0", "float(-0)"] {
+    expect Machine(target, text).run().is_negative_zero
+  }
+
+  for text in ["0", "(-0) + 0", "1 - 1", "0 - 0", "-(-0)"] {
+    expect not Machine(target, text).run().is_negative_zero
   }
 }
 
@@ -84,6 +98,7 @@ fn random_target(edit rng: Rng) -> Target {
       literal: if index == 0 or rng.chance(0.7) { literal } else { none },
       quotient: pick(edit rng, toy.quotients),
       remainder: pick(edit rng, toy.remainders),
+      has_negative_zero: rng.chance(0.3),
     }
   }
 
@@ -137,7 +152,9 @@ test "random formulas are exact on random targets" {
     x = random_span(edit rng)
     y = random_span(edit rng)
     x_type = pick(edit rng, target.types.keys())
-    expect_exact(formula, x, y, target, [x_type, none]) catch problem {
+    wanted = pick(edit rng, target.types.keys())
+    result_type: Str? = if rng.chance(0.2) { wanted[..] } else { none }
+    expect_exact(formula, x, y, target, [x_type, none], result_type) catch problem {
       expect problem is :too_wide(_, _) | :may_divide_by_zero(_, _) | :does_not_fit(_, _, _)
       continue
     }
@@ -156,6 +173,44 @@ test "nothing is too wide for a target that has an unbounded type" (seed: Int) {
   expect_exact(formula, x, random_span(edit rng), target) catch problem {
     expect problem is :may_divide_by_zero(_, _)
   }
+}
+
+test "zero is never negative in a target that only has floats" (seed: Int) {
+  var rng = random.new(seed), target = random_target(edit rng)
+  float = IntType { width: :unbounded, literal: `{x}`, has_negative_zero: true }
+  target = Target {
+    ..target,
+    types: Map.of_pairs([("float", float)]),
+    promotions: Map(),
+    mixing: Map(),
+  }
+
+  for _ in 0..20 {
+    formula = random_formula(edit rng, 1 + rng.below(3))
+    y = random_span(edit rng)
+    expect_exact(formula, Span { low: -2, high: 2 }, y, target) catch problem {
+      expect problem is :may_divide_by_zero(_, _)
+    }
+  }
+}
+
+test "for one target, a helper's name has the same source in every formula" {
+  var rng = random.new(11), shared = 0
+  for _ in 0..40 {
+    target = random_target(edit rng)
+    var sources = Map<Text, Text>()
+    for _ in 0..200 {
+      (x, y) = (random_span(edit rng), random_span(edit rng))
+      inputs = [Input("x", x.low, x.high), Input("y", y.low, y.high)]
+      emitted = emit(random_formula(edit rng, 2), inputs, target) catch _ { continue }
+      for name, source in emitted.helpers {
+        if sources.has(name) { shared += 1 }
+        expect sources.get_or_insert(name, source) == source
+      }
+    }
+  }
+
+  expect shared > 300  // Names that never come up twice mustn't pass.
 }
 
 test "a sum, difference or product is refused only if no type holds the values that it really meets" {

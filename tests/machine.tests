@@ -5,7 +5,7 @@ import ../core/target { IntType, Target, Width }
 import ./model
 import ./reader { Comparison, Function, Node }
 
-pub data Value { type_name: Text, number: i128 }
+pub data Value { type_name: Text, number: i128, is_negative_zero: Bool = false }
 
 pub type Variables = Map<Text, Value>
 
@@ -35,12 +35,12 @@ fn Machine.evaluate(self, node: Node, variables: Variables) -> Value {
     :variable(name) => variables.get(name) else panic("nothing is named {name}")
     :cast(form, type_name, operand) => {
       if form != @target.cast { panic("the target has no cast like {form}") }
-      @typed(type_name, @evaluate(operand, variables).number)
+      @convert(@evaluate(operand, variables), type_name)
     }
     :negation(inner) => {
       operand = @promote(@evaluate(inner, variables))
       _ = @typed(operand.type_name, -1)  // An unsigned type can't be negated.
-      @typed(operand.type_name, -operand.number)
+      @signed(operand.type_name, -operand.number, -operand.as_float())
     }
     :arithmetic(operator, left, right) => {
       @apply(:arithmetic(operator), @evaluate(left, variables), @evaluate(right, variables))
@@ -102,7 +102,17 @@ fn Machine.apply(self, operator: Operator, left: Value, right: Value) -> Value {
     _ = @apply(:division(:quotient, rounding), a, b)  // As in C, the quotient has to fit too.
   }
 
-  @typed(a.type_name, model.apply(operator, a.number, b.number) else panic("division by zero"))
+  number = model.apply(operator, a.number, b.number) else panic("division by zero")
+  (x, y) = (a.as_float(), b.as_float())
+  @signed(a.type_name, number, match operator {
+    :arithmetic(:add) => x + y
+    :arithmetic(:sub) => x - y
+    :arithmetic(:mul) => x * y
+    :division(:quotient, _) => x / y
+    // A remainder of zero has the dividend's sign in JavaScript, and the divisor's in Python.
+    :division(:remainder, _) => if is_minus(x) { x } else { y }
+    :extreme(_) => panic("no target has that operator")
+  })
 }
 
 fn Machine.meet(self, left: Value, right: Value) -> (Value, Value) {
@@ -112,12 +122,28 @@ fn Machine.meet(self, left: Value, right: Value) -> (Value, Value) {
   common = @target.mixing.get((a.type_name, b.type_name))
     else @target.mixing.get((b.type_name, a.type_name))
     else panic("{a.type_name} and {b.type_name} can't be mixed")
-  (@typed(common, a.number), @typed(common, b.number))
+  (@convert(a, common), @convert(b, common))
 }
 
 fn Machine.promote(self, value: Value) -> Value {
-  @typed(@target.promotions.get(value.type_name) else value.type_name, value.number)
+  @convert(value, @target.promotions.get(value.type_name) else value.type_name)
 }
+
+fn Machine.convert(self, value: Value, type_name: Str) -> Value {
+  @signed(type_name, value.number, value.as_float())
+}
+
+// In a type that has a negative zero, a zero takes the sign that real floats gave the result.
+fn Machine.signed(self, type_name: Str, number: i128, float: F64) -> Value {
+  is_negative_zero = number == 0 and @described(type_name).has_negative_zero and is_minus(float)
+  Value { ..@typed(type_name, number), is_negative_zero }
+}
+
+fn Value.as_float(self) -> F64 {
+  if @is_negative_zero { -0.0 } else { F64(@number) }
+}
+
+fn is_minus(float: F64) -> Bool { float.bits() >> 63 == 1 }
 
 pub fn Machine.typed(self, type_name: Str, number: i128) -> Value {
   if not fits(@described(type_name).width, number) { panic("{number} doesn't fit in {type_name}") }
