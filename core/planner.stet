@@ -16,8 +16,9 @@ pub fn Input.new(name: Str, low: i128, high: i128, type_name: Str? = none) -> In
   Input { name, range: Range(low, high), type_name }
 }
 
-// An input whose type is known.
-data Variable { range: Range, type_name: Text }
+// An input whose type has been looked for. If none holds it, it's refused where the formula uses
+// it, since another fault may come first.
+data Variable { range: Range, type_name: Text? }
 
 pub data Plan { input_types: Map<Text, Text>, answer: Typed }
 
@@ -61,18 +62,18 @@ pub fn plan(formula: Formula, inputs: [Input], target: Target, result_type: Str?
 
   variables = declare(inputs, target)
   operand = lower(formula, variables, target)
-  input_types = types_of(variables)
-  prove every values: Values {
-    if is_in_range(inputs, values) {
-      is_ready(variables, target, State { types: input_types, values })
-    }
-  }
-
   answer = build.without_negative_zero(
     target,
     build.settle(target, operand),
   ) catch NoType(refusal) {
     fail Problem.too_wide(formula, refusal.needed)
+  }
+
+  input_types = types_of(variables)
+  prove every values: Values {
+    if is_in_range(inputs, values) {
+      is_ready(variables, target, State { types: input_types, values })
+    }
   }
 
   type_name = result_type else return Plan { input_types, answer }
@@ -84,7 +85,7 @@ pub fn plan(formula: Formula, inputs: [Input], target: Target, result_type: Str?
 fn declare(inputs: [Input], target: Target) -> Map<Text, Variable> {
   claim if succeeds {
     every name, variable in result {
-      rules.holds(target, variable.type_name, variable.range)
+      (variable.type_name is not some(type_name) or rules.holds(target, type_name, variable.range))
         and any input in inputs { input.name == name and input.range == variable.range }
     }
   }
@@ -104,13 +105,17 @@ fn declare(inputs: [Input], target: Target) -> Map<Text, Variable> {
 
 spec fn are_for(variables: Map<Text, Variable>, inputs: [Input], target: Target) -> Bool {
   variables.keys() == inputs.map(input => input.name) and every input in inputs {
-    variables.get(input.name) is some(variable) and is_type_for(input, variable.type_name, target)
+    variables.get(input.name) is some(variable)
+      and (variable.type_name is not some(type_name) or is_type_for(input, type_name, target))
   }
 }
 
+// Even an input that the formula doesn't use needs a type.
 fn types_of(variables: Map<Text, Variable>) -> Map<Text, Text> {
-  claim result.keys() == variables.keys()
-  claim every name, variable in variables { result.get(name) == variable.type_name }
+  claim if succeeds { result.keys() == variables.keys() }
+  claim if succeeds {
+    every name, variable in variables { result.get(name) == variable.type_name }
+  }
 
   var types = Map<Text, Text>()
   names = variables.keys()
@@ -120,14 +125,18 @@ fn types_of(variables: Map<Text, Variable>) -> Map<Text, Text> {
       types.get(earlier) == variables.get(earlier)?.type_name
     }
 
-    types[name] = variables[name].type_name
+    types[name] = type_of(name, variables[name])
   }
 
   types
 }
 
-fn type_for(input: Input, target: Target) -> Text {
-  claim if succeeds { is_type_for(input, result, target) }
+fn type_of(name: Str, variable: Variable) -> Text {
+  variable.type_name else fail Problem.too_wide(:input(name), variable.range)
+}
+
+fn type_for(input: Input, target: Target) -> Text? {
+  claim if succeeds and result is some(type_name) { is_type_for(input, type_name, target) }
 
   if input.type_name is some(given) {
     check_fit(:input(input.name), input.range, given, target)
@@ -138,7 +147,7 @@ fn type_for(input: Input, target: Target) -> Text {
     if rules.holds(target, name, input.range) { return name }
   }
 
-  fail Problem.too_wide(:input(input.name), input.range)
+  none
 }
 
 fn check_fit(formula: Formula, range: Range, type_name: Str, target: Target) {
@@ -150,10 +159,11 @@ fn check_fit(formula: Formula, range: Range, type_name: Str, target: Target) {
 
 spec fn is_ready(variables: Map<Text, Variable>, target: Target, state: State) -> Bool {
   every name, variable in variables {
-    state.types.get(name) == variable.type_name
+    variable.type_name is some(type_name)
+      and state.types.get(name) == type_name
       and state.values.get(name) is some(value)
       and variable.range.has(value.value())
-      and execution.fits(target, variable.type_name, value.value())
+      and execution.fits(target, type_name, value.value())
   }
 }
 
@@ -175,7 +185,7 @@ fn lower(formula: Formula, variables: Map<Text, Variable>, target: Target) -> Op
         variable = variables.get(name) else fail Problem.unknown_input(name)
         :typed(Typed {
           code: :variable(name),
-          type_name: variable.type_name,
+          type_name: type_of(name, variable),
           range: variable.range,
         })
       }

@@ -27,6 +27,10 @@ test "a range has every result, and apart from a remainder's is the smallest tha
       tried = range_by_trial(operator, a, b)
       if operator is :division(:remainder, _) and bounds is some(wide) and tried is some(tight) {
         expect wide.hull(tight) == wide
+
+        // It's still smaller than the divisor, or formulas would be refused for nothing.
+        limit = max(b.0.abs(), b.1.abs()) - 1
+        expect wide.hull(Range(-limit, limit)) == Range(-limit, limit)
       } else {
         expect bounds == tried
       }
