@@ -84,6 +84,7 @@ pub fn emit(formula: Formula, inputs: [Input], target: Target, result_type: Str?
   // Each input has a type that holds its range, and the types that the caller gave are kept.
   claim if succeeds { planner.are_types_for(inputs, result.input_types, target) }
   claim if succeeds and result_type is some(wanted) { result.type_name == wanted }
+  claim if fails problem { planner.is_justified(problem, formula, target) }
 
   if (rules.flaw_in_rules(target) else syntax.flaw_in_syntax(target)) is some(flaw) {
     fail :bad_target(flaw)

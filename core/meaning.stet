@@ -65,3 +65,12 @@ pub spec fn quotient(a: Int, b: Int, rounding: Rounding) -> Int {
 pub spec fn size_of(n: Int) -> Int {
   if n < 0 { -n } else { n }
 }
+
+// Whether `part` is the formula or one of its subexpressions.
+pub spec fn contains(formula: Formula, part: Formula) -> Bool {
+  formula == part or match formula {
+    :constant(_) | :input(_) => false
+    :negation(operand) | :magnitude(operand) => contains(operand, part)
+    :binary(_, left, right) => contains(left, part) or contains(right, part)
+  }
+}

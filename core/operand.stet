@@ -7,7 +7,7 @@ import ./formula { Arithmetic, Extreme, Operator, Part, Rounding }
 import ./meaning { apply, size_of }
 import ./numbers { number }
 import ./range { Range }
-import ./target as rules { Target, suits }
+import ./target as rules { Target, has_no_room, suits }
 
 // Code, with the type that it has and the values that it can have.
 pub data Typed { code: Code, type_name: Text, range: Range }
@@ -65,6 +65,7 @@ pub fn Operand.range(self) -> Range {
 
 // Gives an operand a type, if it's a constant.
 pub fn settle(target: Target, take operand: Operand) -> Typed {
+  claim if fails NoType(refusal) { has_no_room(target, refusal.needed) }
   claim if succeeds {
     every state: State {
       result.value(target, state) == (old operand).value(target, state)
@@ -82,6 +83,7 @@ pub fn settle(target: Target, take operand: Operand) -> Typed {
 }
 
 pub fn negation(target: Target, take operand: Typed) -> Typed {
+  claim if fails NoType(refusal) { has_no_room(target, refusal.needed) }
   claim if succeeds {
     every state: State {
       if (old operand).value(target, state) is some(n) { result.value(target, state) == -n }
@@ -105,6 +107,7 @@ pub fn arithmetic(
   take right: Operand,
   take range: Range,
 ) -> Typed {
+  claim if fails NoType(refusal) { has_no_room(target, refusal.needed) }
   claim if succeeds {
     result.computes(:arithmetic(operator), old left, old right, old range, target)
   }
@@ -119,6 +122,7 @@ pub fn arithmetic(
 }
 
 pub fn magnitude(target: Target, take operand: Typed) -> Typed {
+  claim if fails NoType(refusal) { has_no_room(target, refusal.needed) }
   claim if succeeds {
     every state: State {
       if (old operand).value(target, state) is some(n) { result.value(target, state) == size_of(n) }
@@ -140,6 +144,7 @@ pub fn extreme(
   take right: Operand,
   take range: Range,
 ) -> Typed {
+  claim if fails NoType(refusal) { has_no_room(target, refusal.needed) }
   claim if succeeds {
     result.computes(:extreme(which), old left, old right, old range, target)
   }
@@ -159,6 +164,7 @@ pub fn division(
   take range: Range,
 ) -> Typed {
   require not right.range().has_zero()
+  claim if fails NoType(refusal) { has_no_room(target, refusal.needed) }
   claim if succeeds {
     result.computes(:division(part, wanted), old left, old right, old range, target)
   }
@@ -199,6 +205,7 @@ pub fn division(
 
 // Adding zero turns -0 into 0, and changes nothing else.
 pub fn without_negative_zero(target: Target, take typed: Typed) -> Typed {
+  claim if fails NoType(refusal) { has_no_room(target, refusal.needed) }
   claim if succeeds {
     every state: State {
       if (old typed).value(target, state) is some(n) {
@@ -218,6 +225,7 @@ pub fn without_negative_zero(target: Target, take typed: Typed) -> Typed {
 
 // Chooses a type that holds both operands and the results. It prefers those that need fewer casts.
 fn choose_for(target: Target, left: Operand, right: Operand, results: Range) -> Text {
+  claim if fails NoType(refusal) { has_no_room(target, refusal.needed) }
   claim if succeeds {
     suits(target, result, left.range())
       and suits(target, result, right.range())

@@ -1,11 +1,11 @@
 // Turns a formula into code for a target, from the inputs up.
 import ./execution { State, risks_negative_zero }
 import ./formula { Formula, Operator }
-import ./meaning { Values, exact }
+import ./meaning { Values, contains, exact }
 import ./operand as build { NoType, Operand, Typed }
 import ./problem { Problem }
 import ./range { Range }
-import ./target as rules { Target }
+import ./target as rules { Target, has_no_room }
 
 // A variable of the generated code. If it has no type yet, the first that holds it is chosen.
 pub data Input { name: Text, range: Range, type_name: Text? = none }
@@ -43,6 +43,19 @@ pub spec fn are_types_for(inputs: [Input], types: Map<Text, Text>, target: Targe
   }
 }
 
+// Whether a refusal for width or for a zero divisor names part of the formula, or else an input,
+// and gives a range that really is too wide or has zero.
+pub spec fn is_justified(problem: Problem, formula: Formula, target: Target) -> Bool {
+  match problem {
+    :too_wide(named, needed) =>
+      (contains(formula, named) or named is :input(_)) and has_no_room(target, needed)
+    :may_divide_by_zero(named, divisors) => {
+      contains(formula, named) and named is :binary(:division(_, _), _, _) and divisors.has(0)
+    }
+    else => true
+  }
+}
+
 pub fn plan(formula: Formula, inputs: [Input], target: Target, result_type: Str?) -> Plan {
   // The code runs with no overflow, and gives the exact answer in its stated type and range. A zero
   // is never -0.
@@ -59,6 +72,7 @@ pub fn plan(formula: Formula, inputs: [Input], target: Target, result_type: Str?
 
   claim if succeeds { are_types_for(inputs, result.input_types, target) }
   claim if succeeds and result_type is some(wanted) { result.answer.type_name == wanted }
+  claim if fails problem { is_justified(problem, formula, target) }
 
   variables = declare(inputs, target)
   operand = lower(formula, variables, target)
@@ -90,11 +104,16 @@ fn declare(inputs: [Input], target: Target) -> Map<Text, Variable> {
     }
   }
 
-  claim if succeeds { are_for(result, inputs, target) }
+  claim if succeeds {
+    are_for(result, inputs, target) and lack_types_for_cause(result, target)
+  }
+
+  claim never fails :too_wide(_, _)
+  claim never fails :may_divide_by_zero(_, _)
 
   var variables = Map<Text, Variable>()
   for done, input in inputs {
-    invariant are_for(variables, inputs[..done], target)
+    invariant are_for(variables, inputs[..done], target) and lack_types_for_cause(variables, target)
 
     if variables.has(input.name) { fail Problem.duplicate_input(input.name) }
     variables[input.name] = Variable { range: input.range, type_name: type_for(input, target) }
@@ -110,8 +129,21 @@ spec fn are_for(variables: Map<Text, Variable>, inputs: [Input], target: Target)
   }
 }
 
+spec fn lack_types_for_cause(variables: Map<Text, Variable>, target: Target) -> Bool {
+  every _, variable in variables {
+    variable.type_name is not none or has_no_room(target, variable.range)
+  }
+}
+
 // Even an input that the formula doesn't use needs a type.
 fn types_of(variables: Map<Text, Variable>) -> Map<Text, Text> {
+  claim if fails problem {
+    problem is :too_wide(:input(name), needed)
+      and variables.get(name) is some(variable)
+      and variable.type_name is none
+      and variable.range == needed
+  }
+
   claim if succeeds { result.keys() == variables.keys() }
   claim if succeeds {
     every name, variable in variables { result.get(name) == variable.type_name }
@@ -137,6 +169,7 @@ fn type_of(name: Str, variable: Variable) -> Text {
 
 fn type_for(input: Input, target: Target) -> Text? {
   claim if succeeds and result is some(type_name) { is_type_for(input, type_name, target) }
+  claim if succeeds and result is none { has_no_room(target, input.range) }
 
   if input.type_name is some(given) {
     check_fit(:input(input.name), input.range, given, target)
@@ -176,6 +209,10 @@ fn lower(formula: Formula, variables: Map<Text, Variable>, target: Target) -> Op
         exact(formula, state.values) is some(answer) and result.value(target, state) == answer
       }
     }
+  }
+
+  claim if lack_types_for_cause(variables, target) and fails problem {
+    is_justified(problem, formula, target)
   }
 
   {
@@ -225,6 +262,7 @@ fn combine(
   take results: Range,
 ) -> Typed {
   claim if succeeds { result.computes(operator, old a, old b, old results, target) }
+  claim if fails NoType(refusal) { has_no_room(target, refusal.needed) }
 
   match operator {
     :arithmetic(arithmetic) => build.arithmetic(target, arithmetic, a, b, results)

@@ -122,12 +122,14 @@ pub spec fn suits(target: Target, type_name: Text, values: Range) -> Bool {
     and fits(target, type_name, values.high.value())
 }
 
+pub spec fn has_no_room(target: Target, values: Range) -> Bool {
+  every name, _ in target.types { not suits(target, name, values) }
+}
+
 // The first type that arithmetic can be done in and that holds these values.
 pub fn arithmetic_type(target: Target, preferred: [Text], values: Range) -> Text? {
   claim if result is some(name) { suits(target, name, values) }
-  claim if result is none {
-    every name, _ in target.types { not suits(target, name, values) }
-  }
+  claim if result is none { has_no_room(target, values) }
 
   for name in preferred {
     if can_compute(target, name, values) { return name }
