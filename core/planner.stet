@@ -74,6 +74,12 @@ pub fn plan(formula: Formula, inputs: [Input], target: Target, result_type: Str?
   claim if succeeds and result_type is some(wanted) { result.answer.type_name == wanted }
   claim if fails problem { is_justified(problem, formula, target) }
 
+  // No other width is refused before the fault that `innermost_then_leftmost` picks out.
+  claim if declare(inputs, target) returns declared
+      and lower(formula, declared, target) fails first {
+    fails reported and reported == first
+  }
+
   variables = declare(inputs, target)
   operand = lower(formula, variables, target)
   answer = build.without_negative_zero(
@@ -269,4 +275,37 @@ fn combine(
     :division(part, rounding) => build.division(target, part, rounding, a, b, results)
     :extreme(which) => build.extreme(target, which, a, b, results)
   }
+}
+
+// A fault inside an operand is reported before the operation's own, and the left operand's before
+// the right's. If neither operand has one, only the operation itself can be named.
+pub proof fn innermost_then_leftmost(
+  formula: Formula,
+  variables: Map<Text, Variable>,
+  target: Target,
+) {
+  claim if lower(formula, variables, target) fails reported {
+    match formula {
+      :constant(_) => false
+      :input(name) => reported == :unknown_input(name) or names(reported, formula)
+      :negation(inner) | :magnitude(inner) => if lower(inner, variables, target) fails problem {
+        reported == problem
+      } else {
+        names(reported, formula)
+      }
+      :binary(_, left, right) => if lower(left, variables, target) fails problem {
+        reported == problem
+      } else if lower(right, variables, target) fails problem {
+        reported == problem
+      } else {
+        names(reported, formula)
+      }
+    }
+  }
+
+  unfold lower
+}
+
+spec fn names(problem: Problem, formula: Formula) -> Bool {
+  problem is :too_wide(named, _) | :may_divide_by_zero(named, _) and named == formula
 }
