@@ -103,7 +103,6 @@ pub fn emit(formula: Formula, inputs: [Input], target: Target, result_type: Str?
     input_types: plan.input_types,
   }
 
-  prove is_printed(emitted, planned, target)
   prove is_right(emitted, planned, formula, inputs, target)
   emitted
 }

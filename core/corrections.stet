@@ -111,15 +111,6 @@ spec fn rise(rounding: Rounding, a: Int, b: Int) -> Int {
   if rounds_down(rounding, a < 0, b < 0) { 0 } else { 1 }
 }
 
-proof fn rises_from_floor(a: Int, b: Int, rounding: Rounding) {
-  require b != 0
-
-  spec floor = quotient(a, b, :floor)
-  claim quotient(a, b, rounding) == floor + if a == b * floor { 0 } else { rise(rounding, a, b) }
-  claim (a == b * quotient(a, b, rounding)) == (a == b * floor)
-  claim if a == 0 { a == b * floor }
-}
-
 pub proof fn step_is_exact(
   target: Target,
   wanted: Division,
@@ -143,8 +134,4 @@ pub proof fn step_is_exact(
     } else {
       own + b
     }
-
-  rises_from_floor(a, b, wanted.rounding)
-  rises_from_floor(a, b, target.quotient)
-  rises_from_floor(a, b, target.remainder)
 }

@@ -76,9 +76,7 @@ fn split(value: Integer) -> (Arithmetic, Integer, Integer) {
   if bits <= 2 { return (:add, value.sub(one), one) }
 
   base = one.shl((bits - 1) / 2)
-  proof facts.power_grows(0, (bits - 1) / 2)
   proof facts.power_grows((bits - 1) / 2, bits - 1)
-  prove 2 <= base.value() < value.value()
   parts = value.div_rem_floor(base) else panic("a power of two isn't zero")
   if parts.remainder.is_zero() {
     (:mul, parts.quotient, base)

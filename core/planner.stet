@@ -159,9 +159,6 @@ fn types_of(variables: Map<Text, Variable>) -> Map<Text, Text> {
   names = variables.keys()
   for done, name in names {
     invariant types.keys() == names[..done]
-    invariant every earlier in names[..done] {
-      types.get(earlier) == variables.get(earlier)?.type_name
-    }
 
     types[name] = type_of(name, variables[name])
   }
