@@ -104,22 +104,20 @@ pub fn plan(formula: Formula, inputs: [Input], target: Target, result_type: Str?
 
 fn declare(inputs: [Input], target: Target) -> Map<Text, Variable> {
   claim if succeeds {
-    every name, variable in result {
-      (variable.type_name is not some(type_name) or rules.holds(target, type_name, variable.range))
-        and any input in inputs { input.name == name and input.range == variable.range }
-    }
+    are_from(result, inputs, target) and are_for(result, inputs, target)
   }
 
-  claim if succeeds {
-    are_for(result, inputs, target) and lack_types_for_cause(result, target)
+  claim if succeeds { lack_types_for_cause(result, target) }
+  claim if fails problem {
+    problem is :duplicate_input(_) | :unknown_type(_) | :does_not_fit(_, _, _)
   }
-
-  claim never fails :too_wide(_, _)
-  claim never fails :may_divide_by_zero(_, _)
 
   var variables = Map<Text, Variable>()
   for done, input in inputs {
-    invariant are_for(variables, inputs[..done], target) and lack_types_for_cause(variables, target)
+    // The proof is much quicker with all three of these.
+    invariant are_from(variables, inputs, target)
+    invariant are_for(variables, inputs[..done], target)
+    invariant lack_types_for_cause(variables, target)
 
     if variables.has(input.name) { fail Problem.duplicate_input(input.name) }
     variables[input.name] = Variable { range: input.range, type_name: type_for(input, target) }
@@ -128,6 +126,17 @@ fn declare(inputs: [Input], target: Target) -> Map<Text, Variable> {
   variables
 }
 
+// Whether each variable has an input's range, and no type that's too narrow for it.
+spec fn are_from(variables: Map<Text, Variable>, inputs: [Input], target: Target) -> Bool {
+  every name, variable in variables {
+    (variable.type_name is not some(type_name)
+        or (execution.fits(target, type_name, variable.range.low.value())
+          and execution.fits(target, type_name, variable.range.high.value())))
+      and any input in inputs { input.name == name and input.range == variable.range }
+  }
+}
+
+// Whether each input has a variable, in the same order.
 spec fn are_for(variables: Map<Text, Variable>, inputs: [Input], target: Target) -> Bool {
   variables.keys() == inputs.map(input => input.name) and every input in inputs {
     variables.get(input.name) is some(variable)
@@ -173,6 +182,7 @@ fn type_of(name: Str, variable: Variable) -> Text {
 fn type_for(input: Input, target: Target) -> Text? {
   claim if succeeds and result is some(type_name) { is_type_for(input, type_name, target) }
   claim if succeeds and result is none { has_no_room(target, input.range) }
+  claim if fails problem { problem is :unknown_type(_) | :does_not_fit(_, _, _) }
 
   if input.type_name is some(given) {
     check_fit(:input(input.name), input.range, given, target)
@@ -284,18 +294,18 @@ pub proof fn innermost_then_leftmost(
   claim if lower(formula, variables, target) fails reported {
     match formula {
       :constant(_) => false
-      :input(name) => reported == :unknown_input(name) or names(reported, formula)
+      :input(name) => reported == :unknown_input(name) or is_about(reported, formula)
       :negation(inner) | :magnitude(inner) => if lower(inner, variables, target) fails problem {
         reported == problem
       } else {
-        names(reported, formula)
+        is_about(reported, formula)
       }
       :binary(_, left, right) => if lower(left, variables, target) fails problem {
         reported == problem
       } else if lower(right, variables, target) fails problem {
         reported == problem
       } else {
-        names(reported, formula)
+        is_about(reported, formula)
       }
     }
   }
@@ -303,6 +313,6 @@ pub proof fn innermost_then_leftmost(
   unfold lower
 }
 
-spec fn names(problem: Problem, formula: Formula) -> Bool {
+spec fn is_about(problem: Problem, formula: Formula) -> Bool {
   problem is :too_wide(named, _) | :may_divide_by_zero(named, _) and named == formula
 }
