@@ -39,6 +39,7 @@ test "JavaScript gets a zero added only where the result might be -0" {
   expect emit(x.rem(constant(2), :toward_zero), inputs, javascript()).expression == "(x % 2) + 0"
   expect emit(x.sub(x.mul(constant(2))), inputs, javascript()).expression == "x - x * 2"
   expect emit(x.neg(), [Input("x", 1, 9)], javascript()).expression == "-x"
+  expect emit(x.neg().add(x.neg()), inputs, javascript()).expression == "(-x) + (-x) + 0"
 }
 
 test "a constant that's too large for any of C's literals isn't written as one" {
@@ -46,4 +47,10 @@ test "a constant that's too large for any of C's literals isn't written as one" 
   target.types["__int128"] = IntType { width: :signed(128) }
   expect emit(input("x").add(constant(1 << 64)), [Input("x", 0, 9)], target).expression
     == "((__int128)x) + ((__int128)INT64_C(4294967296)) * ((__int128)INT64_C(4294967296))"
+}
+
+test "an input can't hide a word of a literal, a cast or a division" {
+  for (name, target) in [("INT64_C", c()), ("int64", go()), ("Math", javascript())] {
+    expect emit(input(name), [Input(name, 0, 9)], target) fails :name_in_use(name)
+  }
 }
