@@ -52,16 +52,30 @@ It errs on the side of refusing:
 | `quotient`, `remainder` | How the target's own operators round |
 | `cast`, `helpers` | Templates for a cast and a function, such as `` `({type}){x}` `` |
 
+A type's `literal` has to be exact for all of its values that aren't negative. Leave it out for a type such as C's `__int128`, whose numbers are then built from other types' literals. At least one type needs one.
+
 The language needs infix `+`, `-`, `*`, `<` and `>`, a prefix `-`, and calls like `f(a, b)`.
 
 ## What's proved
-These hold for every formula and target description that's accepted, and all inputs within their ranges.
+These hold for every formula and target description, in each call of `emit` that doesn't panic. core/meaning.stet defines a formula's exact value, and core/execution.stet what code does under a target's described rules.
+
+If you get code, and the inputs are in their ranges and have the `input_types` that you're given:
 - The formula never divides by zero, and its exact value is in the range that's returned.
-- The expression tree that's planned gives that exact value, in the planned type, under the described rules. No literal, cast, promotion or operation in it overflows or loses a value, and each division rounds as you asked. core/meaning.stet defines the exact value, and core/execution.stet the rules.
-- The search for an operation's type fails only if no type that arithmetic can be done in holds the bounds that were worked out for it.
+- The expression is printed from a tree that gives that exact value, in the type that's returned. No cast, promotion or operation in it overflows or loses a value, and each division rounds as you asked. Each literal is of a type that has a `literal` form and holds it.
+- Each helper's body is a tree too, which gives the exact result in the same way for all the arguments that it can be called with. That takes a helper to evaluate only the branch that it returns.
+- The answer isn't -0 unless an input is.
+- Each input's type holds its range. A type that you gave for an input or the result is kept.
+
+If a formula is refused as too wide, or because it may divide by zero:
+- What's named is a part of the formula, or an input. The range that's reported fits no type that arithmetic can be done in, or for a divisor it includes zero. That the range is no wider than it has to be is only tested.
+- A fault inside an operand is reported before the operation's own, and the left operand's before the right's.
+
+The proofs stop at the trees, so they say nothing about the text that's printed from them. They also take a description at its word, including that its templates mean what they should.
 
 ## What's only tested
-- **Writing that tree as text,** including parentheses and the helpers' bodies. An interpreter runs the text for thousands of random formulas on random small targets, at every value of their inputs.
-- **That the six descriptions match their languages.** test/compilers.stet runs 400 formulas through each real compiler that's installed, and compares the answers with Python's fractions.
-- That formulas which fit are accepted, that one operation's bounds are as tight as they can be (apart from a remainder's), that a refusal names the right subexpression, and that bad names and descriptions are refused.
-- Size. A formula that's 10,000 operations deep takes a few hundredths of a second. One that's several times deeper runs out of stack, which is a panic.
+- **Printing the trees,** including parentheses, and giving each helper that's called its definition. An interpreter runs the text of thousands of random formulas at every value of their inputs. Each has a random small target, with its own mix of templates such as `{x}.to_{type}()`, `{a} div {b}` and `CAST({x} AS {type})`. The interpreter rejects any text that relies on a precedence other than that of `*` over `+` and `-`, and it follows the sign of a zero.
+- **That a helper's name has one source** in all of a target's formulas.
+- **That the six descriptions match their languages.** test/compilers.stet runs 400 formulas through each real compiler that's installed, and compares the answers with Python's fractions. It does the same for C with `__int128`, and for Rust with methods as its casts and divisions.
+- **That formulas which fit are accepted.** For thousands of random formulas, a model predicts whether each is refused, which subexpression is named, and the range. It shares the package's bounds for a remainder.
+- That one operation's bounds are as tight as they can be (a remainder's only have to be smaller than its divisor), which of several suitable types is chosen, and that bad names and descriptions are refused.
+- That `emit` doesn't panic. A formula that's 10,000 operations deep takes a few hundredths of a second. One that's much deeper runs out of stack, which is a panic.
