@@ -114,10 +114,9 @@ fn declare(inputs: [Input], target: Target) -> Map<Text, Variable> {
 
   var variables = Map<Text, Variable>()
   for done, input in inputs {
-    // The proof is much quicker with all three of these.
+    // The proof is much quicker with both of these.
     invariant are_from(variables, inputs, target)
     invariant are_for(variables, inputs[..done], target)
-    invariant lack_types_for_cause(variables, target)
 
     if variables.has(input.name) { fail Problem.duplicate_input(input.name) }
     variables[input.name] = Variable { range: input.range, type_name: type_for(input, target) }
