@@ -67,7 +67,7 @@ If you get code, and the inputs are in their ranges and have the `input_types` t
 - Each input's type holds its range. A type that you gave for an input or the result is kept.
 
 If a formula is refused as too wide, or because it may divide by zero:
-- What's named is a part of the formula, or an input. The range that's reported fits no type that arithmetic can be done in, or for a divisor it includes zero. That the range is no wider than it has to be is only tested.
+- What's named is a part of the formula, or an input. The range that's reported fits no type that arithmetic can be done in, or for a divisor it includes zero. That it's the range of that operation is only tested.
 - A fault inside an operand is reported before the operation's own, and the left operand's before the right's.
 
 The proofs stop at the trees, so they say nothing about the text that's printed from them. They also take a description at its word, including that its templates mean what they should.

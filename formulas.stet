@@ -84,7 +84,13 @@ pub fn emit(formula: Formula, inputs: [Input], target: Target, result_type: Str?
   // Each input has a type that holds its range, and the types that the caller gave are kept.
   claim if succeeds { planner.are_types_for(inputs, result.input_types, target) }
   claim if succeeds and result_type is some(wanted) { result.type_name == wanted }
+
+  // A refusal has a cause. Once the target is accepted, it's the fault that the planner finds
+  // first.
   claim if fails problem { planner.is_justified(problem, formula, target) }
+  claim if planner.plan(formula, inputs, target, result_type) fails first {
+    fails reported and (reported is :bad_target(_) or reported == first)
+  }
 
   if (rules.flaw_in_rules(target) else syntax.flaw_in_syntax(target)) is some(flaw) {
     fail :bad_target(flaw)
