@@ -1,4 +1,4 @@
-import ./formulas { Input, constant, emit, input }
+import ./formulas { Emitted, Input, constant, emit, input }
 
 // The cost in cents of some grams, at a price for each kilogram. A refund has negative grams.
 fn cost(target: Target) -> Text {
@@ -53,4 +53,45 @@ test "an input can't hide a word of a literal, a cast or a division" {
   for (name, target) in [("INT64_C", c()), ("int64", go()), ("Math", javascript())] {
     expect emit(input(name), [Input(name, 0, 9)], target) fails :name_in_use(name)
   }
+}
+
+fn larger(target: Target, name: Str = "x") -> Emitted {
+  emit(input(name).max(constant(5)), [Input(name, -9, 9)], target)
+}
+
+test "a helper's parameter doesn't take the name of a variable in its definition" {
+  var target = python()
+  target.helpers.definition =
+    `def {name}({parameters}): b = {condition}; return {then} if b else {otherwise}`
+  expect larger(target).helpers.values()
+    == ["def max_int(a_, b_): b = a_ > b_; return a_ if b else b_"]
+}
+
+test "a helper's parameter doesn't hide a type" {
+  target = Target {
+    ..go(),
+    types: Map.of_pairs([("a", IntType { width: :signed(32), literal: `{type}({x})` })]),
+  }
+
+  expect emit(input("x").abs(), [Input("x", -9, 9)], target).helpers.values()
+    == ["func abs_a(a_ a) a \{ if a_ < a(0) \{ return -a_ }; return a_ }"]
+}
+
+test "an input can't hide a word of a helper, if there is one" {
+  var target = python()
+  target.helpers.definition =
+    `def {name}({parameters}): return pick({condition}, {then}, {otherwise})`
+  expect larger(target, "pick") fails :name_in_use("pick")
+  expect emit(input("pick").neg(), [Input("pick", 0, 9)], target).expression == "-pick"
+}
+
+test "a helper can't hide a word of a template" {
+  var target = python()
+  target.types["int"].literal = `checked({x}, max_{type})`
+  expect larger(target) fails :bad_target(
+    "the helper max_int would hide a name that the code uses, unless it's given a `prefix`"
+  )
+
+  target.helpers.prefix = "fx_"
+  expect larger(target).expression == "fx_max_int(x, checked(5, max_int))"
 }
