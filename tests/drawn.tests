@@ -28,12 +28,14 @@ pub fn random_target(edit rng: Rng) -> Target {
   }
 
   for index in 0..2 + rng.below(6) {
+    // A type may have a name that a helper would like for a parameter.
+    name: Text = if index < 3 and rng.chance(0.2) { ["a", "b", "a_"][index] } else { "t{index}" }
     bits = 2 + rng.below(9)
     width = pick<Width>(edit rng, [:signed(bits), :signed(bits), :unsigned(bits), :magnitude(bits)])
 
     // Only one type can have bare digits as its literals.
     literal = pick(edit rng, toy.literals[min(index, 1)..])
-    target.types["t{index}"] = IntType {
+    target.types[name] = IntType {
       width,
       literal: if index == 0 or rng.chance(0.7) { literal } else { none },
       quotient: pick(edit rng, toy.quotients),

@@ -16,6 +16,10 @@ pub fn Machine.new(target: Target, expression: Str, helpers: Map<Text, Text> = M
   for name, source in helpers {
     function = reader.read_function(target, source)
     if function.name != name { panic("{source} is listed as {name}") }
+    if function.parameters.any(parameter => target.types.has(parameter.name)) {
+      panic("a parameter hides a type in {source}")
+    }
+
     functions[name] = function
   }
 
