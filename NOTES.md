@@ -19,7 +19,8 @@
 - A constant in a type that has no `literal` is a cast of the first type's literal that holds it. If none does, it's built from smaller numbers by `*` and `+`.
 - Every input that's listed needs a type that holds it, even if the formula doesn't use it. One that isn't used is named after the formula's own operations.
 - A remainder's type has to hold the quotient too, on every target, since `INT_MIN % -1` goes wrong in C and Rust. A negation is never done in an unsigned type.
-- An input's name is an ASCII identifier, or a path of them such as `size.width`. It can't hide a type, a helper or another word that the code uses. The target's keywords aren't checked.
+- An input's name is an ASCII identifier, or a path of them such as `size.width`. It can't hide a type, a helper or another word that the code uses, including the words in its helpers. The target's keywords aren't checked.
+- A helper's parameters are `a` and `b`, or get underscores if the description uses either word. If a helper's own name is a word that the description uses, the target is refused for the formulas that call it, after any fault of theirs.
 - For one target, a helper's name always has the same source, so the helpers of several formulas can be merged.
 - A helper that corrects a division is only right for divisors of the sign in its name.
 - In a type that has a negative zero, as JavaScript's Number does, the answer is never -0 unless an input is.

@@ -139,7 +139,13 @@ spec fn is_right(
 }
 
 fn check_names(inputs: [Input], target: Target, helper_names: [Text]) {
-  var in_use = syntax.words_in_use(target)
+  var in_use = syntax.words_in_use(target, has_helpers: not helper_names.is_empty())
+  if helper_names.first_where(name => in_use.has(name)) is some(name) {
+    fail Problem.bad_target(
+      "the helper {name} would hide a name that the code uses, unless it's given a `prefix`"
+    )
+  }
+
   in_use.extend(helper_names)
   for given in inputs {
     if not syntax.is_input_name(given.name) { fail Problem.bad_name(given.name) }

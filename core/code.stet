@@ -25,7 +25,10 @@ pub data Helper { purpose: Purpose, type_name: Text }
 
 pub type Purpose = magnitude | extreme(Extreme) | division(Division)
 
-// What a helper returns. Its parameters are the variables `a` and `b`, or just `a` for a magnitude.
+// The names of a helper's parameters. A magnitude only has the first.
+pub data Parameters { a: Text, b: Text } where a != b
+
+// What a helper returns. Its variables are its parameters.
 pub data Body { condition: Condition, then: Code, otherwise: Code }
 
 pub type Condition = only(Comparison) | both(Comparison, Comparison)

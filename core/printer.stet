@@ -1,5 +1,5 @@
 // Writes code as text, in the target's syntax.
-import ./code { Code, Comparison, Condition, Helper }
+import ./code { Code, Comparison, Condition, Helper, Parameters }
 import ./formula { Arithmetic, Part }
 import ./helpers { body_of }
 import ./syntax { as_word }
@@ -12,8 +12,11 @@ pub data Source { expression: Text, helpers: Map<Text, Text> }
 pub fn print(target: Target, code: Code) -> Source {
   var called = Set<Helper>(), helpers = Map<Text, Text>()
   whole = expression(target, code, edit called)
-  for helper in called {
-    helpers[name_of(target, helper)] = definition(target, helper)
+  if not called.is_empty() {
+    names = syntax.parameter_names(target)
+    for helper in called {
+      helpers[name_of(target, helper)] = definition(target, helper, names)
+    }
   }
 
   Source { expression: whole.text, helpers }
@@ -118,16 +121,16 @@ fn name_of(target: Target, helper: Helper) -> Text {
   "{target.helpers.prefix}{purpose}_{as_word(helper.type_name)}"
 }
 
-fn definition(target: Target, helper: Helper) -> Text {
+fn definition(target: Target, helper: Helper, names: Parameters) -> Text {
   parameter_count = if helper.purpose == :magnitude { 1 } else { 2 }
-  parameters = ["a", "b"][..parameter_count].map(parameter => {
+  parameters = [names.a, names.b][..parameter_count].map(parameter => {
     fill(target.helpers.parameter, [
       ("name", atom(parameter)),
       ("type", atom(helper.type_name)),
     ]).text
   })
 
-  body = body_of(target, helper)
+  body = body_of(target, helper, names)
   fill(target.helpers.definition, [
     ("name", atom(name_of(target, helper))),
     ("type", atom(helper.type_name)),

@@ -1,4 +1,5 @@
 // Checks the text that callers supply, where a slip could give code that compiles but is wrong.
+import ./code { Parameters }
 import ./target { Target }
 import ./template { atom, fill, word_bytes }
 
@@ -63,18 +64,37 @@ fn is_identifier(name: Str) -> Bool {
     and name.bytes.all(byte => word_bytes.has(byte))
 }
 
-// The words that the target's expressions use, such as Go's `int64` or JavaScript's `Math`. A
-// variable with such a name would hide the real thing.
-pub fn words_in_use(target: Target) -> Set<Text> {
+// They're `a` and `b`, with as many underscores as it takes to hide nothing that a helper uses.
+pub fn parameter_names(target: Target) -> Parameters {
+  in_use = words_in_use(target, has_helpers: true)
+  var a = "a", b = "b"
+  while in_use.has(a) or in_use.has(b) {
+    a.add("_")
+    b.add("_")
+  }
+
+  Parameters { a, b }
+}
+
+// The words that the target's templates put in the code, such as Go's `int64` or JavaScript's
+// `Math`. A variable or a helper with such a name would hide the real thing.
+pub fn words_in_use(target: Target, has_helpers: Bool) -> Set<Text> {
+  helpers = target.helpers
   var words = Set<Text>()
   for name, described in target.types {
-    slots = [("x", atom("0")), ("a", atom("0")), ("b", atom("0")), ("type", atom(name))]
-    for template in [
+    var templates: List<Str> = [
       target.cast,
       described.literal else "",
       described.quotient,
       described.remainder,
-    ] {
+    ]
+    if has_helpers {
+      templates.extend([helpers.definition, helpers.parameter, helpers.both, helpers.not_equal])
+    }
+
+    var slots = blank_slots.map(slot => (slot, atom("0")))
+    slots.push(("type", atom(name)))
+    for template in templates {
       for word in fill(template, slots).text.split_in(other_bytes) { words.add(word) }
     }
   }
@@ -82,4 +102,5 @@ pub fn words_in_use(target: Target) -> Set<Text> {
   words
 }
 
+const blank_slots: [Str] = ["x", "a", "b", "name", "parameters", "condition", "then", "otherwise"]
 const other_bytes = ascii_set_where(byte => not word_bytes.has(byte))

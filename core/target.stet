@@ -74,7 +74,7 @@ pub data Target {
 // How to define a function. Every helper tests one condition, and returns one of two values.
 pub data HelperSyntax {
   // It has `{name}`, `{parameters}`, `{condition}`, `{then}` and `{otherwise}`, and may have
-  // `{type}`.
+  // `{type}`. The parameters get names that no template uses, so it can't refer to them itself.
   definition: Text,
 
   // Declares one parameter. It has `{name}`, and may have `{type}`.
