@@ -95,3 +95,23 @@ test "a helper can't hide a word of a template" {
   target.helpers.prefix = "fx_"
   expect larger(target).expression == "fx_max_int(x, checked(5, max_int))"
 }
+
+// `x * 1000000` would be done in an int, and overflow.
+test "a literal that's exact but has another type isn't taken to widen a product" {
+  var target = c()
+  target.types["int64_t"].literal = `{x}`
+  expect emit(
+    input("x").mul(constant(1_000_000)),
+    [Input("x", -9999, 9999)],
+    target,
+  ) fails :bad_target("int32_t and int64_t have the same `literal`, which can only have one type")
+}
+
+// `((int64_t)a) + b` would overflow, where `((uint64_t)a) + b` is wanted.
+test "a cast that always names the same type isn't taken to give another" {
+  target = Target { ..c(), cast: `(int64_t){x}` }
+  inputs = [Input("a", 0, Int.max_value()), Input("b", 0, Int.max_value())]
+  expect emit(input("a").add(input("b")), inputs, target) fails :bad_target(
+    "the template `(int64_t)\{x}` lacks \{type}"
+  )
+}
