@@ -6,7 +6,8 @@ import ./machine { Machine, Value, fits }
 import ./model
 import ./toy
 
-// Emits a formula of x and y, and tries every pair of their values.
+// Emits a formula of x and y, and tries every pair of their values. The code is run by the rules of
+// `language`, if the target isn't a true description.
 fn expect_exact(
   formula: Formula,
   x: Span,
@@ -14,12 +15,13 @@ fn expect_exact(
   target: Target,
   types: [Str?; 2] = [none, none],
   result_type: Str? = none,
+  language: Target? = none,
 ) {
   inputs = [Input("x", x.low, x.high, types[0]), Input("y", y.low, y.high, types[1])]
   emitted = emit(formula, inputs, target, result_type)
   low = emitted.range.low.to_i128() else panic("the formulas are small")
   high = emitted.range.high.to_i128() else panic("the formulas are small")
-  machine = Machine(target, emitted.expression, emitted.helpers)
+  machine = Machine(language else target, emitted.expression, emitted.helpers)
   for x_value in x.low..=x.high {
     for y_value in y.low..=y.high {
       values = Map<Text, i128>.of_pairs([("x", x_value), ("y", y_value)])
@@ -84,6 +86,27 @@ test "random formulas are exact on random targets" {
   }
 
   expect emitted > 300  // Refusing everything mustn't pass.
+}
+
+test "a description that writes one type's cast or literal for another gives no wrong code" {
+  var rng = random.new(5)
+  for _ in 0..1000 {
+    language = random_target(edit rng)
+    computing = language.types.keys().filter(name => not language.promotions.has(name))
+    (real, mistaken) = (pick(edit rng, computing), pick(edit rng, computing))
+    var target = copy language
+    if rng.chance(0.5) {
+      target.cast = language.cast.replace(`{type}`, real)
+    } else if real != mistaken {
+      target.types[mistaken].literal = language.types[real].literal?.replace(`{type}`, real)
+    }
+
+    formula = random_formula(edit rng, 2)
+    (x, y) = (random_span(edit rng), random_span(edit rng))
+    expect_exact(formula, x, y, target, language: language) catch problem {
+      expect problem is :bad_target(_) | :too_wide(_, _) | :may_divide_by_zero(_, _)
+    }
+  }
 }
 
 test "nothing is too wide for a target that has an unbounded type" (seed: Int) {
