@@ -17,6 +17,7 @@
 - An operation on constants alone is worked out by the package, so only its result has to fit a type.
 - An operation stays in a type that its operands already have, if that's wide enough. Otherwise it takes the first of the target's types that is. An input with no type takes the first that holds it.
 - A constant in a type that has no `literal` is a cast of the first type's literal that holds it. If none does, it's built from smaller numbers by `*` and `+`.
+- A target is refused if its cast lacks `{type}` and it has several types, or if two types that aren't promoted have the same `literal`.
 - Every input that's listed needs a type that holds it, even if the formula doesn't use it. One that isn't used is named after the formula's own operations.
 - A remainder's type has to hold the quotient too, on every target, since `INT_MIN % -1` goes wrong in C and Rust. A negation is never done in an unsigned type.
 - An input's name is an ASCII identifier, or a path of them such as `size.width`. It can't hide a type, a helper or another word that the code uses, including the words in its helpers. The target's keywords aren't checked.

@@ -52,7 +52,7 @@ It errs on the side of refusing:
 | `quotient`, `remainder` | How the target's own operators round |
 | `cast`, `helpers` | Templates for a cast and a function, such as `` `({type}){x}` `` |
 
-A type's `literal` has to be exact for all of its values that aren't negative. Leave it out for a type such as C's `__int128`, whose numbers are then built from other types' literals. At least one type needs one.
+A type's `literal` has to have that very type, and be exact for all of its values that aren't negative. Bare digits won't do for C's `int64_t`, since `5` is an `int`. Leave it out for a type such as C's `__int128`, whose numbers are then built from other types' literals. At least one type needs one.
 
 The language needs infix `+`, `-`, `*`, `<` and `>`, a prefix `-`, and calls like `f(a, b)`.
 

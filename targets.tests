@@ -115,3 +115,12 @@ test "a cast that always names the same type isn't taken to give another" {
     "the template `(int64_t)\{x}` lacks \{type}"
   )
 }
+
+test "a promoted type may share a literal, and a lone type's cast needn't name it" {
+  var promoting = java(), lone = python()
+  promoting.types["byte"].literal = `{x}`
+  lone.cast = `int({x})`
+  for target in [promoting, lone] {
+    expect emit(input("x").add(constant(5)), [Input("x", 0, 9)], target).expression == "x + 5"
+  }
+}

@@ -3,12 +3,12 @@ import ./code { Parameters }
 import ./target { Target }
 import ./template { atom, fill, word_bytes }
 
-// Says what's wrong, if a template is missing or would drop part of the code, or if two helpers
-// could share a name.
+// Says what's wrong, if a template is missing or would drop part of the code, if two helpers
+// could share a name, or if two types would be written in the same way.
 pub fn flaw_in_syntax(target: Target) -> Text? {
   helpers = target.helpers
   var templates: List<(Str, List<Text>)> = [
-    (target.cast, ["x"]),
+    (target.cast, if target.types.size > 1 { ["x", "type"] } else { ["x"] }),
     (helpers.definition, ["name", "parameters", "condition", "then", "otherwise"]),
     (helpers.parameter, ["name"]),
     (helpers.both, ["a", "b"]),
@@ -39,6 +39,24 @@ pub fn flaw_in_syntax(target: Target) -> Text? {
 
   if not helpers.prefix.is_empty() and not is_identifier(helpers.prefix) {
     return "a name can't begin with `{helpers.prefix}`"
+  }
+
+  shared_literal(target)
+}
+
+// A literal's type decides which casts are left out, so a wrong one would let an operation
+// overflow. A promoted type's literals are only ever cast, so theirs doesn't matter.
+fn shared_literal(target: Target) -> Text? {
+  var owners = Map<Text, Text>()
+  for name, described in target.types {
+    literal = described.literal else continue
+    if target.promotions.has(name) { continue }
+    form = literal.replace(`{type}`, name)
+    if owners.get(form) is some(other) {
+      return "{other} and {name} have the same `literal`, which can only have one type"
+    }
+
+    owners[form] = name
   }
 
   none

@@ -65,7 +65,7 @@ pub data Target {
   quotient: Rounding,
   remainder: Rounding,
 
-  // Converts `{x}` to `{type}`.
+  // Converts `{x}` to `{type}`. It needs both, unless there's only one type.
   cast: Text,
 
   helpers: HelperSyntax,

@@ -33,7 +33,7 @@ pub fn random_target(edit rng: Rng) -> Target {
     bits = 2 + rng.below(9)
     width = pick<Width>(edit rng, [:signed(bits), :signed(bits), :unsigned(bits), :magnitude(bits)])
 
-    // Only one type can have bare digits as its literals.
+    // A target is refused if two types have bare digits as their literals.
     literal = pick(edit rng, toy.literals[min(index, 1)..])
     target.types[name] = IntType {
       width,
