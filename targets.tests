@@ -124,3 +124,23 @@ test "a promoted type may share a literal, and a lone type's cast needn't name i
     expect emit(input("x").add(constant(5)), [Input("x", 0, 9)], target).expression == "x + 5"
   }
 }
+
+fn with_quotient(template: Str) -> Target {
+  var target = python()
+  target.types["int"].quotient = template
+  target
+}
+
+// Python reads `5.` as a float, and Ruby reads `-5.div(x)` as `(-5).div(x)`.
+test "a number gets parentheses before a method is called on it" {
+  formula = constant(5).div(input("x"), :floor).neg()
+  expect emit(formula, [Input("x", 1, 9)], with_quotient(`{a}.__floordiv__({b})`)).expression
+    == "-(5).__floordiv__(x)"
+}
+
+// Fortran reads `x.div.y * x` as `x.div.(y * x)`.
+test "an operator that's written between dots isn't taken for a method" {
+  formula = input("x").div(input("y"), :floor).mul(input("x"))
+  inputs = [Input("x", 0, 9), Input("y", 1, 9)]
+  expect emit(formula, inputs, with_quotient(`{a}.div.{b}`)).expression == "(x.div.y) * x"
+}
