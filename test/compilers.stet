@@ -31,6 +31,7 @@ fn subjects() -> List<Subject> {
     Subject { title: "Python", language: :python, target: targets.python() },
     Subject { title: "C with 128 bits", language: :c, target: wide_c() },
     Subject { title: "Rust with methods", language: :rust, target: rust_with_methods() },
+    Subject { title: "Python with methods", language: :python, target: python_with_methods() },
   ]
 }
 
@@ -56,6 +57,14 @@ fn rust_with_methods() -> Target {
     described.remainder = `{a}.rem_euclid({b})`
   }
 
+  target
+}
+
+// Its literals are bare digits, which can't be followed by a dot.
+fn python_with_methods() -> Target {
+  var target = targets.python()
+  target.types["int"].quotient = `{a}.__floordiv__({b})`
+  target.types["int"].remainder = `{a}.__mod__({b})`
   target
 }
 

@@ -84,6 +84,7 @@ fn expression(target: Target, edit input: Scanner) -> Node {
   for (infix, part) in [
     (" / ", Part.quotient),
     (" div ", :quotient),
+    (".over.", :quotient),
     (" % ", :remainder),
     (" rem ", :remainder),
   ] {
@@ -118,8 +119,10 @@ fn product(target: Target, take first: Node, edit input: Scanner) -> Node {
 }
 
 fn atom(target: Target, edit input: Scanner) -> Node {
+  is_number = input.peek_byte() is some('0'..='9')
   var node = primary(target, edit input)
-  while input.eat(".") {
+  while not input.rest.starts_with(".over.") and input.eat(".") {
+    if is_number { panic("a dot or a minus beside a number may be part of it") }
     if type_between(target, edit input, "to_", "()") is some(name) {
       node = :cast(`{x}.to_{type}()`, name, node)
       continue

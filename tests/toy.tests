@@ -53,6 +53,7 @@ pub const quotients: List<Text> = [
   `{a} / {b}`,
   `{a} div {b}`,
   `{a}.div({b})`,
+  `{a}.over.{b}`,
   `div_into({b}, {a})`,
   `Math.round({a} / {b})`,
 ]
