@@ -144,3 +144,9 @@ test "an operator that's written between dots isn't taken for a method" {
   inputs = [Input("x", 0, 9), Input("y", 1, 9)]
   expect emit(formula, inputs, with_quotient(`{a}.div.{b}`)).expression == "(x.div.y) * x"
 }
+
+test "a literal's own digits get no parentheses before a dot" {
+  var target = javascript()
+  target.types["Number"].literal = `{x}.0`
+  expect emit(input("x").add(constant(5)), [Input("x", 0, 9)], target).expression == "x + 5.0"
+}

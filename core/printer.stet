@@ -59,7 +59,9 @@ fn int_type(target: Target, type_name: Str) -> read IntType {
 
 fn literal(target: Target, type_name: Str, digits: Str) -> Fragment {
   form = int_type(target, type_name).literal else panic("code only has the target's literals")
-  fill(form, [("x", atom(digits)), ("type", atom(type_name))])
+
+  // The digits aren't an operand, so a form such as `{x}.0` puts no parentheses around them.
+  fill(form.replace(`{x}`, digits), [("type", atom(type_name))])
 }
 
 fn cast(target: Target, type_name: Str, take operand: Fragment) -> Fragment {

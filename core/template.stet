@@ -23,9 +23,12 @@ pub fn fill(template: Str, slots: [(Str, Fragment)]) -> Fragment {
     if index > 0
         and rest is some(after)
         and slots.first_where(slot => slot.0 == name) is some(slot) {
-      text.add((copy slot.1).as_operand(if is_enclosed(shape, after) { :loose } else { :atom }))
+      text.add(placed(copy slot.1, shape, after))
       text.add(after)
-      shape.add("x{after}")
+
+      // An operand that comes after something, as in `{a}.div.{b}`, isn't part of the same word.
+      shape.add(if shape.is_empty() or name == "type" { "x" } else { "?" })
+      shape.add(after)
     } else {
       plain = if index > 0 { "\{{piece}" } else { "{piece}" }
       text.add(plain)
@@ -34,6 +37,16 @@ pub fn fill(template: Str, slots: [(Str, Fragment)]) -> Fragment {
   }
 
   Fragment { text, binding: if is_atom(shape) { :atom } else { :loose } }
+}
+
+// A number gets parentheses before a dot, since Python reads `5.` as a float, and Ruby reads
+// `-5.div(x)` as `(-5).div(x)`.
+fn placed(take operand: Fragment, before: Str, after: Str) -> Text {
+  if after.starts_with(".") and operand.text.bytes.first() is some('0'..='9') {
+    return "({operand.text})"
+  }
+
+  operand.as_operand(if is_enclosed(before, after) { :loose } else { :atom })
 }
 
 // Whether a slot is a whole argument, or is alone in parentheses.
