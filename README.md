@@ -38,6 +38,7 @@ Otherwise it fails with a `Problem`, which prints as a sentence:
 
 It errs on the side of refusing:
 - Each operand is bounded by itself, so `x - x` isn't known to be 0. A square is known not to be negative.
+- A remainder is bounded as if its dividend's range reached zero, unless it has just one divisor and one quotient.
 - A divisor's range can't include zero, so it's either all positive or all negative.
 - One type has to hold an operation's operands as well as its result. Nothing relies on wrapping.
 
@@ -76,6 +77,6 @@ The proofs stop at the trees, so they say nothing about the text that's printed 
 - **Printing the trees,** including parentheses, and giving each helper that's called its definition. An interpreter runs the text of thousands of random formulas at every value of their inputs. Each has a random small target, with its own mix of templates such as `{x}.to_{type}()`, `{a} div {b}` and `CAST({x} AS {type})`. The interpreter rejects any text that relies on a precedence other than that of `*` over `+` and `-`, and it follows the sign of a zero.
 - **That a helper's name has one source** in all of a target's formulas.
 - **That the six descriptions match their languages.** test/compilers.stet runs 400 formulas through each real compiler that's installed, and compares the answers with Python's fractions. It does the same for C with `__int128`, and for Rust with methods as its casts and divisions.
-- **That formulas which fit are accepted.** For thousands of random formulas, a model predicts whether each is refused, which subexpression is named, and the range. It shares the package's bounds for a remainder.
-- That one operation's bounds are as tight as they can be (a remainder's only have to be smaller than its divisor), which of several suitable types is chosen, and that bad names and descriptions are refused.
+- **That formulas which fit are accepted.** For thousands of random formulas, a model predicts whether each is refused, which subexpression is named, and the range.
+- That one operation's bounds are as tight as they can be (with a remainder's dividends counted from zero), which of several suitable types is chosen, and that bad names and descriptions are refused.
 - That `emit` doesn't panic. A formula that's 10,000 operations deep takes a few hundredths of a second. One that's much deeper runs out of stack, which is a panic.

@@ -19,21 +19,20 @@ fn range_by_trial(operator: Operator, a: (Int, Int), b: (Int, Int)) -> Range? {
   Range(try results.min(), try results.max())
 }
 
-test "a range has every result, and apart from a remainder's is the smallest that does" {
+// A remainder is bounded as if its dividend's range reached zero, unless there's just one divisor
+// and one quotient.
+fn dividends_counted(operator: Operator, a: (Int, Int), b: (Int, Int)) -> (Int, Int) {
+  :division(:remainder, rounding) = operator else return a
+  quotients = range_by_trial(:division(:quotient, rounding), a, b) else return a
+  if b.0 == b.1 and quotients.low == quotients.high { a } else { (min(a.0, 0), max(a.1, 0)) }
+}
+
+test "a range is the smallest that has every result, counting a remainder's dividends from zero" {
   operator = each(model.every_operator())
   for a in small_ranges() {
     for b in small_ranges() {
-      bounds = of_binary(operator, Range(a.0, a.1), Range(b.0, b.1))
-      tried = range_by_trial(operator, a, b)
-      if operator is :division(:remainder, _) and bounds is some(wide) and tried is some(tight) {
-        expect wide.hull(tight) == wide
-
-        // It's still smaller than the divisor, or formulas would be refused for nothing.
-        limit = max(b.0.abs(), b.1.abs()) - 1
-        expect wide.hull(Range(-limit, limit)) == Range(-limit, limit)
-      } else {
-        expect bounds == tried
-      }
+      expect of_binary(operator, Range(a.0, a.1), Range(b.0, b.1))
+        == range_by_trial(operator, dividends_counted(operator, a, b), b)
     }
   }
 }

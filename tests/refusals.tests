@@ -1,6 +1,5 @@
 // Compares what's refused, and which subexpression is named, with a model of the rules in NOTES.md.
 import random { Rng }
-import ../core/range
 import ../formulas {
   Formula, Input, Operator, Part, Problem, Range, Rounding, Target, constant, emit, input,
 }
@@ -32,14 +31,21 @@ fn Bounds.is_in(self, target: Target, type_name: Str) -> Bool {
   @ends().all(end => fits(target.types[type_name].width, end))
 }
 
-// Apart from a remainder, each operation is at its extremes where its operands are. A remainder's
-// bounds are the package's own, which range.tests checks.
+// Each operation is at its extremes where its operands are, apart from a remainder that has several
+// divisors or quotients. Its dividends are then counted from zero, and the extremes may also be
+// just beside zero or the divisor.
 fn results(operator: Operator, a: Bounds, b: Bounds) -> List<i128> {
+  var lefts = a.ends()
   if operator is :division(:remainder, rounding) {
-    return bounds_of(range.of_division(:remainder, rounding, a.as_range(), b.as_range())).ends()
+    quotients = around(results(:division(:quotient, rounding), a, b))
+    if b.low != b.high or quotients.low != quotients.high {
+      counted = around([a.low, 0, a.high])
+      largest = max(b.low.abs(), b.high.abs()) - 1
+      lefts.extend([-largest, -1, 0, 1, largest].filter(m => counted.low <= m <= counted.high))
+    }
   }
 
-  a.ends().flat_map(m => b.ends().map(n => model.apply(operator, m, n) else panic("no zero")))
+  lefts.flat_map(m => b.ends().map(n => model.apply(operator, m, n) else panic("no zero")))
 }
 
 // What the target's own operators give on the way to a division's result.
