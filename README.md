@@ -71,6 +71,8 @@ If a formula is refused as too wide, or because it may divide by zero:
 - What's named is a part of the formula, or an input. The range that's reported fits no type that arithmetic can be done in, or for a divisor it includes zero. That it's the range of that operation is only tested.
 - A fault inside an operand is reported before the operation's own, and the left operand's before the right's.
 
+A type that you gave is refused as unknown only if the target lacks it, and as too narrow only if it doesn't hold the range that's reported. That it's the right range is only tested.
+
 The proofs stop at the trees, so they say nothing about the text that's printed from them. They also take a description at its word, including that its templates mean what they should.
 
 ## What's only tested

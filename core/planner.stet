@@ -44,7 +44,8 @@ pub spec fn are_types_for(inputs: [Input], types: Map<Text, Text>, target: Targe
 }
 
 // Whether a refusal for width or for a zero divisor names part of the formula, or else an input,
-// and gives a range that really is too wide or has zero.
+// and gives a range that really is too wide or has zero. A type that the caller gave is only
+// refused for a range that it doesn't hold.
 pub spec fn is_justified(problem: Problem, formula: Formula, target: Target) -> Bool {
   match problem {
     :too_wide(named, needed) =>
@@ -52,7 +53,20 @@ pub spec fn is_justified(problem: Problem, formula: Formula, target: Target) -> 
     :may_divide_by_zero(named, divisors) => {
       contains(formula, named) and named is :binary(:division(_, _), _, _) and divisors.has(0)
     }
+    :unknown_type(_) | :does_not_fit(_, _, _) => is_unfit(problem, target)
     else => true
+  }
+}
+
+// Whether it refuses a type that the target lacks, or that doesn't hold the range it reports.
+spec fn is_unfit(problem: Problem, target: Target) -> Bool {
+  match problem {
+    :unknown_type(type_name) => not target.types.has(type_name)
+    :does_not_fit(_, range, type_name) => {
+      not execution.fits(target, type_name, range.low.value())
+        or not execution.fits(target, type_name, range.high.value())
+    }
+    else => false
   }
 }
 
@@ -108,9 +122,7 @@ fn declare(inputs: [Input], target: Target) -> Map<Text, Variable> {
   }
 
   claim if succeeds { lack_types_for_cause(result, target) }
-  claim if fails problem {
-    problem is :duplicate_input(_) | :unknown_type(_) | :does_not_fit(_, _, _)
-  }
+  claim if fails problem { problem is :duplicate_input(_) or is_unfit(problem, target) }
 
   var variables = Map<Text, Variable>()
   for done, input in inputs {
@@ -181,7 +193,7 @@ fn type_of(name: Str, variable: Variable) -> Text {
 fn type_for(input: Input, target: Target) -> Text? {
   claim if succeeds and result is some(type_name) { is_type_for(input, type_name, target) }
   claim if succeeds and result is none { has_no_room(target, input.range) }
-  claim if fails problem { problem is :unknown_type(_) | :does_not_fit(_, _, _) }
+  claim if fails problem { is_unfit(problem, target) }
 
   if input.type_name is some(given) {
     check_fit(:input(input.name), input.range, given, target)
