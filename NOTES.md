@@ -3,6 +3,9 @@
 ## Open questions
 - SPEC.md doesn't say which division is the mathematical one. So there's no default: each quotient and remainder names its rounding (floor, ceiling, toward zero or Euclidean).
 - SPEC.md doesn't say what happens if a divisor can be zero. There's no exact answer then, so the formula is refused, and the division is named.
+- Should a target list its keywords? Today an input may be named `True` for Python, and `True + 1` is then 2. No variable can be declared with such a name, so the caller's own declaration fails. A list would have to allow `self.x` and `this.x`.
+- Should a target describe its compiler's limits on nesting and on digits? Today a formula beyond them is emitted, and the compiler rejects it. The alternatives are to refuse it, or to emit statements as well as an expression.
+- Should a formula have a greatest depth? Today there's none, and one that's too deep for the stack panics. A limit would make that a `Problem`, but would refuse some formulas that work now.
 
 ## Rules that must always hold
 1. For inputs within their ranges, the emitted code gives the exact mathematical answer.

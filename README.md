@@ -55,7 +55,9 @@ It errs on the side of refusing:
 
 A type's `literal` has to have that very type, and be exact for all of its values that aren't negative. Bare digits won't do for C's `int64_t`, since `5` is an `int`. Leave it out for a type such as C's `__int128`, whose numbers are then built from other types' literals. At least one type needs one.
 
-The language needs infix `+`, `-`, `*`, `<` and `>`, a prefix `-`, and calls like `f(a, b)`.
+The language needs infix `+`, `-`, `*`, `<` and `>`, a prefix `-`, and calls like `f(a, b)`. A template that names an operand twice doubles that operand's text at each level of nesting, so call a function there instead.
+
+A compiler's own limits aren't described, so it may reject a very large formula. Python 3.11 stops at 200 nested parentheses, a sum of a few thousand terms or a number of 4,300 digits.
 
 ## What's proved
 These hold for every formula and target description, in each call of `emit` that doesn't panic. core/meaning.stet defines a formula's exact value, and core/execution.stet what code does under a target's described rules.
@@ -77,8 +79,8 @@ The proofs stop at the trees, so they say nothing about the text that's printed 
 
 ## What's only tested
 - **Printing the trees,** including parentheses, and giving each helper that's called its definition. An interpreter runs the text of thousands of random formulas at every value of their inputs. Each has a random small target, with its own mix of templates such as `{x}.to_{type}()`, `{a} div {b}` and `CAST({x} AS {type})`. The interpreter rejects any text that relies on a precedence other than that of `*` over `+` and `-`, and it follows the sign of a zero.
-- **That a helper's name has one source** in all of a target's formulas.
-- **That the six descriptions match their languages.** test/compilers.stet runs 400 formulas through each real compiler that's installed, and compares the answers with Python's fractions. It does the same for C with `__int128`, and for Rust with methods as its casts and divisions.
+- **That a helper's name has one source** in all of a target's formulas, and that no input, helper or parameter hides a word of the description.
+- **That the six descriptions match their languages.** test/compilers.stet runs 400 formulas through each real compiler that's installed, and compares the answers with Python's fractions. It does the same for C with `__int128`, for Rust with methods as its casts and divisions, and for Python with methods as its divisions.
 - **That formulas which fit are accepted.** For thousands of random formulas, a model predicts whether each is refused, which subexpression is named, and the range.
 - That one operation's bounds are as tight as they can be (with a remainder's dividends counted from zero), which of several suitable types is chosen, and that bad names and descriptions are refused.
-- That `emit` doesn't panic. A formula that's 10,000 operations deep takes a few hundredths of a second. One that's much deeper runs out of stack, which is a panic.
+- That `emit` doesn't panic. A formula that's 10,000 operations deep takes up to about a tenth of a second. One that's 100,000 deep runs out of stack, which is a panic.
