@@ -150,3 +150,14 @@ test "a literal's own digits get no parentheses before a dot" {
   target.types["Number"].literal = `{x}.0`
   expect emit(input("x").add(constant(5)), [Input("x", 0, 9)], target).expression == "x + 5.0"
 }
+
+test "a type isn't hidden, even if the templates only have it inside other words" {
+  target = Target {
+    ..python(),
+    types: Map.of_pairs([("a", IntType { width: :unbounded, literal: `{x}{type}` })]),
+    cast: `{x}.to_{type}()`,
+  }
+
+  expect larger(target, "a") fails :name_in_use("a")
+  expect larger(target).helpers.values() == ["def max_a(a_, b_): return a_ if a_ > b_ else b_"]
+}
