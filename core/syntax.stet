@@ -94,13 +94,14 @@ pub fn parameter_names(target: Target) -> Parameters {
   Parameters { a, b }
 }
 
-// The words that the target's templates put in the code, such as Go's `int64` or JavaScript's
+// The target's types, and the words that its templates put in the code, such as JavaScript's
 // `Math`. A variable or a helper with such a name would hide the real thing.
 pub fn words_in_use(target: Target, has_helpers: Bool) -> Set<Text> {
   helpers = target.helpers
   var words = Set<Text>()
   for name, described in target.types {
     var templates: List<Str> = [
+      `{type}`,
       target.cast,
       described.literal else "",
       described.quotient,
