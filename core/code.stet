@@ -17,8 +17,15 @@ pub type Code =
   | extreme(Extreme, Text, Code, Code)
   | corrected(Division, Text, Code, Code)
 
-// A division that the target's own operator would round another way, by divisors of one sign.
-pub data Division { part: Part, rounding: Rounding, is_divisor_negative: Bool }
+// A division that the target's own operator would round another way.
+pub data Division { part: Part, rounding: Rounding, divisors: Divisors }
+
+// The signs that a divisor may have. It's never zero.
+pub table Divisors | word: Str {
+  negative         | "neg"
+  positive         | "pos"
+  either           | "signed"
+}
 
 // A function that the code calls. For one target, this decides both its name and its source.
 pub data Helper { purpose: Purpose, type_name: Text }

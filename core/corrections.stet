@@ -1,5 +1,5 @@
 // Works out how to get the division that's wanted from the target's own.
-import ./code { Division }
+import ./code { Division, Divisors }
 import ./formula { Part, Rounding }
 import ./meaning { apply, quotient }
 import ./range { Range, rounds_down }
@@ -14,33 +14,45 @@ pub type Step = down | up
 
 // Returns false if the target already rounds that way for all of these dividends and divisors.
 pub fn is_needed(target: Target, part: Part, wanted: Rounding, a: Range, b: Range) -> Bool {
-  require not b.has_zero()
   claim every x in a.low.value()..=a.high.value() {
     every y in b.low.value()..=b.high.value() {
-      result or quotient(x, y, own_rounding(target, part)) == quotient(x, y, wanted)
+      result or y == 0 or quotient(x, y, own_rounding(target, part)) == quotient(x, y, wanted)
     }
   }
 
-  division = Division { part, rounding: wanted, is_divisor_negative: b.has_negatives() }
+  division = Division { part, rounding: wanted, divisors: signs_of(b) }
   (a.has_negatives() and differs(target, division, true))
     or (a.has_positives() and differs(target, division, false))
 }
 
-fn differs(target: Target, division: Division, is_dividend_negative: Bool) -> Bool {
+pub fn signs_of(b: Range) -> Divisors {
+  if b.has_both_signs() { :either } else if b.has_negatives() { :negative } else { :positive }
+}
+
+// Whether the target rounds another way for dividends of this sign, and some of the divisors.
+pub fn differs(target: Target, division: Division, is_dividend_negative: Bool) -> Bool {
   own = own_rounding(target, division.part)
-  rounds_down(own, is_dividend_negative, division.is_divisor_negative)
-    != rounds_down(division.rounding, is_dividend_negative, division.is_divisor_negative)
+  by_negatives = rounds_down(own, is_dividend_negative, true)
+    != rounds_down(division.rounding, is_dividend_negative, true)
+  by_positives = rounds_down(own, is_dividend_negative, false)
+    != rounds_down(division.rounding, is_dividend_negative, false)
+  match division.divisors {
+    :negative => by_negatives
+    :positive => by_positives
+    :either => by_negatives or by_positives
+  }
 }
 
 // The correction suits every dividend, and not just one formula's.
 pub fn correction_for(target: Target, division: Division) -> Correction {
+  require division.divisors != :either
   claim bridges(result, own_rounding(target, division.part), division)
 
   for_negatives = differs(target, division, true)
   for_positives = differs(target, division, false)
   if not (for_negatives or for_positives) { panic("only a division that needs it is corrected") }
 
-  lowers = rounds_down(division.rounding, for_negatives, division.is_divisor_negative)
+  lowers = rounds_down(division.rounding, for_negatives, division.divisors == :negative)
   Correction {
     dividends: if not for_positives {
       :negative
@@ -56,11 +68,12 @@ pub fn correction_for(target: Target, division: Division) -> Correction {
 // What a type has to hold for the target's own operators to be safe. A correction also tests the
 // remainder, to see whether the division is exact.
 pub fn own_results(target: Target, part: Part, is_corrected: Bool, a: Range, b: Range) -> Range {
-  require not b.has_zero()
+  require not b.ends_at_zero()
   claim every x in a.low.value()..=a.high.value() {
     every y in b.low.value()..=b.high.value() {
-      has_own(result, target, part, x, y)
-        and (not is_corrected or has_own(result, target, :remainder, x, y))
+      y == 0
+        or (has_own(result, target, part, x, y)
+          and (not is_corrected or has_own(result, target, :remainder, x, y)))
     }
   }
 
@@ -71,9 +84,9 @@ pub fn own_results(target: Target, part: Part, is_corrected: Bool, a: Range, b: 
 // Even for a remainder this includes the quotient, since `INT_MIN % -1` is undefined in C and
 // panics in Rust.
 fn results_of(target: Target, part: Part, a: Range, b: Range) -> Range {
-  require not b.has_zero()
+  require not b.ends_at_zero()
   claim every x in a.low.value()..=a.high.value() {
-    every y in b.low.value()..=b.high.value() { has_own(result, target, part, x, y) }
+    every y in b.low.value()..=b.high.value() { y == 0 or has_own(result, target, part, x, y) }
   }
 
   rounding = own_rounding(target, part)
@@ -95,7 +108,7 @@ pub spec fn has_own(range: Range, target: Target, part: Part, a: Int, b: Int) ->
 
 // Whether the correction's step is the gap between the two roundings, for dividends of both signs.
 pub spec fn bridges(correction: Correction, own: Rounding, wanted: Division) -> Bool {
-  b = if wanted.is_divisor_negative { -1 } else { 1 }
+  b = if wanted.divisors == :negative { -1 } else { 1 }
   rise(wanted.rounding, -1, b) == rise(own, -1, b) + correction.step_for(-1)
     and rise(wanted.rounding, 1, b) == rise(own, 1, b) + correction.step_for(1)
 }
@@ -119,7 +132,7 @@ pub proof fn step_is_exact(
   b: Int,
 ) {
   require bridges(correction, own_rounding(target, wanted.part), wanted)
-  require b != 0, (b < 0) == wanted.is_divisor_negative
+  require b != 0, (b < 0) == (wanted.divisors == :negative)
 
   spec own = apply(:division(wanted.part, own_rounding(target, wanted.part)), a, b)
   spec is_whole = apply(:division(:remainder, target.remainder), a, b) == 0

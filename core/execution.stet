@@ -180,10 +180,10 @@ pub spec fn divide(target: Target, part: Part, type_name: Text, a: Int, b: Int) 
   stored(target, type_name, apply(:division(part, rounding), a, b))
 }
 
-// A helper that corrects a division. It needs a divisor of its own sign, and it uses the target's
-// operators, including the remainder.
+// A helper that corrects a division. It needs a divisor of a sign that it's for, and it uses the
+// target's operators, including the remainder.
 pub spec fn correct(target: Target, division: Division, type_name: Text, a: Int, b: Int) -> Value? {
-  if (b < 0) != division.is_divisor_negative
+  if (division.divisors != :either and (b < 0) != (division.divisors == :negative))
       or divide(target, division.part, type_name, a, b) is none
       or divide(target, :remainder, type_name, a, b) is none {
     return none

@@ -33,7 +33,11 @@ pub fn body_of(target: Target, helper: Helper, names: Parameters) -> Body {
   match helper.purpose {
     :magnitude => magnitude(target, helper.type_name, names)
     :extreme(which) => extreme(which, names)
-    :division(division) => corrected(target, division, helper.type_name, names)
+    :division(division) => if division.divisors == :either {
+      by_sign(target, division, helper.type_name, names)
+    } else {
+      corrected(target, division, helper.type_name, names)
+    }
   }
 }
 
@@ -58,7 +62,28 @@ fn extreme(which: Extreme, names: Parameters) -> Body {
   Body { condition: :only(comparison), then: :variable(names.a), otherwise: :variable(names.b) }
 }
 
+// A helper only has one condition, so this one leaves each sign's correction to another.
+fn by_sign(target: Target, division: Division, type_name: Text, names: Parameters) -> Body {
+  claim implements(result, Helper { purpose: :division(division), type_name }, names, target)
+
+  zero = number(target, type_name, Integer.from_int(0))
+  Body {
+    condition: :only(Comparison { left: :variable(names.b), relation: :less, right: zero }),
+    then: by_one_sign(target, Division { ..division, divisors: :negative }, type_name, names),
+    otherwise: by_one_sign(target, Division { ..division, divisors: :positive }, type_name, names),
+  }
+}
+
+fn by_one_sign(target: Target, division: Division, type_name: Text, names: Parameters) -> Code {
+  if corrections.differs(target, division, true) or corrections.differs(target, division, false) {
+    :corrected(division, type_name, :variable(names.a), :variable(names.b))
+  } else {
+    own_division(division.part, type_name, names)
+  }
+}
+
 fn corrected(target: Target, division: Division, type_name: Text, names: Parameters) -> Body {
+  require division.divisors != :either
   claim implements(result, Helper { purpose: :division(division), type_name }, names, target)
 
   correction = corrections.correction_for(target, division)

@@ -31,8 +31,8 @@ pub spec fn Operand.value(self, target: Target, state: State) -> Int? {
   }
 }
 
-// Whether this has the operation's exact value, wherever both operands have values and that's in
-// range.
+// Whether this has the operation's exact value, wherever both operands have values, no divisor is
+// zero and the value is in range.
 pub spec fn Typed.computes(
   self,
   operator: Operator,
@@ -44,6 +44,7 @@ pub spec fn Typed.computes(
   every state: State {
     if left.value(target, state) is some(a)
         and right.value(target, state) is some(b)
+        and not (operator is :division(_, _) and b == 0)
         and range.has(apply(operator, a, b)) {
       @value(target, state) == apply(operator, a, b)
     }
@@ -163,7 +164,7 @@ pub fn division(
   take right: Operand,
   take range: Range,
 ) -> Typed {
-  require not right.range().has_zero()
+  require not right.range().ends_at_zero()
   claim if fails NoType(refusal) { has_no_room(target, refusal.needed) }
   claim if succeeds {
     result.computes(:division(part, wanted), old left, old right, old range, target)
@@ -171,13 +172,14 @@ pub fn division(
 
   a = left.range()
   b = right.range()
-  fix = Division { part, rounding: wanted, is_divisor_negative: b.has_negatives() }
+  fix = Division { part, rounding: wanted, divisors: corrections.signs_of(b) }
   is_corrected = corrections.is_needed(target, part, wanted, a, b)
   needed = range.hull(corrections.own_results(target, part, is_corrected, a, b))
   type_name = choose_for(target, left, right, needed)
   prove every state: State {
     if left.value(target, state) is some(x)
         and right.value(target, state) is some(y)
+        and y != 0
         and range.has(apply(:division(part, wanted), x, y)) {
       outcome = if is_corrected {
         execution.correct(target, fix, type_name, x, y)

@@ -1,3 +1,5 @@
+import ../tests/machine { Machine, Variables }
+import ../tests/model
 import ../tests/toy
 import ./printer
 import ./target { IntType }
@@ -129,4 +131,40 @@ test "the lowest value is widened before it's divided by -1, even for a remainde
   x = variable("x", "i8", -128, 127)
   expect shown(target, divide(target, :quotient, :toward_zero, x, -1)) == "i16(x) / (-1i16): i16"
   expect shown(target, divide(target, :remainder, :toward_zero, x, -1)) == "i16(x) % (-1i16): i16"
+}
+
+fn divide_by_either_sign(target: Target, part: Part, rounding: Rounding, x: Typed) -> Typed {
+  y = variable("y", "i4", -8, 7)
+  results = range.of_division(part, rounding, x.range, y.range)
+  division(target, part, rounding, :typed(x), :typed(y), results)
+}
+
+test "a divisor of either sign gets a helper that comes after the ones it calls" {
+  x = variable("x", "i4", -7, 7)
+  floor = divide_by_either_sign(toy.strict(), :quotient, :floor, x)
+  expect printer.print(toy.strict(), floor.code).helpers.keys()
+    == ["floor_div_by_neg_i4", "floor_div_by_pos_i4", "floor_div_by_signed_i4"]
+
+  flooring = Target { ..toy.strict(), quotient: :floor }
+  expect helpers_of(flooring, divide_by_either_sign(flooring, :quotient, :euclidean, x)).last()
+    == "i4 euclid_div_by_signed_i4(i4 a, i4 b) = b < 0i4 ? euclid_div_by_neg_i4(a, b) : a / b"
+  expect shown(flooring, divide_by_either_sign(flooring, :quotient, :floor, x)) == "x / y: i4"
+}
+
+test "a division by either sign is exact at the ends of a type, however the target rounds" {
+  target = Target { ..toy.strict(), quotient: each(Rounding.all), remainder: each(Rounding.all) }
+  (part, rounding) = (each(Part.all), each(Rounding.all))
+  for (low, high) in [(-8, 7), (-7, 0), (0, 7)] {
+    typed = divide_by_either_sign(target, part, rounding, variable("x", "i4", low, high))
+    source = printer.print(target, typed.code)
+    machine = Machine(target, source.expression, source.helpers)
+    for x in low..=high {
+      for y in -8..=7 {
+        expected = model.apply(:division(part, rounding), x, y) else continue
+        variables =
+          Variables.of_pairs([("x", machine.typed("i4", x)), ("y", machine.typed("i4", y))])
+        expect machine.run(variables).number == expected
+      }
+    }
+  }
 }

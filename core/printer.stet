@@ -6,7 +6,8 @@ import ./syntax { as_word }
 import ./target { IntType, Target }
 import ./template { Fragment, atom, fill }
 
-// `helpers` has the source of each function that the expression calls, by its name.
+// `helpers` has the source of each function that the expression calls, by its name. Each comes
+// after those that it calls.
 pub data Source { expression: Text, helpers: Map<Text, Text> }
 
 pub fn print(target: Target, code: Code) -> Source {
@@ -14,9 +15,7 @@ pub fn print(target: Target, code: Code) -> Source {
   whole = expression(target, code, edit called)
   if not called.is_empty() {
     names = syntax.parameter_names(target)
-    for helper in called {
-      helpers[name_of(target, helper)] = definition(target, helper, names)
-    }
+    for helper in called { define(target, helper, names, edit helpers) }
   }
 
   Source { expression: whole.text, helpers }
@@ -114,16 +113,21 @@ fn name_of(target: Target, helper: Helper) -> Text {
   purpose: Text = match helper.purpose {
     :magnitude => "abs"
     :extreme(which) => which.name
-    :division(wanted) => {
-      divisors = if wanted.is_divisor_negative { "neg" } else { "pos" }
-      "{wanted.rounding.word}_{wanted.part.word}_by_{divisors}"
-    }
+    :division(wanted) => "{wanted.rounding.word}_{wanted.part.word}_by_{wanted.divisors.word}"
   }
 
   "{target.helpers.prefix}{purpose}_{as_word(helper.type_name)}"
 }
 
-fn definition(target: Target, helper: Helper, names: Parameters) -> Text {
+// allow(deep-input): Only a helper for divisors of either sign calls others, and those call none.
+fn define(target: Target, helper: Helper, names: Parameters, edit helpers: Map<Text, Text>) {
+  var called = Set<Helper>()
+  source = definition(target, helper, names, edit called)
+  for inner in called { define(target, inner, names, edit helpers) }
+  helpers[name_of(target, helper)] = source
+}
+
+fn definition(target: Target, helper: Helper, names: Parameters, edit called: Set<Helper>) -> Text {
   parameter_count = if helper.purpose == :magnitude { 1 } else { 2 }
   parameters = [names.a, names.b][..parameter_count].map(parameter => {
     fill(target.helpers.parameter, [
@@ -137,23 +141,25 @@ fn definition(target: Target, helper: Helper, names: Parameters) -> Text {
     ("name", atom(name_of(target, helper))),
     ("type", atom(helper.type_name)),
     ("parameters", atom(parameters.join(", "))),
-    ("condition", atom(condition(target, body.condition))),
-    ("then", atom(inside_helper(target, body.then).text)),
-    ("otherwise", atom(inside_helper(target, body.otherwise).text)),
+    ("condition", atom(condition(target, body.condition, edit called))),
+    ("then", atom(expression(target, body.then, edit called).text)),
+    ("otherwise", atom(expression(target, body.otherwise, edit called).text)),
   ]).text
 }
 
-fn condition(target: Target, test: Condition) -> Text {
+fn condition(target: Target, test: Condition, edit called: Set<Helper>) -> Text {
   match test {
-    :only(only) => comparison(target, only)
-    :both(first, second) =>
-      join(target.helpers.both, comparison(target, first), comparison(target, second))
+    :only(only) => comparison(target, only, edit called)
+    :both(first, second) => {
+      a = comparison(target, first, edit called)
+      join(target.helpers.both, a, comparison(target, second, edit called))
+    }
   }
 }
 
-fn comparison(target: Target, compared: Comparison) -> Text {
-  a = inside_helper(target, compared.left).as_operand(:sum)
-  b = inside_helper(target, compared.right).as_operand(:sum)
+fn comparison(target: Target, compared: Comparison, edit called: Set<Helper>) -> Text {
+  a = expression(target, compared.left, edit called).as_operand(:sum)
+  b = expression(target, compared.right, edit called).as_operand(:sum)
   match compared.relation {
     :less => "{a} < {b}"
     :greater => "{a} > {b}"
@@ -162,10 +168,3 @@ fn comparison(target: Target, compared: Comparison) -> Text {
 }
 
 fn join(form: Str, a: Str, b: Str) -> Text { fill(form, [("a", atom(a)), ("b", atom(b))]).text }
-
-fn inside_helper(target: Target, code: Code) -> Fragment {
-  var called = Set<Helper>()
-  written = expression(target, code, edit called)
-  if not called.is_empty() { panic("a helper calls no others") }
-  written
-}

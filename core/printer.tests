@@ -1,14 +1,12 @@
 import ../tests/toy
-import ./code { Division, Purpose }
+import ./code { Division, Divisors, Purpose }
 import ./formula { Rounding }
 
 fn every_purpose() -> List<Purpose> {
   var all: List<Purpose> = [:magnitude, :extreme(:min), :extreme(:max)]
   for part in Part.all {
     for rounding in Rounding.all {
-      for is_divisor_negative in [false, true] {
-        all.push(:division(Division { part, rounding, is_divisor_negative }))
-      }
+      for divisors in Divisors.all { all.push(:division(Division { part, rounding, divisors })) }
     }
   }
 

@@ -15,10 +15,13 @@ pub spec fn Range.has(self, n: Int) -> Bool { @low.value() <= n <= @high.value()
 
 pub spec fn Range.is_single(self) -> Bool { @low.value() == @high.value() }
 
-// Whether this range has the result for every number in `a` with every number in `b`.
+// Whether this range has the result for every number in `a` with every number in `b`, apart from
+// divisions by zero.
 pub spec fn Range.bounds(self, operator: Operator, a: Range, b: Range) -> Bool {
   every x in a.low.value()..=a.high.value() {
-    every y in b.low.value()..=b.high.value() { @has(apply(operator, x, y)) }
+    every y in b.low.value()..=b.high.value() {
+      (operator is :division(_, _) and y == 0) or @has(apply(operator, x, y))
+    }
   }
 }
 
@@ -40,6 +43,11 @@ pub fn Range.has_negatives(self) -> Bool { sign_of(@low) < 0 }
 pub fn Range.has_positives(self) -> Bool { sign_of(@high) > 0 }
 
 pub fn Range.has_zero(self) -> Bool { sign_of(@low) <= 0 and sign_of(@high) >= 0 }
+
+pub fn Range.has_both_signs(self) -> Bool { @has_negatives() and @has_positives() }
+
+// A range of divisors can only have zero inside it, and then zero is left out.
+pub fn Range.ends_at_zero(self) -> Bool { sign_of(@low) == 0 or sign_of(@high) == 0 }
 
 // The smallest range that includes both.
 pub fn Range.hull(self, other: Range) -> Range {
@@ -83,16 +91,21 @@ pub fn of_square(a: Range) -> Range {
   spanning(sizes.low.mul(sizes.low), sizes.high.mul(sizes.high))
 }
 
-// Returns none for a division whose divisor may be zero.
-pub fn of_binary(operator: Operator, a: Range, b: Range) -> Range? {
-  claim (result is none) == (operator is :division(_, _) and b.has(0))
+// Returns none for a division whose divisor may be zero. `b_skips_zero` says that the right operand
+// is never zero, even if it has both signs.
+pub fn of_binary(operator: Operator, a: Range, b: Range, b_skips_zero: Bool = false) -> Range? {
+  claim (result is none)
+    == (operator is :division(_, _) and b.has(0) and not (b_skips_zero and b.has_both_signs()))
   claim if result is some(range) { range.bounds(operator, a, b) }
   claim if result is some(range) and a.is_single() and b.is_single() { range.is_single() }
 
   match operator {
     :arithmetic(arithmetic) => of_arithmetic(arithmetic, a, b)
     :extreme(extreme) => of_extreme(extreme, a, b)
-    :division(part, rounding) => if b.has_zero() { none } else { of_division(part, rounding, a, b) }
+    :division(part, rounding) => {
+      if b.has_zero() and not (b_skips_zero and b.has_both_signs()) { return none }
+      of_division(part, rounding, a, b)
+    }
   }
 }
 
@@ -129,6 +142,17 @@ fn of_extreme(extreme: Extreme, a: Range, b: Range) -> Range {
 }
 
 pub fn of_division(part: Part, rounding: Rounding, a: Range, b: Range) -> Range {
+  require not b.ends_at_zero()
+  claim result.bounds(:division(part, rounding), a, b)
+  claim if a.is_single() and b.is_single() { result.is_single() }
+
+  if not b.has_zero() { return by_one_sign(part, rounding, a, b) }
+  negatives = Range { low: b.low, high: Integer.from_int(-1) }
+  positives = Range { low: Integer.from_int(1), high: b.high }
+  by_one_sign(part, rounding, a, negatives).hull(by_one_sign(part, rounding, a, positives))
+}
+
+fn by_one_sign(part: Part, rounding: Rounding, a: Range, b: Range) -> Range {
   require not b.has_zero()
   claim result.bounds(:division(part, rounding), a, b)
   claim if a.is_single() and b.is_single() { result.is_single() }

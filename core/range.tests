@@ -60,3 +60,17 @@ test "a range's ends have to be in order" {
   expect Range.between(Integer.from_int(-2), Integer.from_int(1)) == Range(-2, 1)
   expect "{Range(-2, 1)}" == "-2..=1"
 }
+
+test "a divisor that skips zero gives the results of both of its signs" {
+  operator: Operator = :division(each(Part.all), each(Rounding.all))
+  for a in small_ranges() {
+    for (low, high) in small_ranges().filter(b => b.0 < 0 < b.1) {
+      [by_negatives, by_positives] = [(low, -1), (1, high)].map(b => {
+        range_by_trial(operator, dividends_counted(operator, a, b), b) else panic("no zero")
+      }) else panic("there are two")
+
+      expect of_binary(operator, Range(a.0, a.1), Range(low, high), b_skips_zero: true)
+        == by_negatives.hull(by_positives)
+    }
+  }
+}
