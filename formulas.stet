@@ -29,6 +29,7 @@ pub type IntType = rules.IntType
 pub type Width = rules.Width
 pub type Bits = rules.Bits
 pub type HelperSyntax = rules.HelperSyntax
+pub type ChoiceSyntax = rules.ChoiceSyntax
 
 pub type Input = planner.Input
 pub type Range = range.Range

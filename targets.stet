@@ -2,7 +2,7 @@
 
 pub module
 
-import ./formulas { HelperSyntax, IntType, Target, Width, by_rank }
+import ./formulas { ChoiceSyntax, HelperSyntax, IntType, Target, Width, by_rank }
 
 // C99 or C++11 with <stdint.h>, where an int has 32 bits.
 pub fn c() -> Target {
@@ -26,6 +26,7 @@ pub fn c() -> Target {
       definition: `static inline {type} {name}({parameters}) { return {condition} ? {then} : {otherwise}; }`,
       parameter: `{type} {name}`,
     },
+    choices: c_style(ternary),
   }
 }
 
@@ -48,10 +49,12 @@ pub fn java() -> Target {
       definition: `static {type} {name}({parameters}) { return {condition} ? {then} : {otherwise}; }`,
       parameter: `{type} {name}`,
     },
+    choices: c_style(ternary),
   }
 }
 
-// It leaves out int and uint, whose widths depend on the machine.
+// It leaves out int and uint, whose widths depend on the machine. Go has no conditional expression,
+// so a choice is a function literal that's called at once.
 pub fn go() -> Target {
   Target {
     types: signed_and_unsigned("int", "uint", [32, 64, 16, 8], `{type}({x})`),
@@ -62,6 +65,7 @@ pub fn go() -> Target {
       definition: `func {name}({parameters}) {type} { if {condition} { return {then} }; return {otherwise} }`,
       parameter: `{name} {type}`,
     },
+    choices: c_style(`func() {type} { if {condition} { return {then} }; return {otherwise} }()`),
   }
 }
 
@@ -76,6 +80,7 @@ pub fn rust() -> Target {
       definition: `fn {name}({parameters}) -> {type} { if {condition} { {then} } else { {otherwise} } }`,
       parameter: `{name}: {type}`,
     },
+    choices: c_style(`if {condition} { {then} } else { {otherwise} }`),
   }
 }
 
@@ -103,6 +108,7 @@ pub fn javascript() -> Target {
       parameter: `{name}`,
       not_equal: `{a} !== {b}`,
     },
+    choices: ChoiceSyntax { ..c_style(ternary), equal: `{a} === {b}`, not_equal: `{a} !== {b}` },
   }
 }
 
@@ -119,6 +125,28 @@ pub fn python() -> Target {
       parameter: `{name}`,
       both: `{a} and {b}`,
     },
+    choices: ChoiceSyntax {
+      ..c_style(`{then} if {condition} else {otherwise}`),
+      both: `{a} and {b}`,
+      either: `{a} or {b}`,
+      opposite: `not {a}`,
+    },
+  }
+}
+
+const ternary = `{condition} ? {then} : {otherwise}`
+
+// Conditions are written with C's operators.
+fn c_style(choice: Str) -> ChoiceSyntax {
+  ChoiceSyntax {
+    choice,
+    at_most: `{a} <= {b}`,
+    at_least: `{a} >= {b}`,
+    equal: `{a} == {b}`,
+    not_equal: `{a} != {b}`,
+    both: `{a} && {b}`,
+    either: `{a} || {b}`,
+    opposite: `!{a}`,
   }
 }
 

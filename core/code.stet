@@ -2,7 +2,7 @@
 // variable's name is the name of one of the target's types.
 import big { Integer }
 import ./execution { State, risks_negative_zero }
-import ./formula { Arithmetic, Extreme, Part, Rounding }
+import ./formula { Arithmetic, Connective, Extreme, Part, Relation, Rounding }
 import ./target { Target }
 
 pub type Code =
@@ -12,10 +12,16 @@ pub type Code =
   | negation(Code)
   | arithmetic(Arithmetic, Code, Code)
   | division(Part, Text, Code, Code)  // The target's own operator, in the type that's given.
+  | choice(Text, Test, Code, Code)    // Both branches have the type that's given.
   // The rest are calls of helpers, whose parameters and results have the type that's given.
   | magnitude(Text, Code)
   | extreme(Extreme, Text, Code, Code)
   | corrected(Division, Text, Code, Code)
+
+// The condition of a choice.
+pub type Test = comparison(Comparison) | junction(Connective, Test, Test) | opposite(Test)
+
+pub data Comparison { left: Code, relation: Relation, right: Code }
 
 // A division that the target's own operator would round another way.
 pub data Division { part: Part, rounding: Rounding, divisors: Divisors }
@@ -38,9 +44,8 @@ pub data Parameters { a: Text, b: Text } where a != b
 // What a helper returns. Its variables are its parameters.
 pub data Body { condition: Condition, then: Code, otherwise: Code }
 
+// A helper's condition only uses `<`, `>` and `!=`, which every target can write.
 pub type Condition = only(Comparison) | both(Comparison, Comparison)
-pub data Comparison { left: Code, relation: Relation, right: Code }
-pub type Relation = less | greater | not_equal
 
 // Whether a floating-point type could make this -0, if no variable is.
 pub fn Code.may_be_negative_zero(self) -> Bool {
@@ -52,6 +57,8 @@ pub fn Code.may_be_negative_zero(self) -> Bool {
     :literal(_, _) | :variable(_) => false
     :cast(_, operand) | :arithmetic(:sub, operand, _) => operand.may_be_negative_zero()
     :arithmetic(:add, left, right) => left.may_be_negative_zero() and right.may_be_negative_zero()
+    :choice(_, _, then, otherwise) =>
+      then.may_be_negative_zero() or otherwise.may_be_negative_zero()
     else => true
   }
 }

@@ -1,9 +1,9 @@
 // What code does under a target's described rules. The claims are stated in these terms, and no
 // code uses them. Anything that a real target might get wrong or reject has no value here.
 import big
-import ./code { Body, Code, Comparison, Condition, Division }
+import ./code { Body, Code, Comparison, Condition, Division, Test }
 import ./formula { Part }
-import ./meaning { Values, apply, quotient, size_of }
+import ./meaning { Values, apply, quotient, relates, size_of }
 import ./target { Target, Width }
 
 // The type and the value of each variable.
@@ -36,6 +36,15 @@ pub spec fn run(code: Code, target: Target, state: State) -> Value? {
       if meet(target, a, b) != type_name { return none }
       divide(target, part, type_name, a.number, b.number)
     }
+    :choice(type_name, test, then, otherwise) => {
+      a = if try passes(test, target, state) {
+        try run(then, target, state)
+      } else {
+        try run(otherwise, target, state)
+      }
+
+      if is_argument(target, type_name, a) { a } else { none }
+    }
     :magnitude(type_name, operand) => {
       a = try run(operand, target, state)
       if not is_argument(target, type_name, a) or not fits(target, type_name, -1) { return none }
@@ -59,6 +68,18 @@ pub spec fn run(code: Code, target: Target, state: State) -> Value? {
 
       correct(target, division, type_name, a.number, b.number)
     }
+  }
+}
+
+// The right part of a junction is only evaluated if the left doesn't settle it.
+pub spec fn passes(test: Test, target: Target, state: State) -> Bool? {
+  match test {
+    :comparison(comparison) => compare(comparison, target, state)
+    :junction(:both, left, right) =>
+      (try passes(left, target, state)) and (try passes(right, target, state))
+    :junction(:either, left, right) =>
+      (try passes(left, target, state)) or (try passes(right, target, state))
+    :opposite(inner) => not (try passes(inner, target, state))
   }
 }
 
@@ -86,16 +107,12 @@ spec fn compare(comparison: Comparison, target: Target, state: State) -> Bool? {
   a = try run(comparison.left, target, state)
   b = try run(comparison.right, target, state)
   if meet(target, a, b) is none { return none }
-  match comparison.relation {
-    :less => a.number < b.number
-    :greater => a.number > b.number
-    :not_equal => a.number != b.number
-  }
+  relates(comparison.relation, a.number, b.number)
 }
 
 // Whether the code's value could be -0, if no variable's is. By IEEE 754, a sum is -0 only if both
-// of its operands are, and a difference only if the first is. Any other zero is taken to be at
-// risk.
+// of its operands are, and a difference only if the first is. A choice passes on its branch's
+// value. Any other zero is taken to be at risk.
 pub spec fn risks_negative_zero(code: Code, target: Target, state: State) -> Bool {
   value = run(code, target, state) else return false
   found = target.types.get(value.type_name) else return false
@@ -105,6 +122,11 @@ pub spec fn risks_negative_zero(code: Code, target: Target, state: State) -> Boo
     :cast(_, operand) | :arithmetic(:sub, operand, _) => risks_negative_zero(operand, target, state)
     :arithmetic(:add, left, right) => {
       risks_negative_zero(left, target, state) and risks_negative_zero(right, target, state)
+    }
+    :choice(_, test, then, otherwise) => if passes(test, target, state) == true {
+      risks_negative_zero(then, target, state)
+    } else {
+      risks_negative_zero(otherwise, target, state)
     }
     else => true
   }
@@ -169,6 +191,7 @@ pub spec fn meet(target: Target, left: Value, right: Value) -> Text? {
 }
 
 // An argument has exactly the helper's type, which stays the same in the helper's own arithmetic.
+// So does a choice's branch, since C and Java promote those too.
 pub spec fn is_argument(target: Target, type_name: Text, value: Value) -> Bool {
   value.type_name == type_name and not target.promotions.has(type_name)
 }

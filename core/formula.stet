@@ -25,6 +25,20 @@ pub type Extreme = min | max
 
 pub type Operator = arithmetic(Arithmetic) | division(Part, Rounding) | extreme(Extreme)
 
+pub table Relation | symbol: Str {
+  less             | "<"
+  at_most          | "<="
+  greater          | ">"
+  at_least         | ">="
+  equal            | "=="
+  not_equal        | "!="
+}
+
+pub table Connective | word: Str {
+  both               | "and"
+  either             | "or"
+}
+
 pub type Formula =
   | constant(Integer)
   | input(Text)

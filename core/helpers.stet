@@ -1,9 +1,9 @@
 // The bodies of the functions that emitted code calls.
 import big { Integer }
-import ./code { Body, Code, Comparison, Condition, Division, Helper, Parameters, Relation }
+import ./code { Body, Code, Comparison, Condition, Division, Helper, Parameters }
 import ./corrections { Correction, Step }
 import ./execution { State, decide, divide, is_argument, run, run_body, stored }
-import ./formula { Extreme, Part }
+import ./formula { Extreme, Part, Relation }
 import ./numbers { number }
 import ./target { Target }
 

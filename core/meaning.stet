@@ -1,6 +1,6 @@
 // What a formula means in mathematics. The claims are stated in these terms, and no code uses them.
 import big { Integer }
-import ./formula { Formula, Operator, Part, Rounding }
+import ./formula { Formula, Operator, Part, Relation, Rounding }
 
 // A value for each input, by its name.
 pub type Values = Map<Text, Integer>
@@ -29,6 +29,17 @@ pub spec fn apply(operator: Operator, a: Int, b: Int) -> Int {
     :extreme(:max) => max(a, b)
     :division(:quotient, rounding) => quotient(a, b, rounding)
     :division(:remainder, rounding) => a - b * quotient(a, b, rounding)
+  }
+}
+
+pub spec fn relates(relation: Relation, a: Int, b: Int) -> Bool {
+  match relation {
+    :less => a < b
+    :at_most => a <= b
+    :greater => a > b
+    :at_least => a >= b
+    :equal => a == b
+    :not_equal => a != b
   }
 }
 

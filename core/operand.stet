@@ -1,10 +1,10 @@
 // Builds the code for one operation: it chooses a type, and casts the operands that need it.
 import big { Integer }
-import ./code { Code, Division }
+import ./code { Code, Comparison, Division, Test }
 import ./corrections
-import ./execution { State, Value, fits, gives, meet, risks_negative_zero, run }
-import ./formula { Arithmetic, Extreme, Operator, Part, Rounding }
-import ./meaning { apply, size_of }
+import ./execution { State, Value, fits, gives, meet, passes, risks_negative_zero, run }
+import ./formula { Arithmetic, Extreme, Operator, Part, Relation, Rounding }
+import ./meaning { apply, relates, size_of }
 import ./numbers { number }
 import ./range { Range }
 import ./target as rules { Target, has_no_room, suits }
@@ -202,6 +202,57 @@ pub fn division(
     :division(part, type_name, left_code, right_code)
   }
 
+  Typed { code, type_name, range }
+}
+
+// The two sides meet in a type that holds both, so it's their exact values that are compared.
+pub fn comparison(
+  target: Target,
+  relation: Relation,
+  take left: Operand,
+  take right: Operand,
+) -> Test {
+  claim if fails NoType(refusal) { has_no_room(target, refusal.needed) }
+  claim if succeeds {
+    every state: State {
+      if (old left).value(target, state) is some(a)
+          and (old right).value(target, state) is some(b) {
+        passes(result, target, state) == relates(relation, a, b)
+      }
+    }
+  }
+
+  type_name = choose_for(target, left, right, left.range())
+  (left_code, right_code) = meet_in(target, type_name, left, right)
+  :comparison(Comparison { left: left_code, relation, right: right_code })
+}
+
+pub fn choice(
+  target: Target,
+  take test: Test,
+  take then: Operand,
+  take otherwise: Operand,
+) -> Typed {
+  claim if fails NoType(refusal) { has_no_room(target, refusal.needed) }
+
+  // The branch that isn't chosen needn't have a value.
+  claim if succeeds {
+    every state: State {
+      if passes(old test, target, state) is some(is_true)
+          and (if is_true { old then } else { old otherwise }).value(target, state) is some(n) {
+        result.value(target, state) == n
+      }
+    }
+  }
+
+  range = then.range().hull(otherwise.range())
+  type_name = choose_for(target, then, otherwise, range)
+  code: Code = :choice(
+    type_name,
+    test,
+    in_type(target, type_name, then),
+    in_type(target, type_name, otherwise),
+  )
   Typed { code, type_name, range }
 }
 

@@ -1,3 +1,4 @@
+import ../targets
 import ../tests/machine { Machine, Variables }
 import ../tests/model
 import ../tests/toy
@@ -167,4 +168,35 @@ test "a division by either sign is exact at the ends of a type, however the targ
       }
     }
   }
+}
+
+test "a comparison's sides meet in a type that holds both, and a choice's branches are given one" {
+  (i, u) = (variable("i", "int32_t", -1, 1), variable("u", "uint32_t", 0, 0xffff_ffff))
+  is_less = comparison(targets.c(), :less, :typed(i), :typed(u))
+  expect shown(targets.c(), choice(targets.c(), is_less, :typed(u), constant(-1)))
+    == "(((int64_t)i) < u) ? ((int64_t)u) : (-INT64_C(1)): int64_t"
+}
+
+test "a comparison or a choice has no type if none holds both of its parts" {
+  u: Operand = :typed(variable("u", "u16", 0, 65_535))
+  expect comparison(toy.strict(), :less, u, constant(-1)) fails NoType { needed: Range(-1, 65_535) }
+  is_small = comparison(toy.strict(), :less, u, constant(5))
+  expect choice(toy.strict(), is_small, constant(-2), u) fails NoType { needed: Range(-2, 65_535) }
+}
+
+fn chosen_in(target: Target) -> Text {
+  x: Operand = :typed(variable("x", target.types.keys()[0], 0, 9))
+  either: Test =
+    :junction(:either, comparison(target, :equal, x, x), comparison(target, :at_most, x, x))
+  printer.print(target, choice(target, :opposite(either), x, constant(-1)).code).expression
+}
+
+test "each language writes a choice in its own way" {
+  expect chosen_in(targets.c()) == "(!((x == x) || (x <= x))) ? x : (-1)"
+  expect chosen_in(targets.java()) == "(!((x == x) || (x <= x))) ? x : (-1)"
+  expect chosen_in(targets.go())
+    == "func() int32 \{ if (!((x == x) || (x <= x))) \{ return x }; return (-int32(1)) }()"
+  expect chosen_in(targets.rust()) == "if !((x == x) || (x <= x)) \{ x } else \{ -1i32 }"
+  expect chosen_in(targets.javascript()) == "(!((x === x) || (x <= x))) ? x : (-1)"
+  expect chosen_in(targets.python()) == "x if (not ((x == x) or (x <= x))) else (-1)"
 }

@@ -1,5 +1,6 @@
 // Writes code as text, in the target's syntax.
-import ./code { Code, Comparison, Condition, Helper, Parameters }
+import ./code { Code, Comparison, Condition, Helper, Parameters, Test }
+import ./forms { Form }
 import ./formula { Arithmetic, Part }
 import ./helpers { body_of }
 import ./syntax { as_word }
@@ -35,6 +36,8 @@ fn expression(target: Target, code: Code, edit called: Set<Helper>) -> Fragment 
       a = expression(target, left, edit called)
       division(target, part, type_name, a, expression(target, right, edit called))
     }
+    :choice(type_name, test, then, otherwise) =>
+      choice(target, type_name, test, then, otherwise, edit called)
     :magnitude(type_name, operand) => {
       a = expression(target, operand, edit called)
       call(target, Helper { purpose: :magnitude, type_name }, [a.text], edit called)
@@ -95,6 +98,50 @@ fn division(
   }
 
   fill(form, [("a", left), ("b", right), ("type", atom(type_name))])
+}
+
+// Its keyword and braces set each part apart, and Rust warns of parentheses there.
+const braced_if = `if {condition} { {then} } else { {otherwise} }`
+
+fn choice(
+  target: Target,
+  type_name: Str,
+  test: Test,
+  then: Code,
+  otherwise: Code,
+  edit called: Set<Helper>,
+) -> Fragment {
+  form = template_for(target, :choice)
+  var slots: List<(Str, Fragment)> = [("type", atom(type_name))]
+  slots.push(("condition", test_of_choice(target, test, edit called)))
+  slots.push(("then", expression(target, then, edit called)))
+  slots.push(("otherwise", expression(target, otherwise, edit called)))
+  if form == braced_if {
+    for edit slot in slots { slot.1.binding = :atom }
+  }
+
+  fill(form, slots)
+}
+
+fn test_of_choice(target: Target, test: Test, edit called: Set<Helper>) -> Fragment {
+  match test {
+    :comparison(compared) => {
+      a = expression(target, compared.left, edit called)
+      b = expression(target, compared.right, edit called)
+      fill(template_for(target, :comparison(compared.relation)), [("a", a), ("b", b)])
+    }
+    :junction(connective, left, right) => {
+      a = test_of_choice(target, left, edit called)
+      b = test_of_choice(target, right, edit called)
+      fill(template_for(target, :junction(connective)), [("a", a), ("b", b)])
+    }
+    :opposite(inner) =>
+      fill(template_for(target, :opposite), [("a", test_of_choice(target, inner, edit called))])
+  }
+}
+
+fn template_for(target: Target, form: Form) -> Text {
+  form.template(target.choices) else panic("a target that lacks a form is refused first")
 }
 
 fn call(
@@ -164,6 +211,7 @@ fn comparison(target: Target, compared: Comparison, edit called: Set<Helper>) ->
     :less => "{a} < {b}"
     :greater => "{a} > {b}"
     :not_equal => join(target.helpers.not_equal, a, b)
+    :at_most | :at_least | :equal => panic("no helper makes that comparison")
   }
 }
 

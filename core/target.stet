@@ -69,6 +69,31 @@ pub data Target {
   cast: Text,
 
   helpers: HelperSyntax,
+  choices: ChoiceSyntax = ChoiceSyntax {},
+}
+
+// How to write choices and their conditions. One that's left out only matters to a formula whose
+// code needs it. Operands get parentheses unless the template encloses them.
+pub data ChoiceSyntax {
+  // An expression that has `{condition}`, `{then}` and `{otherwise}`, and may have `{type}`, which
+  // is the type of both branches. It must only evaluate the branch that's chosen, so a plain call
+  // won't do.
+  choice: Text? = none,
+
+  // These compare the numbers `{a}` and `{b}`, which are promoted and mixed as for arithmetic.
+  less: Text = `{a} < {b}`,
+  greater: Text = `{a} > {b}`,
+  at_most: Text? = none,
+  at_least: Text? = none,
+  equal: Text? = none,
+  not_equal: Text? = none,
+
+  // "And" and "or". They must only evaluate `{b}` if `{a}` doesn't settle the answer.
+  both: Text? = none,
+  either: Text? = none,
+
+  // "Not", of the condition `{a}`.
+  opposite: Text? = none,
 }
 
 // How to define a function. Every helper tests one condition, and returns one of two values.
