@@ -15,6 +15,8 @@ import ./core/range
 import ./core/syntax
 import ./core/target as rules
 
+pub type Relation = formula.Relation
+
 // Formulas, and the parts that they're made of.
 pub type Formula = formula.Formula
 pub type Rounding = formula.Rounding

@@ -34,6 +34,29 @@ pub table Relation | symbol: Str {
   not_equal        | "!="
 }
 
+// It holds just where this one doesn't.
+pub fn Relation.negated(self) -> Relation {
+  match self {
+    :less => :at_least
+    :at_most => :greater
+    :greater => :at_most
+    :at_least => :less
+    :equal => :not_equal
+    :not_equal => :equal
+  }
+}
+
+// It says the same with the sides swapped.
+pub fn Relation.mirrored(self) -> Relation {
+  match self {
+    :less => :greater
+    :at_most => :at_least
+    :greater => :less
+    :at_least => :at_most
+    :equal | :not_equal => self
+  }
+}
+
 pub table Connective | word: Str {
   both               | "and"
   either             | "or"

@@ -1,7 +1,7 @@
 // Ranges of whole numbers, and the range of each operation's result.
 import big { Integer }
-import ./formula { Arithmetic, Extreme, Operator, Part, Rounding }
-import ./meaning { apply, quotient }
+import ./formula { Arithmetic, Extreme, Operator, Part, Relation, Rounding }
+import ./meaning { apply, quotient, relates }
 import ./proofs/arithmetic as facts
 
 // The numbers from `low` to `high`, including both.
@@ -55,6 +55,37 @@ pub fn Range.hull(self, other: Range) -> Range {
   claim result.high.value() == max(@high.value(), other.high.value())
 
   Range { low: lesser(@low, other.low), high: greater(@high, other.high) }
+}
+
+// The numbers that are in both, if there are any.
+pub fn Range.overlap(self, other: Range) -> Range? {
+  Range.between(greater(@low, other.low), lesser(@high, other.high))
+}
+
+// The range of this one's numbers that have the relation to some number of the other, if any do.
+pub fn Range.where_related(self, relation: Relation, other: Range) -> Range? {
+  claim every x in @low.value()..=@high.value() {
+    every y in other.low.value()..=other.high.value() {
+      if relates(relation, x, y) { result is some(range) and range.has(x) }
+    }
+  }
+
+  match relation {
+    :less => Range.between(@low, lesser(@high, other.high.sub_int(1)))
+    :at_most => Range.between(@low, lesser(@high, other.high))
+    :greater => Range.between(greater(@low, other.low.add_int(1)), @high)
+    :at_least => Range.between(greater(@low, other.low), @high)
+    :equal => @overlap(other)
+    :not_equal => if other.low.compare(other.high) == 0 { @without(other.low) } else { self }
+  }
+}
+
+// A range can only lose a number that's one of its ends.
+fn Range.without(self, value: Integer) -> Range? {
+  Range.between(
+    if @low.compare(value) == 0 { @low.add_int(1) } else { @low },
+    if @high.compare(value) == 0 { @high.sub_int(1) } else { @high },
+  )
 }
 
 // It's the same as `n.sign()`, but `compare` has a claim that proofs can use.

@@ -1,5 +1,5 @@
 // What formulas mean, worked out from the definitions. It calls none of the package's arithmetic.
-import ../core/formula { Formula, Operator, Rounding }
+import ../core/formula { Formula, Operator, Relation, Rounding }
 
 pub fn every_operator() -> List<Operator> {
   var all: List<Operator> = [:arithmetic(:add), :arithmetic(:sub), :arithmetic(:mul)]
@@ -33,6 +33,17 @@ pub fn apply(operator: Operator, a: i128, b: i128) -> i128? {
     :extreme(:max) => max(a, b)
     :division(:quotient, rounding) => quotient(a, b, rounding)
     :division(:remainder, rounding) => a - b * (try quotient(a, b, rounding))
+  }
+}
+
+pub fn relates(relation: Relation, a: i128, b: i128) -> Bool {
+  match relation {
+    :less => a < b
+    :at_most => a <= b
+    :greater => a > b
+    :at_least => a >= b
+    :equal => a == b
+    :not_equal => a != b
   }
 }
 
