@@ -19,6 +19,8 @@ pub type Relation = formula.Relation
 
 // Formulas, and the parts that they're made of.
 pub type Formula = formula.Formula
+pub type Condition = formula.Condition
+pub type Connective = formula.Connective
 pub type Rounding = formula.Rounding
 pub type Operator = formula.Operator
 pub type Arithmetic = formula.Arithmetic
@@ -44,6 +46,11 @@ pub fn constant(value: i128) -> Formula { :constant(Integer.from_i128(value)) }
 
 // A constant of any size.
 pub fn big_constant(take value: Integer) -> Formula { :constant(value) }
+
+// `then` where the condition is true, and `otherwise` where it's false. Only that one is evaluated.
+pub fn choice(take condition: Condition, take then: Formula, take otherwise: Formula) -> Formula {
+  :choice(condition, then, otherwise)
+}
 
 // A target's `mixing`, for a language in which the lower of two types is converted to the higher.
 pub fn by_rank(lowest_first: [Str]) -> Map<(Text, Text), Text> { rules.by_rank(lowest_first) }

@@ -14,6 +14,18 @@ test "a division prints with its rounding" {
   expect "{x.rem(y, :euclidean).min(y.max(x))}" == "min(euclid_rem(x, y), max(y, x))"
 }
 
+test "a choice prints as mathematics, with parentheses where it could be misread" {
+  (small, same) = (x.less_than(constant(-1)), x.add(y).equals(y))
+  simple = choice(small, x, y.neg())
+  expect "{simple.add(x)}" == "(if x < -1 then x else -y) + x"
+  expect "{choice(simple.at_least(y), simple, simple)}"
+    == "if ({simple}) >= y then ({simple}) else {simple}"
+  expect "{small.and(same).and(small.or(same).not())}"
+    == "x < -1 and x + y == y and not (x < -1 or x + y == y)"
+  expect "{small.and(same).or(same.or(small))}"
+    == "(x < -1 and x + y == y) or (x + y == y or x < -1)"
+}
+
 test "a constant can have any size" {
   expect "{big_constant(Integer.from_int(10).pow(40))}" == "1" + "0".repeat(40)
 }

@@ -68,6 +68,13 @@ pub type Formula =
   | negation(Formula)
   | magnitude(Formula)
   | binary(Operator, Formula, Formula)
+  | choice(Condition, Formula, Formula)
+
+// It's true or false, and isn't a number.
+pub type Condition =
+  | comparison(Relation, Formula, Formula)
+  | junction(Connective, Condition, Condition)
+  | opposite(Condition)
 
 pub fn Formula.add(take self, take other: Formula) -> Formula {
   :binary(:arithmetic(:add), self, other)
@@ -103,11 +110,55 @@ pub fn Formula.neg(take self) -> Formula { :negation(self) }
 
 pub fn Formula.abs(take self) -> Formula { :magnitude(self) }
 
+pub fn Formula.less_than(take self, take other: Formula) -> Condition {
+  :comparison(:less, self, other)
+}
+
+pub fn Formula.at_most(take self, take other: Formula) -> Condition {
+  :comparison(:at_most, self, other)
+}
+
+pub fn Formula.greater_than(take self, take other: Formula) -> Condition {
+  :comparison(:greater, self, other)
+}
+
+pub fn Formula.at_least(take self, take other: Formula) -> Condition {
+  :comparison(:at_least, self, other)
+}
+
+pub fn Formula.equals(take self, take other: Formula) -> Condition {
+  :comparison(:equal, self, other)
+}
+
+pub fn Formula.differs_from(take self, take other: Formula) -> Condition {
+  :comparison(:not_equal, self, other)
+}
+
+// `other` is only evaluated where this is true.
+pub fn Condition.and(take self, take other: Condition) -> Condition {
+  :junction(:both, self, other)
+}
+
+// `other` is only evaluated where this is false.
+pub fn Condition.or(take self, take other: Condition) -> Condition {
+  :junction(:either, self, other)
+}
+
+pub fn Condition.not(take self) -> Condition { :opposite(self) }
+
 // A formula prints as mathematics, and not as any target's code.
 pub Formula is Shown {
   fn text(self) -> Text {
     var out = ""
     write(self, edit out)
+    out
+  }
+}
+
+pub Condition is Shown {
+  fn text(self) -> Text {
+    var out = ""
+    write_condition(self, edit out)
     out
   }
 }
@@ -138,7 +189,45 @@ fn write(formula: Formula, edit out: Text) {
       write_call("{rounding.word}_{part.word}", left, right, edit out)
     }
     :binary(:extreme(extreme), left, right) => write_call(extreme.name, left, right, edit out)
+    :choice(condition, then, otherwise) => {
+      out.add("if ")
+      write_condition(condition, edit out)
+      out.add(" then ")
+      write_closed(then, edit out)
+      out.add(" else ")
+      write(otherwise, edit out)
+    }
   }
+}
+
+fn write_condition(condition: Condition, edit out: Text) {
+  match condition {
+    :comparison(relation, left, right) => {
+      write_closed(left, edit out)
+      out.add(" {relation.symbol} ")
+      write_closed(right, edit out)
+    }
+    :junction(connective, left, right) => {
+      write_part(left, left is :junction(inner, _, _) and inner != connective, edit out)
+      out.add(" {connective.word} ")
+      write_part(right, right is :junction(_, _, _), edit out)
+    }
+    :opposite(inner) => {
+      out.add("not ")
+      write_part(inner, true, edit out)
+    }
+  }
+}
+
+fn write_part(part: Condition, has_parentheses: Bool, edit out: Text) {
+  if has_parentheses { out.add("(") }
+  write_condition(part, edit out)
+  if has_parentheses { out.add(")") }
+}
+
+// A choice gets parentheses, or its last branch would seem to take in what follows.
+fn write_closed(formula: Formula, edit out: Text) {
+  write_operand(formula, if formula is :choice(_, _, _) { :atom } else { :loose }, edit out)
 }
 
 fn write_call(name: Str, left: Formula, right: Formula, edit out: Text) {
@@ -162,7 +251,7 @@ fn write_operand(operand: Formula, needed: Binding, edit out: Text) {
 fn binding(formula: Formula) -> Binding {
   match formula {
     :constant(value) => if value.negative { :loose } else { :atom }
-    :negation(_) => :loose
+    :negation(_) | :choice(_, _, _) => :loose
     :binary(:arithmetic(:mul), _, _) => :product
     :binary(:arithmetic(_), _, _) => :sum
     :input(_) | :magnitude(_) | :binary(_, _, _) => :atom

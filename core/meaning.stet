@@ -1,11 +1,12 @@
 // What a formula means in mathematics. The claims are stated in these terms, and no code uses them.
 import big { Integer }
-import ./formula { Formula, Operator, Part, Relation, Rounding }
+import ./formula { Condition, Formula, Operator, Part, Relation, Rounding }
 
 // A value for each input, by its name.
 pub type Values = Map<Text, Integer>
 
-// The formula's value, or none if it divides by zero or one of its inputs has no value.
+// The formula's value, or none if it divides by zero or one of its inputs has no value. A branch
+// that isn't chosen doesn't count.
 pub spec fn exact(formula: Formula, values: Values) -> Int? {
   match formula {
     :constant(value) => value.value()
@@ -17,6 +18,30 @@ pub spec fn exact(formula: Formula, values: Values) -> Int? {
       b = try exact(right, values)
       if operator is :division(_, _) and b == 0 { none } else { apply(operator, a, b) }
     }
+    :choice(condition, then, otherwise) => if try truth(condition, values) {
+      exact(then, values)
+    } else {
+      exact(otherwise, values)
+    }
+  }
+}
+
+// Nor does the right part of a junction, if the left settles it.
+pub spec fn truth(condition: Condition, values: Values) -> Bool? {
+  match condition {
+    :comparison(relation, left, right) =>
+      relates(relation, try exact(left, values), try exact(right, values))
+    :junction(:both, left, right) => if try truth(left, values) {
+      truth(right, values)
+    } else {
+      false
+    }
+    :junction(:either, left, right) => if try truth(left, values) {
+      true
+    } else {
+      truth(right, values)
+    }
+    :opposite(inner) => not (try truth(inner, values))
   }
 }
 
@@ -77,11 +102,25 @@ pub spec fn size_of(n: Int) -> Int {
   if n < 0 { -n } else { n }
 }
 
-// Whether `part` is the formula or one of its subexpressions.
-pub spec fn contains(formula: Formula, part: Formula) -> Bool {
-  formula == part or match formula {
+// Something that a refusal can name.
+pub spec type Piece = formula(Formula) | condition(Condition)
+
+// Whether `part` is the formula, or one of its subexpressions or conditions.
+pub spec fn contains(formula: Formula, part: Piece) -> Bool {
+  part == :formula(formula) or match formula {
     :constant(_) | :input(_) => false
     :negation(operand) | :magnitude(operand) => contains(operand, part)
     :binary(_, left, right) => contains(left, part) or contains(right, part)
+    :choice(condition, then, otherwise) =>
+      mentions(condition, part) or contains(then, part) or contains(otherwise, part)
+  }
+}
+
+// The same, for a condition.
+pub spec fn mentions(condition: Condition, part: Piece) -> Bool {
+  part == :condition(condition) or match condition {
+    :comparison(_, left, right) => contains(left, part) or contains(right, part)
+    :junction(_, left, right) => mentions(left, part) or mentions(right, part)
+    :opposite(inner) => mentions(inner, part)
   }
 }

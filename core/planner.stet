@@ -1,7 +1,13 @@
 // Turns a formula into code for a target, from the inputs up.
-import ./execution { State, risks_negative_zero }
-import ./formula { Formula, Operator }
-import ./meaning { Values, contains, exact }
+
+part choices
+
+import big { Integer }
+import ./code { Test }
+import ./execution { State, passes, risks_negative_zero }
+import ./facts { Facts }
+import ./formula { Condition, Connective, Formula, Operator, Relation }
+import ./meaning { Values, contains, exact, mentions, truth }
 import ./operand as build { NoType, Operand, Typed }
 import ./problem { Problem }
 import ./range { Range }
@@ -49,9 +55,16 @@ pub spec fn are_types_for(inputs: [Input], types: Map<Text, Text>, target: Targe
 pub spec fn is_justified(problem: Problem, formula: Formula, target: Target) -> Bool {
   match problem {
     :too_wide(named, needed) =>
-      (contains(formula, named) or named is :input(_)) and has_no_room(target, needed)
+      (contains(formula, :formula(named)) or named is :input(_)) and has_no_room(target, needed)
+    :too_wide_to_compare(named, needed) => {
+      contains(formula, :condition(named))
+        and named is :comparison(_, _, _)
+        and has_no_room(target, needed)
+    }
     :may_divide_by_zero(named, divisors) => {
-      contains(formula, named) and named is :binary(:division(_, _), _, _) and divisors.has(0)
+      contains(formula, :formula(named))
+        and named is :binary(:division(_, _), _, _)
+        and divisors.has(0)
     }
     :unknown_type(_) | :does_not_fit(_, _, _) => is_unfit(problem, target)
     else => true
@@ -90,12 +103,12 @@ pub fn plan(formula: Formula, inputs: [Input], target: Target, result_type: Str?
 
   // No other width is refused before the fault that `innermost_then_leftmost` picks out.
   claim if declare(inputs, target) returns declared
-      and lower(formula, declared, target) fails first {
+      and lower(formula, :nothing, declared, target) fails first {
     fails reported and reported == first
   }
 
   variables = declare(inputs, target)
-  operand = lower(formula, variables, target)
+  operand = lower(formula, :nothing, variables, target) else panic("every input reaches the whole")
   answer = build.without_negative_zero(
     target,
     build.settle(target, operand),
@@ -224,13 +237,17 @@ spec fn is_ready(variables: Map<Text, Variable>, target: Target, state: State) -
   }
 }
 
-// An operation on constants alone is worked out here, so its operands needn't fit any type.
-fn lower(formula: Formula, variables: Map<Text, Variable>, target: Target) -> Operand
+// Returns none if the facts leave part of the formula with no possible value, so that nothing can
+// reach it. An operation on constants alone is worked out here, so its operands needn't fit any
+// type.
+fn lower(formula: Formula, known: Facts, variables: Map<Text, Variable>, target: Target) -> Operand?
     fails Problem {
   claim if succeeds {
     every state: State {
-      if is_ready(variables, target, state) {
-        exact(formula, state.values) is some(answer) and result.value(target, state) == answer
+      if is_ready(variables, target, state) and known.hold(state.values) {
+        result is some(operand)
+          and exact(formula, state.values) is some(answer)
+          and operand.value(target, state) == answer
       }
     }
   }
@@ -239,9 +256,9 @@ fn lower(formula: Formula, variables: Map<Text, Variable>, target: Target) -> Op
     is_justified(problem, formula, target)
   }
 
-  {
+  operand: Operand = {
     match formula {
-      :constant(value) => :constant(value)
+      :constant(value) => return :constant(value)
       :input(name) => {
         variable = variables.get(name) else fail Problem.unknown_input(name)
         :typed(Typed {
@@ -250,31 +267,48 @@ fn lower(formula: Formula, variables: Map<Text, Variable>, target: Target) -> Op
           range: variable.range,
         })
       }
-      :negation(inner) => match take lower(inner, variables, target) {
+      :negation(inner) => match take (try lower(inner, known, variables, target)) {
         :constant(value) => :constant(value.neg())
         :typed(typed) => :typed(build.negation(target, typed))
       }
-      :magnitude(inner) => match take lower(inner, variables, target) {
+      :magnitude(inner) => match take (try lower(inner, known, variables, target)) {
         :constant(value) => :constant(value.abs())
         :typed(typed) => :typed(build.magnitude(target, typed))
       }
       :binary(operator, left, right) => {
-        a = lower(left, variables, target)
-        b = lower(right, variables, target)
+        a = try lower(left, known, variables, target)
+        b = try lower(right, known, variables, target)
         is_square = operator == :arithmetic(:mul) and left == right
         bounds = if is_square {
           some(range.of_square(a.range()))
         } else {
-          range.of_binary(operator, a.range(), b.range())
+          skips_zero = operator is :division(_, _) and known.excludes(right, Integer.from_int(0))
+          range.of_binary(operator, a.range(), b.range(), skips_zero)
         }
 
         results = bounds else fail Problem.may_divide_by_zero(formula, b.range())
-        if a is :constant(_) and b is :constant(_) { return :constant(results.low) }
-        :typed(combine(target, operator, a, b, results))
+        if a is :constant(_) and b is :constant(_) {
+          :constant(results.low)
+        } else {
+          :typed(combine(target, operator, a, b, results))
+        }
       }
+      :choice(condition, then, otherwise) =>
+        try lower_choice(condition, then, otherwise, known, variables, target)
     }
   } catch NoType(refusal) {
     fail Problem.too_wide(formula, refusal.needed)
+  }
+
+  narrowed(operand, formula, known)
+}
+
+fn narrowed(take operand: Operand, formula: Formula, known: Facts) -> Operand? {
+  if known is :nothing { return operand }
+  range = try known.narrow(formula, operand.range())
+  match take operand {
+    :constant(value) => :constant(value)
+    :typed(typed) => :typed(Typed { ..typed, range })
   }
 }
 
@@ -296,27 +330,44 @@ fn combine(
 }
 
 // A fault inside an operand is reported before the operation's own, and the left operand's before
-// the right's. If neither operand has one, only the operation itself can be named.
+// the right's. If neither operand has one, only the operation itself can be named. A choice's
+// operands are its condition and then its branches.
 pub proof fn innermost_then_leftmost(
   formula: Formula,
+  known: Facts,
   variables: Map<Text, Variable>,
   target: Target,
 ) {
-  claim if lower(formula, variables, target) fails reported {
+  claim if lower(formula, known, variables, target) fails reported {
     match formula {
       :constant(_) => false
       :input(name) => reported == :unknown_input(name) or is_about(reported, formula)
-      :negation(inner) | :magnitude(inner) => if lower(inner, variables, target) fails problem {
+      :negation(inner) | :magnitude(inner) => if lower(
+        inner, known, variables, target,
+      ) fails problem {
         reported == problem
       } else {
         is_about(reported, formula)
       }
-      :binary(_, left, right) => if lower(left, variables, target) fails problem {
+      :binary(_, left, right) => if lower(left, known, variables, target) fails problem {
         reported == problem
-      } else if lower(right, variables, target) fails problem {
+      } else if lower(right, known, variables, target) fails problem {
         reported == problem
       } else {
         is_about(reported, formula)
+      }
+      :choice(condition, then, otherwise) => if lower_condition(
+        condition, known, variables, target,
+      ) fails problem {
+        reported == problem
+      } else if lower_condition(condition, known, variables, target) returns outcome {
+        if lower_if_reached(then, outcome.if_true, variables, target) fails problem {
+          reported == problem
+        } else if lower_if_reached(otherwise, outcome.if_false, variables, target) fails problem {
+          reported == problem
+        } else {
+          is_about(reported, formula)
+        }
       }
     }
   }

@@ -1,10 +1,12 @@
 // The reasons why a formula can't be emitted.
-import ./formula { Formula }
+import ./formula { Condition, Formula }
 import ./range { Range }
 
 pub type Problem =
   // No type holds this range, which covers the subexpression's operands and its result.
   | too_wide(Formula, Range)
+  // No type holds this range, which covers both sides of the comparison.
+  | too_wide_to_compare(Condition, Range)
   // The division, and the range of its divisor.
   | may_divide_by_zero(Formula, Range)
   // The type that the caller gave an input or the result doesn't hold its range.
@@ -22,6 +24,8 @@ pub Problem is Shown {
   fn text(self) -> Text {
     match self {
       :too_wide(formula, needed) => "no type is wide enough for {formula}, which needs {needed}"
+      :too_wide_to_compare(comparison, needed) =>
+        "no type is wide enough for {comparison}, which needs {needed}"
       :may_divide_by_zero(formula, divisors) => {
         "{formula} may divide by zero, since its divisor is in {divisors}"
       }

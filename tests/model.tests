@@ -1,5 +1,5 @@
 // What formulas mean, worked out from the definitions. It calls none of the package's arithmetic.
-import ../core/formula { Formula, Operator, Relation, Rounding }
+import ../core/formula { Condition, Formula, Operator, Relation, Rounding }
 
 pub fn every_operator() -> List<Operator> {
   var all: List<Operator> = [:arithmetic(:add), :arithmetic(:sub), :arithmetic(:mul)]
@@ -21,6 +21,21 @@ pub fn exact(formula: Formula, values: Map<Text, i128>) -> i128? {
     :binary(operator, left, right) => {
       apply(operator, try exact(left, values), try exact(right, values))
     }
+    :choice(condition, then, otherwise) => if try truth(condition, values) {
+      exact(then, values)
+    } else {
+      exact(otherwise, values)
+    }
+  }
+}
+
+pub fn truth(condition: Condition, values: Map<Text, i128>) -> Bool? {
+  match condition {
+    :comparison(relation, left, right) =>
+      relates(relation, try exact(left, values), try exact(right, values))
+    :junction(:both, left, right) => (try truth(left, values)) and (try truth(right, values))
+    :junction(:either, left, right) => (try truth(left, values)) or (try truth(right, values))
+    :opposite(inner) => not (try truth(inner, values))
   }
 }
 

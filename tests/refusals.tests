@@ -74,6 +74,7 @@ fn is_constant(formula: Formula) -> Bool {
     :input(_) => false
     :negation(operand) | :magnitude(operand) => is_constant(operand)
     :binary(_, left, right) => is_constant(left) and is_constant(right)
+    :choice(_, _, _) => panic("no choices are drawn yet")
   }
 }
 
@@ -123,6 +124,7 @@ fn Survey.bounds(edit self, formula: Formula) -> Bounds? {
 
       @operation(formula, answers, met)
     }
+    :choice(_, _, _) => panic("no choices are drawn yet")
   }
 }
 
