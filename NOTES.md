@@ -29,7 +29,7 @@
 - A target is refused if its cast lacks `{type}` and it has several types, or if two types that aren't promoted have the same `literal`.
 - Every input that's listed needs a type that holds it, even if the formula doesn't use it. One that isn't used is named after the formula's own operations.
 - A remainder's type has to hold the quotient too, on every target, since `INT_MIN % -1` goes wrong in C and Rust. A negation is never done in an unsigned type.
-- An input's name is an ASCII identifier, or a path of them such as `size.width`. It can't hide a type, a helper or another word that the code uses, including the words in its helpers. The words for choices and conditions only count if the code has a choice.
+- An input's name is an ASCII identifier, or a path of them such as `size.width`. It can't hide a type, a helper or another word that the code uses, including the words in its helpers. The words of a template for choices or conditions only count if the code needs that template.
 - A target has no list of keywords and no description of its compiler's limits, and a formula has no greatest depth.
 - A helper's parameters are `a` and `b`, or get underscores if the description uses either word. If a helper's own name is a word that the description uses, the target is refused for the formulas that call it, after any fault of theirs.
 - For one target, a helper's name always has the same source, so the helpers of several formulas can be merged.

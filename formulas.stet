@@ -6,6 +6,7 @@ pub module
 import big { Integer }
 import ./core/code { Code }
 import ./core/execution { State, risks_negative_zero, run }
+import ./core/forms { Form }
 import ./core/formula
 import ./core/meaning { Values, exact }
 import ./core/planner
@@ -107,8 +108,11 @@ pub fn emit(formula: Formula, inputs: [Input], target: Target, result_type: Str?
   }
 
   plan = planner.plan(formula, inputs, target, result_type)
+  needed = forms.needed_by(plan.answer.code)
+  if syntax.flaw_in_forms(target, needed) is some(flaw) { fail :bad_target(flaw) }
+
   source = printer.print(target, plan.answer.code)
-  check_names(inputs, target, source.helpers.keys())
+  check_names(inputs, target, source.helpers.keys(), needed)
 
   spec planned = plan.answer.code
   emitted = Emitted {
@@ -148,8 +152,8 @@ spec fn is_right(
   }
 }
 
-fn check_names(inputs: [Input], target: Target, helper_names: [Text]) {
-  var in_use = syntax.words_in_use(target, has_helpers: not helper_names.is_empty())
+fn check_names(inputs: [Input], target: Target, helper_names: [Text], needed: [Form]) {
+  var in_use = syntax.words_in_use(target, has_helpers: not helper_names.is_empty(), forms: needed)
   if helper_names.first_where(name => in_use.has(name)) is some(name) {
     fail Problem.bad_target(
       "the helper {name} would hide a name that the code uses, unless it's given a `prefix`"

@@ -1,5 +1,6 @@
 // Checks the text that callers supply, where a slip could give code that compiles but is wrong.
 import ./code { Parameters }
+import ./forms { Form }
 import ./target { Target }
 import ./template { atom, fill, word_bytes }
 
@@ -32,9 +33,7 @@ pub fn flaw_in_syntax(target: Target) -> Text? {
   }
 
   for (template, slots) in templates {
-    for slot in slots {
-      if not template.contains("\{{slot}}") { return "the template `{template}` lacks \{{slot}}" }
-    }
+    if missing_slot(template, slots) is some(flaw) { return flaw }
   }
 
   if not helpers.prefix.is_empty() and not is_identifier(helpers.prefix) {
@@ -42,6 +41,25 @@ pub fn flaw_in_syntax(target: Target) -> Text? {
   }
 
   shared_literal(target)
+}
+
+// Says what's wrong, if the description doesn't tell how to write all of these forms.
+pub fn flaw_in_forms(target: Target, needed: [Form]) -> Text? {
+  var lacking = List<Text>()
+  for form in needed {
+    if form.template(target.choices) is some(template) {
+      if missing_slot(template, form.slots()) is some(flaw) { return flaw }
+    } else {
+      lacking.push("how {form.title()} is written")
+    }
+  }
+
+  if lacking.is_empty() { none } else { "it doesn't tell {lacking.join(", or ")}" }
+}
+
+fn missing_slot(template: Str, slots: [Text]) -> Text? {
+  slot = try slots.first_where(slot => not template.contains("\{{slot}}"))
+  "the template `{template}` lacks \{{slot}}"
 }
 
 // A literal's type decides which casts are left out, so a wrong one would let an operation
@@ -96,8 +114,9 @@ pub fn parameter_names(target: Target) -> Parameters {
 
 // The target's types, and the words that its templates put in the code, such as JavaScript's
 // `Math`. A variable or a helper with such a name would hide the real thing.
-pub fn words_in_use(target: Target, has_helpers: Bool) -> Set<Text> {
+pub fn words_in_use(target: Target, has_helpers: Bool, forms: [Form] = []) -> Set<Text> {
   helpers = target.helpers
+  form_templates = forms.filter_map(form => form.template(target.choices))
   var words = Set<Text>()
   for name, described in target.types {
     var templates: List<Str> = [
@@ -110,6 +129,8 @@ pub fn words_in_use(target: Target, has_helpers: Bool) -> Set<Text> {
     if has_helpers {
       templates.extend([helpers.definition, helpers.parameter, helpers.both, helpers.not_equal])
     }
+
+    for template in form_templates { templates.push(template) }
 
     var slots = blank_slots.map(slot => (slot, atom("0")))
     slots.push(("type", atom(name)))

@@ -2,6 +2,7 @@
 // test/compilers.stet runs the code of the ticket's cases.
 import ../formulas { Formula, Input, Problem, Range, Target, choice, constant, emit, input }
 import ../targets
+import ./toy
 
 const x = input("x")
 const y = input("y")
@@ -131,4 +132,46 @@ test "an input with no range is refused even where it can't be reached" {
   ] {
     expect emit(formula, [Input("x", 0, 9)], targets.c()) fails Problem.unknown_input("y")
   }
+}
+
+test "a description from before choices is only refused for code that has one" {
+  inputs = [Input("x", -1000, 1000), Input("y", 0, 50)]
+  expect refusal(x.add(one), inputs, toy.strict()) == "emitted x + 1i16"
+  expect refusal(choice(y.less_than(zero), failing, x), inputs, toy.strict()) == "emitted x"
+  expect refusal(choice(y.equals(zero), zero, x.div(y, :floor)), inputs, toy.strict())
+    == "the target's description is wrong: "
+      + "it doesn't tell how a choice is written, or how `==` is written"
+  expect emit(choice(y.equals(zero), failing, x), inputs, toy.strict()) fails :may_divide_by_zero(
+    _, _,
+  )
+}
+
+test "a description is refused for just the forms that the code needs and it lacks" {
+  var target = toy.strict()
+  target.choices.choice = `{condition} ? {then} : {otherwise}`
+  inputs = [Input("x", 0, 7), Input("y", 0, 7)]
+  expect refusal(choice(x.less_than(y).and(x.at_least(zero)), x, y), inputs, target)
+    == "emitted (x < y) ? x : y"
+
+  nested = choice(x.less_than(y).or(x.at_least(constant(5))).not(), x, y).abs().min(x)
+  expect emit(
+    choice(nested.greater_than(y).and(y.at_most(one)), x, y),
+    inputs,
+    target,
+  ) fails :bad_target(
+    "it doesn't tell how `and` is written, or how `not` is written, or how `or` is written, or how `>=` is written, or how `<=` is written"
+  )
+
+  target.choices.choice = `{condition} and {then}`
+  expect emit(choice(x.less_than(y), x, y), inputs, target) fails :bad_target(
+    "the template `\{condition} and \{then}` lacks \{otherwise}"
+  )
+}
+
+test "an input can't hide a word of a choice, if the code has one" {
+  var target = targets.python()
+  target.choices.choice = `pick({condition}, lambda: {then}, lambda: {otherwise})`
+  (pick, inputs) = (input("pick"), [Input("pick", 0, 9)])
+  expect emit(choice(pick.less_than(one), one, zero), inputs, target) fails :name_in_use("pick")
+  expect refusal(pick.neg(), inputs, target) == "emitted -pick"
 }
