@@ -1,6 +1,9 @@
 // Random targets, ranges and formulas, small enough to try every value.
 import random { Rng }
-import ../formulas { Formula, HelperSyntax, IntType, Rounding, Target, Width, constant, input }
+import ../formulas {
+  ChoiceSyntax, Condition, Formula, HelperSyntax, IntType, Relation, Rounding, Target, Width,
+  choice, constant, input,
+}
 import ./model
 import ./toy
 
@@ -82,6 +85,95 @@ pub fn random_formula(edit rng: Rng, depth: Int) -> Formula {
       operator = pick(edit rng, if rng.chance(0.4) { operators[..3] } else { operators[..] })
       left = random_formula(edit rng, depth - 1)
       :binary(operator, left, random_formula(edit rng, depth - 1))
+    }
+  }
+}
+
+pub fn random_target_with_choices(edit rng: Rng) -> Target {
+  var target = random_target(edit rng)
+  target.choices = ChoiceSyntax {
+    choice: pick(edit rng, toy.choices),
+    less: pick(edit rng, toy.infix_or_call("<", "less")),
+    greater: pick(edit rng, toy.infix_or_call(">", "greater")),
+    at_most: pick(edit rng, toy.infix_or_call("<=", "at_most")),
+    at_least: pick(edit rng, toy.infix_or_call(">=", "at_least")),
+    equal: pick(edit rng, toy.infix_or_call("==", "equal")),
+    not_equal: pick(edit rng, toy.infix_or_call("!=", "not_equal")),
+    both: pick(edit rng, toy.infix_or_call("and", "both")),
+    either: pick(edit rng, toy.infix_or_call("or", "either")),
+    opposite: pick(edit rng, toy.opposites),
+  }
+
+  target
+}
+
+// Most of these are around zero, so that comparisons can go either way.
+pub fn random_close_span(edit rng: Rng) -> Span {
+  if rng.chance(0.2) {
+    random_span(edit rng)
+  } else {
+    Span { low: -rng.below(5), high: rng.below(5) }
+  }
+}
+
+// It's built from a few parts, so that the sides of its comparisons appear again.
+pub fn random_choice(edit rng: Rng, depth: Int) -> Formula {
+  var parts: List<Formula> = [input("x"), input("y")]
+  parts.push(random_formula(edit rng, 1))
+  parts.push(from_parts(edit rng, parts, 1))
+  choice_from(edit rng, parts, depth)
+}
+
+fn choice_from(edit rng: Rng, parts: [Formula], depth: Int) -> Formula {
+  // A guard for a divisor would seldom come up by chance.
+  if rng.chance(0.15) {
+    (dividend, divisor) = (from_parts(edit rng, parts, depth - 1), pick(edit rng, parts))
+    divided: Formula = :binary(pick(edit rng, model.every_operator()[5..]), dividend, divisor)
+    return choice(
+      divisor.differs_from(constant(0)),
+      divided,
+      from_parts(edit rng, parts, depth - 1),
+    )
+  }
+
+  condition = condition_from(edit rng, parts, depth)
+  then = from_parts(edit rng, parts, depth - 1)
+  choice(condition, then, from_parts(edit rng, parts, depth - 1))
+}
+
+fn from_parts(edit rng: Rng, parts: [Formula], depth: Int) -> Formula {
+  match rng.below(if depth <= 0 { 4 } else { 12 }) {
+    0..=2 => pick(edit rng, parts)
+    3 => constant(if rng.chance(0.8) { rng.below(5) - 2 } else { random_number(edit rng) })
+    4 => from_parts(edit rng, parts, depth - 1).neg()
+    5 => from_parts(edit rng, parts, depth - 1).abs()
+    6..=8 => {
+      operators = model.every_operator()
+      operator = pick(edit rng, if rng.chance(0.6) { operators[..5] } else { operators[..] })
+      left = from_parts(edit rng, parts, depth - 1)
+      :binary(operator, left, from_parts(edit rng, parts, depth - 1))
+    }
+    else => choice_from(edit rng, parts, depth)
+  }
+}
+
+fn condition_from(edit rng: Rng, parts: [Formula], depth: Int) -> Condition {
+  match rng.below(if depth <= 0 { 3 } else { 6 }) {
+    0..=2 => {
+      left = from_parts(edit rng, parts, depth - 2)
+      right = if rng.chance(0.4) {
+        constant(rng.below(5) - 2)
+      } else {
+        from_parts(edit rng, parts, depth - 2)
+      }
+
+      :comparison(pick(edit rng, Relation.all), left, right)
+    }
+    3 => condition_from(edit rng, parts, depth - 1).not()
+    else => {
+      left = condition_from(edit rng, parts, depth - 1)
+      right = condition_from(edit rng, parts, depth - 1)
+      if rng.chance(0.5) { left.and(right) } else { left.or(right) }
     }
   }
 }

@@ -1,7 +1,10 @@
 // Runs what's emitted for many targets and formulas, and compares it with the model.
 import random
-import ../formulas { Formula, Input, IntType, Rounding, Target, constant, emit, input }
-import ./drawn { Span, pick, random_formula, random_span, random_target }
+import ../formulas { Formula, Input, IntType, Rounding, Target, choice, constant, emit, input }
+import ./drawn {
+  Span, pick, random_choice, random_close_span, random_formula, random_span, random_target,
+  random_target_with_choices,
+}
 import ./machine { Machine, Value, fits }
 import ./model
 import ./toy
@@ -86,6 +89,48 @@ test "random formulas are exact on random targets" {
   }
 
   expect emitted > 300  // Refusing everything mustn't pass.
+}
+
+test "random choices are exact on random targets" {
+  var rng = random.new(each(0..4)), emitted = 0
+  for _ in 0..1000 {
+    target = random_target_with_choices(edit rng)
+    formula = random_choice(edit rng, 1 + rng.below(3))
+    (x, y) = (random_close_span(edit rng), random_close_span(edit rng))
+    x_type = pick(edit rng, target.types.keys())
+    wanted = pick(edit rng, target.types.keys())
+    result_type: Str? = if rng.chance(0.2) { wanted[..] } else { none }
+    expect_exact(formula, x, y, target, [x_type, none], result_type) catch problem {
+      expect problem is :too_wide(_, _)
+        | :too_wide_to_compare(_, _)
+        | :may_divide_by_zero(_, _)
+        | :does_not_fit(_, _, _)
+      continue
+    }
+
+    emitted += 1
+  }
+
+  expect emitted > 300  // Refusing everything mustn't pass.
+}
+
+test "a choice is never too wide or -0 in a target that only has unbounded floats" (seed: Int) {
+  var rng = random.new(seed)
+  float = IntType { width: :unbounded, literal: `{x}`, has_negative_zero: true }
+  target = Target {
+    ..random_target_with_choices(edit rng),
+    types: Map.of_pairs([("float", float)]),
+    promotions: Map(),
+    mixing: Map(),
+  }
+
+  for _ in 0..10 {
+    formula = random_choice(edit rng, 1 + rng.below(3))
+    (x, y) = (random_close_span(edit rng), random_close_span(edit rng))
+    expect_exact(formula, x, y, target) catch problem {
+      expect problem is :may_divide_by_zero(_, _)
+    }
+  }
 }
 
 test "a description that writes one type's cast or literal for another gives no wrong code" {
@@ -194,4 +239,14 @@ test "a formula can be ten thousand operations deep" {
   }
 
   expect_exact(formula, Span { low: -2, high: 2 }, Span { low: 0, high: 0 }, toy.like_c())
+}
+
+test "a tariff can have a thousand bands" {
+  var rng = random.new(1), tariff = constant(0)
+  for band in reverse 0..1000 {
+    tariff = choice(input("x").at_most(constant(band)), input("x").mul(constant(band % 7)), tariff)
+  }
+
+  target = Target { ..toy.like_c(), choices: random_target_with_choices(edit rng).choices }
+  expect_exact(tariff, Span { low: 0, high: 1000 }, Span { low: 0, high: 0 }, target)
 }

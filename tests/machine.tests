@@ -62,6 +62,30 @@ fn Machine.evaluate(self, node: Node, variables: Variables) -> Value {
       function = @functions.get(name) else panic("no helper is named {name}")
       @call(function, arguments.map(argument => @evaluate(argument, variables)))
     }
+    :choice(named_type, condition, then, otherwise) => {
+      // As in C, the branch is promoted.
+      value =
+        @promote(@evaluate(if @passes(condition, variables) { then } else { otherwise }, variables))
+      if named_type is some(name) and value.type_name != name {
+        panic("a branch isn't of type {name}")
+      }
+
+      value
+    }
+    :comparison(_, _, _) | :junction(_, _, _) | :opposite(_) => panic("a condition isn't a number")
+  }
+}
+
+fn Machine.passes(self, node: Node, variables: Variables) -> Bool {
+  match node {
+    :comparison(relation, left, right) => {
+      (a, b) = @meet(@evaluate(left, variables), @evaluate(right, variables))
+      model.relates(relation, a.number, b.number)
+    }
+    :junction(:both, left, right) => @passes(left, variables) and @passes(right, variables)
+    :junction(:either, left, right) => @passes(left, variables) or @passes(right, variables)
+    :opposite(inner) => not @passes(inner, variables)
+    else => panic("a number isn't a condition")
   }
 }
 

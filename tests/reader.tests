@@ -4,7 +4,7 @@
 // panics at text that needs any other precedence, such as `a div b * c`, so what it reads means the
 // same in a language that has any.
 import scan { Scanner }
-import ../core/formula { Arithmetic, Part }
+import ../core/formula { Arithmetic, Connective, Part, Relation }
 import ../core/target { Target }
 
 // A `Form` is the template that the text was written from.
@@ -18,6 +18,11 @@ pub type Node =
   | arithmetic(Arithmetic, Node, Node)
   | division(Form, Part, Node, Node)
   | call(Text, List<Node>)
+  | choice(Text?, Node, Node, Node)  // It has a type if the text names one.
+  // The rest are conditions.
+  | comparison(Relation, Node, Node)
+  | junction(Connective, Node, Node)
+  | opposite(Node)
 
 pub data Comparison { left: Node, symbol: Text, right: Node }
 pub data Parameter { name: Text, type_name: Text? }
@@ -66,6 +71,8 @@ fn type_between(target: Target, edit input: Scanner, before: Str, after: Str) ->
 // A form with an open end has to be a whole expression, and its operands have to be atoms.
 fn expression(target: Target, edit input: Scanner) -> Node {
   if input.eat("-") { return :negation(atom(target, edit input)) }
+  if input.eat("!") or input.eat("not ") { return :opposite(atom(target, edit input)) }
+  if choice_by_keyword(target, edit input) is some(node) { return node }
   if type_between(target, edit input, "(", ")") is some(name) {
     return :cast(`({type}){x}`, name, atom(target, edit input))
   }
@@ -93,7 +100,51 @@ fn expression(target: Target, edit input: Scanner) -> Node {
     }
   }
 
+  for relation in Relation.all {
+    if input.eat(" {relation.symbol} ") {
+      return :comparison(relation, first, atom(target, edit input))
+    }
+  }
+
+  for connective in Connective.all {
+    if input.eat(" {connective.word} ") {
+      return :junction(connective, first, atom(target, edit input))
+    }
+  }
+
+  if input.eat(" ? ") {
+    then = atom_before(target, edit input, " : ")
+    return :choice(none, first, then, atom(target, edit input))
+  }
+
+  if input.eat(" if ") {
+    condition = atom_before(target, edit input, " else ")
+    return :choice(none, condition, first, atom(target, edit input))
+  }
+
   sum(target, first, edit input)
+}
+
+fn choice_by_keyword(target: Target, edit input: Scanner) -> Node? {
+  if input.eat("CASE WHEN ") {
+    parts = [" THEN ", " ELSE ", " END"].map(after => atom_before(target, edit input, after))
+    return :choice(none, parts[0], parts[1], parts[2])
+  }
+
+  if not input.eat("if ") { return none }
+  parts = [" \{ ", " } else \{ ", " }"].map(after => {
+    part = expression(target, edit input)
+    skip(edit input, after)
+    part
+  })
+
+  :choice(none, parts[0], parts[1], parts[2])
+}
+
+fn atom_before(target: Target, edit input: Scanner, after: Str) -> Node {
+  node = atom(target, edit input)
+  skip(edit input, after)
+  node
 }
 
 fn sum(target: Target, take first: Node, edit input: Scanner) -> Node {
@@ -202,7 +253,21 @@ fn bracketed(target: Target, edit input: Scanner) -> Node? {
   var arguments: List<Node> = [expression(target, edit input)]
   if name.is_empty() { return arguments.pop() }
   while input.eat(", ") { arguments.push(expression(target, edit input)) }
-  :call(name, arguments)
+  built_in(name, arguments) else :call(name, arguments)
+}
+
+// These look like calls, but a choice and a junction only evaluate the arguments that they need.
+fn built_in(name: Str, arguments: [Node]) -> Node? {
+  match arguments {
+    [a] if name == "opposite" => :opposite(a)
+    [a, b] => if Relation.from_name(name) is some(relation) {
+      :comparison(relation, a, b)
+    } else {
+      :junction(try Connective.from_name(name), a, b)
+    }
+    [condition, a, b] => :choice(try name.strip_prefix("choose_"), condition, a, b)
+    else => none
+  }
 }
 
 // What the text has in each of the template's slots, or none if it doesn't have that shape.

@@ -74,3 +74,18 @@ pub const definitions: List<Text> = [
 pub const parameters: List<Text> = [`{type} {name}`, `{name}: {type}`, `{name}`]
 pub const conjunctions: List<Text> = [`{a} && {b}`, `({a}) and ({b})`, `all({a}; {b})`]
 pub const inequalities: List<Text> = [`{a} != {b}`, `{a} <> {b}`, `not ({a} == {b})`]
+
+pub const choices: List<Text> = [
+  `{condition} ? {then} : {otherwise}`,
+  `{then} if {condition} else {otherwise}`,
+  `if {condition} { {then} } else { {otherwise} }`,
+  `CASE WHEN {condition} THEN {then} ELSE {otherwise} END`,
+  `choose_{type}({condition}, {then}, {otherwise})`,
+]
+
+// A comparison, "and" and "or" are each an operator or a call.
+pub fn infix_or_call(symbol: Str, name: Str) -> List<Text> {
+  ["\{a} {symbol} \{b}", "{name}(\{a}, \{b})"]
+}
+
+pub const opposites: List<Text> = [`!{a}`, `not {a}`, `opposite({a})`]

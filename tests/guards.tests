@@ -1,0 +1,102 @@
+// Checks that emitted code evaluates no branch or right part that the inputs don't reach.
+import random
+import ../formulas { Condition, Formula, Input, IntType, emit, input }
+import ./drawn { random_choice, random_close_span, random_target_with_choices }
+import ./machine { Machine, Variables }
+import ./model
+
+type Values = Map<Text, i128>
+
+// Adds a marker to each branch and each comparison. That's an input of its own, which is zero.
+fn marked(formula: Formula, edit inputs: List<Input>) -> Formula {
+  match formula {
+    :constant(_) | :input(_) => formula
+    :negation(inner) => marked(inner, edit inputs).neg()
+    :magnitude(inner) => marked(inner, edit inputs).abs()
+    :binary(operator, left, right) =>
+      :binary(operator, marked(left, edit inputs), marked(right, edit inputs))
+    :choice(condition, then, otherwise) => :choice(
+      marked_condition(condition, edit inputs),
+      with_marker(then, edit inputs),
+      with_marker(otherwise, edit inputs),
+    )
+  }
+}
+
+fn marked_condition(condition: Condition, edit inputs: List<Input>) -> Condition {
+  match condition {
+    :comparison(relation, left, right) =>
+      :comparison(relation, marked(left, edit inputs), with_marker(right, edit inputs))
+    :junction(connective, left, right) => :junction(
+      connective,
+      marked_condition(left, edit inputs),
+      marked_condition(right, edit inputs),
+    )
+    :opposite(inner) => marked_condition(inner, edit inputs).not()
+  }
+}
+
+fn with_marker(formula: Formula, edit inputs: List<Input>) -> Formula {
+  name = "m{inputs.size}"
+  inputs.push(Input(name, 0, 0))
+  input(name).add(marked(formula, edit inputs))
+}
+
+// The inputs that it takes to work out the formula at these values.
+fn reached(formula: Formula, values: Values) -> List<Text> {
+  match formula {
+    :constant(_) => []
+    :input(name) => [name]
+    :negation(inner) | :magnitude(inner) => reached(inner, values)
+    :binary(_, left, right) => reached(left, values) + reached(right, values)
+    :choice(condition, then, otherwise) => {
+      chosen = if model.truth(condition, values) == true { then } else { otherwise }
+      reached_by_condition(condition, values) + reached(chosen, values)
+    }
+  }
+}
+
+fn reached_by_condition(condition: Condition, values: Values) -> List<Text> {
+  match condition {
+    :comparison(_, left, right) => reached(left, values) + reached(right, values)
+    :junction(connective, left, right) => {
+      first = reached_by_condition(left, values)
+      is_settled = model.truth(left, values) == (connective == :either)
+      if is_settled { first } else { first + reached_by_condition(right, values) }
+    }
+    :opposite(inner) => reached_by_condition(inner, values)
+  }
+}
+
+// The machine panics if it reads a variable that it wasn't given.
+test "code runs without the inputs of the parts that aren't reached" {
+  var rng = random.new(each(0..2)), withheld = 0
+  for _ in 0..400 {
+    var target = random_target_with_choices(edit rng)
+    target.types["big"] = IntType { width: :unbounded, literal: `{x}{type}` }
+    (x, y) = (random_close_span(edit rng), random_close_span(edit rng))
+    var inputs: List<Input> = [Input("x", x.low, x.high), Input("y", y.low, y.high)]
+    formula = marked(random_choice(edit rng, 1 + rng.below(3)), edit inputs)
+    emitted = emit(formula, inputs, target) catch :may_divide_by_zero(_, _) { continue }
+    machine = Machine(target, emitted.expression, emitted.helpers)
+    var values = Values.of(inputs, given => (given.name, 0))
+    for x_value in x.low..=x.high {
+      for y_value in y.low..=y.high {
+        values["x"] = x_value
+        values["y"] = y_value
+        variables = Variables.of(
+          reached(formula, values),
+          name => (name, machine.typed(emitted.input_types[name], values[name])),
+        )
+        expect machine.run(variables).number == model.exact(formula, values)
+        if values.any(
+          (name, _) => not variables.has(name) and emitted.expression.contains("{name} ")
+        ) {
+          withheld += 1
+        }
+      }
+    }
+  }
+
+  expect withheld > 1000  // Code that has nothing to skip mustn't pass.
+}
