@@ -2,11 +2,13 @@
 // with those of Python's fractions. C and Rust are built to stop at any signed overflow.
 import big { Integer }
 import exec
-import formulas { IntType, Target, big_constant, emit }
+import formulas { Condition, Formula, IntType, Target, big_constant, emit }
 import io
 import targets
 import ./support/cases { Case, names }
+import ./support/examples
 
+// There are this many random formulas with choices, and as many without.
 const case_count = 400
 
 table Language | file: Str   | tool: Setting | command: Str {
@@ -154,7 +156,7 @@ fn java_main(calls: [Text]) -> Text {
   "{methods}public static void main(String[] args) \{ {body}}"
 }
 
-// With these definitions, a printed formula is a Python expression.
+// With these definitions, `in_python` gives a Python expression.
 const reference_prelude = """
   from fractions import Fraction
   from math import ceil, floor, trunc
@@ -168,11 +170,43 @@ const reference_prelude = """
   def euclid_rem(a, b): return a - b * euclid_div(a, b)
   """
 
+// allow(deep-input): The formulas are only a few levels deep.
+fn in_python(formula: Formula) -> Text {
+  match formula {
+    :constant(_) | :input(_) => "({formula})"
+    :negation(inner) => "(-{in_python(inner)})"
+    :magnitude(inner) => "abs({in_python(inner)})"
+    :binary(operator, left, right) => {
+      (a, b) = (in_python(left), in_python(right))
+      match operator {
+        :arithmetic(arithmetic) => "({a} {arithmetic.symbol} {b})"
+        :division(part, rounding) => "{rounding.word}_{part.word}({a}, {b})"
+        :extreme(which) => "{which.name}({a}, {b})"
+      }
+    }
+    :choice(condition, then, otherwise) =>
+      "({in_python(then)} if {condition_in_python(condition)} else {in_python(otherwise)})"
+  }
+}
+
+fn condition_in_python(condition: Condition) -> Text {
+  match condition {
+    :comparison(relation, left, right) => "({in_python(left)} {relation.symbol} {in_python(right)})"
+    :junction(connective, left, right) =>
+      "({condition_in_python(left)} {connective.word} {condition_in_python(right)})"
+    :opposite(inner) => "(not {condition_in_python(inner)})"
+  }
+}
+
 fn reference_program(all: [Case]) -> Text {
   var lines: List<Text> = [reference_prelude]
   for case in all {
     points = case.points.map(point => "({point.map(value => value.decimal()).join(", ")})")
-    lines.push("for {names.join(", ")} in [{points.join(", ")}]: print({case.formula})")
+
+    // A formula with no choice prints as Python, so this checks its printed form too.
+    printed = "{case.formula}"
+    value = if printed.contains("if ") { in_python(case.formula) } else { printed }
+    lines.push("for {names.join(", ")} in [{points.join(", ")}]: print({value})")
   }
 
   lines.join("\n")
@@ -187,18 +221,20 @@ fn run(language: Language, source: Str) -> Text {
 }
 
 fn check(subject: Subject) {
-  all = cases.generate(subject.target, case_count)
+  all = examples.all_for(subject.target)
+    + [false, true].flat_map(has_choices => cases.generate(subject.target, case_count, has_choices))
   printed = run(subject.language, program(subject.language, subject.target, all))
   expected = run(:python, reference_program(all))
   answers = printed.lines()
   references = expected.lines()
   var at = 0
   for case in all {
-    for point in case.points {
+    for row, point in case.points {
       answer = Integer.parse_decimal(references[at]) else panic("Python printed {references[at]}")
       range = case.emitted.range
       is_in_range = range.low.compare(answer) <= 0 and answer.compare(range.high) <= 0
-      if answers[at] != references[at] or not is_in_range {
+      is_as_stated = case.answers is not some(stated) or "{stated[row]}" == answers[at]
+      if answers[at] != references[at] or not is_in_range or not is_as_stated {
         Log.line("{case.formula} at {point} is {answer}, and its range is {range}")
         panic("in {subject.title}, {case.emitted.expression} gave {answers[at]}")
       }

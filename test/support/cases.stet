@@ -1,23 +1,38 @@
 // Random formulas whose inputs reach the ends of real types.
 import big { Integer }
 import formulas {
-  Emitted, Formula, Input, Range, Rounding, Target, big_constant, constant, emit, input,
+  Condition, Emitted, Formula, Input, Range, Relation, Rounding, Target, big_constant, choice,
+  constant, emit, input,
 }
 import random { Rng }
 
 pub const names: List<Text> = ["x", "y", "z"]
 
-// Each point has a value for each of the inputs.
-pub data Case { formula: Formula, emitted: Emitted, points: List<List<Integer>> }
+// Each point has a value for each of the inputs. A case that's written by hand states its answers.
+pub data Case {
+  formula: Formula,
+  emitted: Emitted,
+  points: List<List<Integer>>,
+  answers: List<i128>? = none,
+}
 
 // Returns this many formulas that the target doesn't refuse.
-pub fn generate(target: Target, count: Size) -> List<Case> {
+pub fn generate(target: Target, count: Size, has_choices: Bool) -> List<Case> {
   var rng = random.new(1), cases = List<Case>()
   for _ in 0..20 * count {
     inputs = names.map(name => random_input(edit rng, name, target))
-    formula = random_formula(edit rng, 1 + rng.below(3))
+    depth = 1 + rng.below(3)
+    formula = if has_choices {
+      random_choice(edit rng, depth)
+    } else {
+      random_formula(edit rng, depth)
+    }
+
     emitted = emit(formula, inputs, target) catch problem {
-      if problem is :too_wide(_, _) | :may_divide_by_zero(_, _) { continue }
+      if problem is :too_wide(_, _) | :too_wide_to_compare(_, _) | :may_divide_by_zero(_, _) {
+        continue
+      }
+
       fail problem
     }
 
@@ -101,4 +116,36 @@ fn random_formula(edit rng: Rng, depth: Int) -> Formula {
     8..=10 => a.div(divisor, pick(edit rng, Rounding.all))
     else => a.rem(divisor, pick(edit rng, Rounding.all))
   }
+}
+
+// allow(deep-input): `depth` counts down.
+fn random_choice(edit rng: Rng, depth: Int) -> Formula {
+  claim terminates
+
+  if depth <= 0 { return random_formula(edit rng, rng.below(2)) }
+  (a, b) = (random_choice(edit rng, depth - 1), random_choice(edit rng, depth - 1))
+  (side, zero) = (random_formula(edit rng, rng.below(2)), constant(0))
+  match rng.below(8) {
+    0 => choice(side.differs_from(zero), a.div(side, pick(edit rng, Rounding.all)), b)
+    1 => choice(side.equals(zero), b, a.rem(side, pick(edit rng, Rounding.all)))
+    // The square would often overflow without its guard.
+    2 => choice(
+      side.greater_than(constant(-200)).and(side.less_than(constant(200))),
+      side.mul(side),
+      b,
+    )
+    3 => choice(random_condition(edit rng, side, b), a, side).sub(b)
+    4 => choice(random_condition(edit rng, side, a), side, b).neg()
+    else => choice(random_condition(edit rng, side, random_formula(edit rng, 0)), a, b)
+  }
+}
+
+fn random_condition(edit rng: Rng, left: Formula, right: Formula) -> Condition {
+  first: Condition = :comparison(pick(edit rng, Relation.all), left, right)
+  second: Condition = :comparison(
+    pick(edit rng, Relation.all),
+    input(pick(edit rng, names)),
+    constant(rng.below(5) - 2),
+  )
+  pick<Condition>(edit rng, [first, first.and(second), second.or(first), first.or(second).not()])
 }

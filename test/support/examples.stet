@@ -1,0 +1,100 @@
+// Choices whose answers were worked out by hand.
+import big { Integer }
+import formulas { Formula, Input, Target, Width, choice, constant, emit, input }
+import ./cases { Case }
+
+const x = input("x")
+const y = input("y")
+const zero = constant(0)
+const one = constant(1)
+const unused = Input("y", 0, 0)
+const any_int = Input("x", Int.min_value(), Int.max_value())
+
+// Each row has x, y and the answer.
+fn example(
+  target: Target,
+  formula: Formula,
+  inputs: [Input],
+  rows: [[i128; 3]],
+  result_type: Str? = none,
+) -> Case {
+  Case {
+    formula,
+    emitted: emit(formula, inputs + [Input("z", 0, 0)], target, result_type),
+    points: rows.map(row => [row[0], row[1], 0].map(n => Integer.from_i128(n))),
+    answers: rows.map(row => row[2]),
+  }
+}
+
+pub fn all_for(target: Target) -> List<Case> {
+  (int_min, int_max) = (i128(-2_147_483_648), i128(2_147_483_647))
+  m = constant(5).mul(x).add(constant(2)).div(constant(153), :floor)
+  is_near = x.at_least(constant(-1000)).and(x.at_most(constant(1000)))
+  is_small = constant(100).div(x, :floor).less_than(constant(10))
+  var all: List<Case> = [
+    example(
+      target,
+      choice(y.equals(zero), zero, x.div(y, :floor)),
+      [Input("x", -1000, 1000), Input("y", 0, 50)],
+      [[-7, 2, -4], [-7, 0, 0]],
+    ),
+    example(
+      target,
+      choice(y.differs_from(zero), x.div(y, :floor), zero),
+      [Input("x", int_min, int_max), Input("y", -100, 100)],
+      [[int_min, -1, -int_min], [7, -2, -4], [-7, 2, -4], [7, 0, 0]],
+    ),
+    example(
+      target,
+      choice(m.less_than(constant(10)), m.add(constant(3)), m.sub(constant(9))),
+      [Input("x", 0, 365), unused],
+      [[0, 0, 3], [305, 0, 12], [306, 0, 1]],
+      type_of(target, :signed(8)),
+    ),
+    example(
+      target,
+      choice(is_near, x.mul(x).mul(x), zero),
+      [any_int, unused],
+      [[-1000, 0, -1_000_000_000], [Int.max_value(), 0, 0]],
+    ),
+    example(
+      target,
+      choice(x.equals(zero).or(is_small).not(), one, zero),
+      [Input("x", 0, 20), unused],
+      [[0, 0, 0], [10, 0, 1], [11, 0, 0]],
+    ),
+    example(
+      target,
+      choice(x.less_than(zero), one.div(zero, :floor), x),
+      [Input("x", 0, 9), unused],
+      [[9, 0, 9]],
+    ),
+  ]
+
+  // C would turn -1 into an unsigned number, if it were left to compare these by itself.
+  if target.types.any((_, described) => described.width == :unsigned(64)) {
+    (signed, unsigned) = (type_of(target, :signed(32)), type_of(target, :unsigned(32)))
+    all.push(
+      example(
+        target,
+        choice(x.less_than(y), one, zero),
+        [Input("x", int_min, int_max, signed), Input("y", 0, 0xffff_ffff, unsigned)],
+        [[-1, 1, 1]],
+      )
+    )
+    all.push(
+      example(
+        target,
+        choice(x.less_than(zero).or(x.less_than(y)), one, zero),
+        [any_int, Input("y", 0, 0xffff_ffff_ffff_ffff)],
+        [[-1, 1, 1], [1, 1, 0], [1, 0xffff_ffff_ffff_ffff, 1]],
+      )
+    )
+  }
+
+  all
+}
+
+fn type_of(target: Target, width: Width) -> Text? {
+  target.types.keys().first_where(name => target.types[name].width == width)
+}
