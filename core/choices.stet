@@ -7,6 +7,7 @@ part of planner
 data Outcome { if_true: Facts? = none, if_false: Facts? = none, test: Test? = none }
 
 // If only one branch can be taken, that's all the code there is.
+// allow(may-not-terminate): It only goes on to the parts of the choice.
 fn lower_choice(
   condition: Condition,
   then: Formula,

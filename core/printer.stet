@@ -103,6 +103,7 @@ fn division(
 // Its keyword and braces set each part apart, and Rust warns of parentheses there.
 const braced_if = `if {condition} { {then} } else { {otherwise} }`
 
+// allow(may-not-terminate): It only goes on to the parts of the choice.
 fn choice(
   target: Target,
   type_name: Str,
@@ -166,7 +167,7 @@ fn name_of(target: Target, helper: Helper) -> Text {
   "{target.helpers.prefix}{purpose}_{as_word(helper.type_name)}"
 }
 
-// allow(deep-input): Only a helper for divisors of either sign calls others, and those call none.
+// allow(may-not-terminate): Only a helper for divisors of either sign calls others, and those call none.
 fn define(target: Target, helper: Helper, names: Parameters, edit helpers: Map<Text, Text>) {
   var called = Set<Helper>()
   source = definition(target, helper, names, edit called)
