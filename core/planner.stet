@@ -7,7 +7,7 @@ import ./code { Test }
 import ./execution { State, passes, risks_negative_zero }
 import ./facts { Facts }
 import ./formula { Condition, Connective, Formula, Operator, Relation }
-import ./meaning { Values, contains, exact, mentions, truth }
+import ./meaning { Piece, Values, contains, exact, mentions, relates, truth }
 import ./operand as build { NoType, Operand, Typed }
 import ./problem { Problem }
 import ./range { Range }
@@ -49,25 +49,33 @@ pub spec fn are_types_for(inputs: [Input], types: Map<Text, Text>, target: Targe
   }
 }
 
-// Whether a refusal for width or for a zero divisor names part of the formula, or else an input,
-// and gives a range that really is too wide or has zero. A type that the caller gave is only
-// refused for a range that it doesn't hold.
+// Whether a refusal has a cause, and what it names is part of the formula, or else an input.
 pub spec fn is_justified(problem: Problem, formula: Formula, target: Target) -> Bool {
+  has_cause(problem, target)
+    and (named_by(problem) is not some(named)
+      or named is :formula(:input(_))
+      or contains(formula, named))
+}
+
+// Whether a refusal for width or for a zero divisor gives a range that really is too wide or has
+// zero. A type that the caller gave is only refused for a range that it doesn't hold.
+spec fn has_cause(problem: Problem, target: Target) -> Bool {
   match problem {
-    :too_wide(named, needed) =>
-      (contains(formula, :formula(named)) or named is :input(_)) and has_no_room(target, needed)
-    :too_wide_to_compare(named, needed) => {
-      contains(formula, :condition(named))
-        and named is :comparison(_, _, _)
-        and has_no_room(target, needed)
-    }
-    :may_divide_by_zero(named, divisors) => {
-      contains(formula, :formula(named))
-        and named is :binary(:division(_, _), _, _)
-        and divisors.has(0)
-    }
+    :too_wide(_, needed) => has_no_room(target, needed)
+    :too_wide_to_compare(named, needed) =>
+      named is :comparison(_, _, _) and has_no_room(target, needed)
+    :may_divide_by_zero(named, divisors) =>
+      named is :binary(:division(_, _), _, _) and divisors.has(0)
     :unknown_type(_) | :does_not_fit(_, _, _) => is_unfit(problem, target)
     else => true
+  }
+}
+
+spec fn named_by(problem: Problem) -> Piece? {
+  match problem {
+    :too_wide(named, _) | :may_divide_by_zero(named, _) => :formula(named)
+    :too_wide_to_compare(named, _) => :condition(named)
+    else => none
   }
 }
 
@@ -237,6 +245,12 @@ spec fn is_ready(variables: Map<Text, Variable>, target: Target, state: State) -
   }
 }
 
+spec fn is_exact(lowered: Operand?, formula: Formula, target: Target, state: State) -> Bool {
+  lowered is some(operand)
+    and exact(formula, state.values) is some(answer)
+    and operand.value(target, state) == answer
+}
+
 // Returns none if the facts leave part of the formula with no possible value, so that nothing can
 // reach it. An operation on constants alone is worked out here, so its operands needn't fit any
 // type.
@@ -245,9 +259,7 @@ fn lower(formula: Formula, known: Facts, variables: Map<Text, Variable>, target:
   claim if succeeds {
     every state: State {
       if is_ready(variables, target, state) and known.hold(state.values) {
-        result is some(operand)
-          and exact(formula, state.values) is some(answer)
-          and operand.value(target, state) == answer
+        is_exact(result, formula, target, state)
       }
     }
   }
