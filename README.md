@@ -28,9 +28,12 @@ demo/main.stet is a longer example, with a target of its own and a refusal.
 | An input or a number | `input(name)`, `constant(n)`, or `big_constant(n)` for a `big.Integer` |
 | Arithmetic | `a.add(b)`, `a.sub(b)`, `a.mul(b)`, `a.neg()`, `a.abs()`, `a.min(b)`, `a.max(b)` |
 | Division | `a.div(b, rounding)` and `a.rem(b, rounding)`, with `:floor`, `:ceiling`, `:toward_zero` or `:euclidean` |
+| A choice | `choice(condition, then, otherwise)` |
+| A comparison | `a.less_than(b)`, `a.at_most(b)`, `a.greater_than(b)`, `a.at_least(b)`, `a.equals(b)`, `a.differs_from(b)` |
+| Other conditions | `c.and(d)`, `c.or(d)`, `c.not()` |
 | An input's range, with both ends | `Input(name, low, high)`. Add a fourth argument if the variable already has a type. For ends beyond an i128, set `range` from `Range.between`. |
 
-`emit(formula, inputs, target)` returns the `expression`, its `helpers` by name, its `type_name` and `range`, and the `input_types` that the variables have to be declared with. A fourth argument asks for the result in a particular type. The emitted code doesn't test its inputs, so keeping them in range is up to you.
+`emit(formula, inputs, target)` returns the `expression`, its `helpers` by name, its `type_name` and `range`, and the `input_types` that the variables have to be declared with. A fourth argument asks for the result in a particular type. The emitted code doesn't test its inputs, so keeping them in range is up to you. A helper is listed after any that it calls, so keep their order.
 
 Otherwise it fails with a `Problem`, which prints as a sentence:
 
@@ -39,8 +42,32 @@ Otherwise it fails with a `Problem`, which prints as a sentence:
 It errs on the side of refusing:
 - Each operand is bounded by itself, so `x - x` isn't known to be 0. A square is known not to be negative.
 - A remainder is bounded as if its dividend's range reached zero, unless it has just one divisor and one quotient.
-- A divisor's range can't include zero, so it's either all positive or all negative.
+- A divisor's range can't include zero, unless a condition says that this very formula differs from zero.
 - One type has to hold an operation's operands as well as its result. Nothing relies on wrapping.
+
+## Choices
+A choice goes wherever a formula can. Its code only evaluates the branch that's chosen, and only evaluates the right part of an "and" or an "or" if the left doesn't settle it. So a condition can guard a division or an overflow:
+
+```stet
+(sum, count, zero) = (input("sum"), input("count"), constant(0))
+average = choice(count.equals(zero), zero, sum.div(count, :floor))
+code = emit(average, [Input("sum", -1000, 1000), Input("count", 0, 50)], targets.c())
+```
+```c
+(count == 0) ? 0 : floor_div_by_pos_int32_t(sum, count)  // -1000..=1000
+```
+Go has no conditional expression, so it gets a function literal that's called at once.
+
+A condition narrows bounds in both branches, including the choices inside them, and in the right part of an "and" or an "or". It narrows nothing else.
+- Where a comparison is known to be true or false, each side is bounded by the other's bounds. A side can be any formula, and is narrowed wherever that same formula appears again.
+- A side that differs from a single value loses it, if it's an end of its range. One that differs from zero can be a divisor, even with both signs.
+- Both parts are known where an "and" is true or an "or" is false.
+- Nothing more is worked out. `x + 1 < 10` doesn't bound x, and `b != 0` doesn't let you divide by `abs(b)`. Write `if b == 0 then a else a / b`, and not `a / (if b == 0 then 1 else b)`.
+- Comparisons are used from left to right, so put limits first. `y < 5 and x < y` puts x below 4, but `x < y and y < 5` doesn't.
+
+A branch or a right part that the bounds rule out is left out of the code, and is only refused if it uses an input with no range. A choice's range is the smallest that covers the branches that can be taken.
+
+A comparison compares exact values, whatever the types of its sides. If the bounds don't settle it and no type holds both sides, it's refused with `too_wide_to_compare`. If no type holds both branches, the choice is refused with `too_wide`. A condition's faults come first, from left to right, then each branch's, and then the choice's own.
 
 ## Targets
 `targets` has `c()`, `java()`, `go()`, `rust()`, `javascript()` and `python()`. `c()` assumes a 32-bit `int`, and needs `<stdint.h>`. To describe another, start from the nearest of those in targets.stet. core/target.stet explains every field.
@@ -52,35 +79,44 @@ It errs on the side of refusing:
 | `mixing` | The type in which two different types meet. `by_rank` builds the usual table. |
 | `quotient`, `remainder` | How the target's own operators round |
 | `cast`, `helpers` | Templates for a cast and a function, such as `` `({type}){x}` `` |
+| `choices` | Templates for a choice, such as `` `{condition} ? {then} : {otherwise}` ``, and for the comparisons, "and", "or" and "not" |
 
 A type's `literal` has to have that very type, and be exact for all of its values that aren't negative. Bare digits won't do for C's `int64_t`, since `5` is an `int`. Leave it out for a type such as C's `__int128`, whose numbers are then built from other types' literals. At least one type needs one.
 
+You can leave out `choices`, or any of its templates. The description is then refused only for a formula whose code needs one that it lacks, and the message says which. The templates for a choice, "and" and "or" must skip what isn't needed, so a plain function call won't do. A description that starts from a supplied one inherits its `choices`, so replace them if it's for another language.
+
 The language needs infix `+`, `-`, `*`, `<` and `>`, a prefix `-`, and calls like `f(a, b)`. A template that names an operand twice doubles that operand's text at each level of nesting, so call a function there instead.
 
-A compiler's own limits aren't described, so it may reject a very large formula. Python 3.11 stops at 200 nested parentheses, a sum of a few thousand terms or a number of 4,300 digits.
+A target has no list of keywords, so an input named `True` is accepted for Python, though you can't declare it.
+
+A compiler's own limits aren't described, so it may reject a very large formula. Python 3.11 stops at 200 nested parentheses, a sum of a few thousand terms or a number of 4,300 digits. Each choice in a chain is one more level of nesting. A chain of 150 compiled in C, Go, Rust and Python, but 1,000 were too many for Python and rustc.
 
 ## What's proved
-These hold for every formula and target description, in each call of `emit` that doesn't panic. core/meaning.stet defines a formula's exact value, and core/execution.stet what code does under a target's described rules.
+These hold for every formula and target description, in each call of `emit` that doesn't panic. core/meaning.stet defines a formula's exact value, and core/execution.stet what code does under a target's described rules. In both, a choice only evaluates its chosen branch, and an "and" or an "or" only evaluates its right part if it has to.
 
 If you get code, and the inputs are in their ranges and have the `input_types` that you're given:
-- The formula never divides by zero, and its exact value is in the range that's returned.
-- The expression is printed from a tree that gives that exact value, in the type that's returned. No cast, promotion or operation in it overflows or loses a value, and each division rounds as you asked. Each literal is of a type that has a `literal` form and holds it.
+- The formula never divides by zero in a part that it evaluates, and its exact value is in the range that's returned.
+- The expression is printed from a tree that gives that exact value, in the type that's returned. No cast, promotion, comparison or operation that it evaluates overflows or loses a value, and each division rounds as you asked. Each literal that it evaluates is of a type that has a `literal` form and holds it.
+- Wherever a condition is reached, its code goes the same way as its exact values do. No value that can occur is narrowed away, and no branch that can be taken is left out.
 - Each helper's body is a tree too, which gives the exact result in the same way for all the arguments that it can be called with. That takes a helper to evaluate only the branch that it returns.
 - The answer isn't -0 unless an input is.
 - Each input's type holds its range. A type that you gave for an input or the result is kept.
 
 If a formula is refused as too wide, or because it may divide by zero:
 - What's named is a part of the formula, or an input. The range that's reported fits no type that arithmetic can be done in, or for a divisor it includes zero. That it's the range of that operation is only tested.
-- A fault inside an operand is reported before the operation's own, and the left operand's before the right's.
+- A fault inside an operand is reported before the operation's own, and the left operand's before the right's. A choice's come in the order that's given above.
+
+A branch or a right part that the planner has found it can't reach gets no code, and is only refused for an input with no range. Finding all of them is only tested.
 
 A type that you gave is refused as unknown only if the target lacks it, and as too narrow only if it doesn't hold the range that's reported. That it's the right range is only tested.
 
-The proofs stop at the trees, so they say nothing about the text that's printed from them. They also take a description at its word, including that its templates mean what they should.
+The proofs stop at the trees, so they say nothing about the text that's printed from them. They also take a description at its word, including that its templates mean what they should, and skip what they should.
 
 ## What's only tested
 - **Printing the trees,** including parentheses, and giving each helper that's called its definition. An interpreter runs the text of thousands of random formulas at every value of their inputs. Each has a random small target, with its own mix of templates such as `{x}.to_{type}()`, `{a} div {b}` and `CAST({x} AS {type})`. The interpreter rejects any text that relies on a precedence other than that of `*` over `+` and `-`, and it follows the sign of a zero.
+- **That the text of a guard really guards.** Each branch and comparison of a random formula gets an input of its own, and the interpreter is only given those that should be reached.
 - **That a helper's name has one source** in all of a target's formulas, and that no input, helper or parameter hides a word of the description.
-- **That the six descriptions match their languages.** test/compilers.stet runs 400 formulas through each real compiler that's installed, and compares the answers with Python's fractions. It does the same for C with `__int128`, for Rust with methods as its casts and divisions, and for Python with methods as its divisions.
-- **That formulas which fit are accepted.** For thousands of random formulas, a model predicts whether each is refused, which subexpression is named, and the range.
+- **That the six descriptions match their languages.** test/compilers.stet runs 400 random formulas with choices, 400 without and some worked examples through each real compiler that's installed, and compares the answers with Python's fractions. It does the same for C with `__int128`, for Rust with methods as its casts and divisions, and for Python with methods as its divisions.
+- **That formulas which fit are accepted,** and that conditions narrow as much as is said above. For thousands of random formulas, with and without choices, a model predicts whether each is refused, which subexpression is named, and the range.
 - That one operation's bounds are as tight as they can be (with a remainder's dividends counted from zero), which of several suitable types is chosen, and that bad names and descriptions are refused.
-- That `emit` doesn't panic. A formula that's 10,000 operations deep takes up to about a tenth of a second. One that's 100,000 deep runs out of stack, which is a panic.
+- That `emit` doesn't panic. There's no greatest depth. A formula that's 10,000 operations deep takes up to about a tenth of a second, and one that's 100,000 deep runs out of stack, which is a panic. Nested choices take time by the square of their depth: under a tenth of a second for 1,000, and 2 to 10 seconds for 10,000.

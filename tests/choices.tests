@@ -33,6 +33,8 @@ test "an average can be zero when the count is" {
   average = choice(y.equals(zero), zero, x.div(y, :floor))
   inputs = [Input("x", -1000, 1000), Input("y", 0, 50)]
   expect emit(average, inputs, each_target()).range == Range(-1000, 1000)
+  expect emit(average, inputs, targets.c()).expression
+    == "(y == 0) ? 0 : floor_div_by_pos_int32_t(x, y)"
 }
 
 test "a divisor that differs from zero can have both signs" {
@@ -97,6 +99,13 @@ test "a condition narrows nothing outside its choice" {
   guarded = choice(x.differs_from(zero), share, zero)
   problem = Problem.may_divide_by_zero(share, Range(-9, 9))
   expect emit(guarded.add(share), [Input("x", -9, 9)], each_target()) fails problem
+}
+
+test "comparisons are used from left to right" {
+  (is_limited, is_below) = (y.less_than(constant(5)), x.less_than(y))
+  inputs = [Input("x", 0, 99), Input("y", 0, 50)]
+  expect emit(choice(is_limited.and(is_below), x, zero), inputs, targets.c()).range == Range(0, 3)
+  expect emit(choice(is_below.and(is_limited), x, zero), inputs, targets.c()).range == Range(0, 49)
 }
 
 test "a branch that the bounds rule out is left out, and causes no refusal" {
