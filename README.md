@@ -106,7 +106,7 @@ If a formula is refused as too wide, or because it may divide by zero:
 - What's named is a part of the formula, or an input. The range that's reported fits no type that arithmetic can be done in, or for a divisor it includes zero. That it's the range of that operation is only tested.
 - A fault inside an operand is reported before the operation's own, and the left operand's before the right's. A choice's come in the order that's given above.
 
-A branch or a right part that the planner has found it can't reach gets no code, and is only refused for an input with no range. Finding all of them is only tested.
+Once a condition is found to rule out a branch or a right part, that gets no code, and is only refused for an input with no range. Finding those is only tested.
 
 A type that you gave is refused as unknown only if the target lacks it, and as too narrow only if it doesn't hold the range that's reported. That it's the right range is only tested.
 
