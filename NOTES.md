@@ -1,8 +1,5 @@
 # Notes
 
-## Open questions
-- Should a later comparison tighten what an earlier one gave? Today each is used once, from left to right, with the bounds that its sides have there. So `y < 5 and x < y` puts x below 4, but `x < y and y < 5` only puts it below the highest value that y had before.
-
 ## Rules that must always hold
 1. For inputs within their ranges, the emitted code gives the exact mathematical answer.
 2. Nothing in the emitted code overflows, wraps, divides by zero or loses a value, whether that's in a literal, a cast or one of the target's own promotions.
@@ -12,12 +9,17 @@
 6. An operation isn't refused as too wide while the target can do arithmetic in a type that holds its bounds.
 7. A guard really guards: a branch or a right part is never evaluated for inputs that don't reach it.
 8. With choices too, the answer is exact and in the range that I'm given, and nothing that's evaluated overflows, loses a value or divides by zero.
+9. Every target gives the same nearest quotient, and negating the dividend or the divisor only changes its sign.
+10. A formula that doesn't round to the nearest gets the same code or refusal as it did before that rounding was added.
 
 ## Other rules
 - Every division names its rounding. A divisor that may be zero where it's evaluated is refused, and the division is named.
+- The nearest quotient is the whole number that's nearest to the exact one, and a half goes away from zero. Its remainder can have either sign, and its range goes no further from zero than half the size of the largest divisor.
+- Rounding to the nearest takes the same divisors as the other roundings, and works in every description that they do, even one with no `choices`. Like them, it only needs a type for its operands, its result and what the target's own operators give.
+- A description whose own quotient or remainder rounds to the nearest is refused, whatever the formula is.
 - If several subexpressions are at fault, the innermost is named, and then the leftmost. That's the leftmost of those that have no other fault inside them, however deep the others are. A flaw in the target, a repeated input or a given type that doesn't hold its input is reported before any of them.
 - In a choice, the condition's faults come first, from left to right, then the first branch's, the second's and the choice's own.
-- A condition narrows bounds in both branches and in the right part of an "and" or an "or", and nowhere else. Each side of a comparison is bounded by the other's bounds, wherever the same formula appears again. Both parts are known where an "and" is true or an "or" is false.
+- A condition narrows bounds in both branches and in the right part of an "and" or an "or", and nowhere else. Each side of a comparison is bounded by the other's bounds, wherever the same formula appears again. Comparisons are used once, from left to right. Both parts are known where an "and" is true or an "or" is false.
 - A side that differs from a single value loses it whenever it's an end of the side's range, even if that's only after a later comparison. One that differs from zero may be a divisor with both signs.
 - A branch or a right part that the bounds rule out is left out of the code, and is only refused for an input with no range. So is a branch or a right part that turns out to have a subexpression with no possible value, unless a fault comes before that.
 - A condition that the bounds settle is left out of the code, and its comparisons need no type if they're settled too. A fault in a side that's reached is still refused.
@@ -33,6 +35,6 @@
 - A target has no list of keywords and no description of its compiler's limits, and a formula has no greatest depth.
 - A helper's parameters are `a` and `b`, or get underscores if the description uses either word. If a helper's own name is a word that the description uses, the target is refused for the formulas that call it, after any fault of theirs.
 - For one target, a helper's name always has the same source, so the helpers of several formulas can be merged.
-- A helper that corrects a division is only right for divisors of the sign in its name. One named `by_signed` takes either sign, and calls the others. A helper is listed after those that it calls.
+- A helper that corrects a division is only right for divisors of the sign in its name. One named `by_signed` takes either sign, and calls the others. One named `of_neg` is only right for negative dividends, and one named `of_pos` for the rest. A helper is listed after those that it calls.
 - In a type that has a negative zero, as JavaScript's Number does, the answer is never -0 unless an input is.
 - `Input` and `Range` panic if the low end is above the high one. `Range.between` returns none instead.
