@@ -205,9 +205,10 @@ fn condition(target: Target, test: Condition, edit called: Set<Helper>) -> Text 
   }
 }
 
+// Even a sum gets parentheses, since no description says that `+` binds more tightly than `<`.
 fn comparison(target: Target, compared: Comparison, edit called: Set<Helper>) -> Text {
-  a = expression(target, compared.left, edit called).as_operand(:sum)
-  b = expression(target, compared.right, edit called).as_operand(:sum)
+  a = expression(target, compared.left, edit called).as_operand(:atom)
+  b = expression(target, compared.right, edit called).as_operand(:atom)
   match compared.relation {
     :less => "{a} < {b}"
     :greater => "{a} > {b}"

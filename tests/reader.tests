@@ -316,18 +316,15 @@ fn read_comparison(target: Target, text: Str) -> Comparison {
   ] {
     slots = slots_of(template, text) else continue
     return Comparison {
-      left: read_sum(target, slots["a"]),
+      left: read_atom(target, slots["a"]),
       symbol,
-      right: read_sum(target, slots["b"]),
+      right: read_atom(target, slots["b"]),
     }
   }
 
   panic("can't read {text}")
 }
 
-fn read_sum(target: Target, text: Str) -> Node {
-  read_all(text, (edit input) => {
-    first = atom(target, edit input)
-    sum(target, first, edit input)
-  })
+fn read_atom(target: Target, text: Str) -> Node {
+  read_all(text, (edit input) => atom(target, edit input))
 }
