@@ -24,14 +24,16 @@ pub type Test = comparison(Comparison) | junction(Connective, Test, Test) | oppo
 pub data Comparison { left: Code, relation: Relation, right: Code }
 
 // A division that the target's own operator would round another way.
-pub data Division { part: Part, rounding: Rounding, divisors: Divisors }
+pub data Division { part: Part, rounding: Rounding, divisors: Signs }
 
-// The signs that a divisor may have. It's never zero.
-pub table Divisors | word: Str {
-  negative         | "neg"
-  positive         | "pos"
-  either           | "signed"
+// The signs that an operand may have. Zero counts as positive, though a divisor is never zero.
+pub table Signs | word: Str {
+  negative      | "neg"
+  positive      | "pos"
+  either        | "signed"
 }
+
+pub spec fn Signs.has(self, n: Int) -> Bool { self == :either or (n < 0) == (self == :negative) }
 
 // A function that the code calls. For one target, this decides both its name and its source.
 pub data Helper { purpose: Purpose, type_name: Text }

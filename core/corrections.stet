@@ -1,5 +1,5 @@
 // Works out how to get the division that's wanted from the target's own.
-import ./code { Division, Divisors }
+import ./code { Division, Signs }
 import ./formula { Part, Rounding }
 import ./meaning { apply, quotient }
 import ./range { Range, rounds_down }
@@ -25,8 +25,9 @@ pub fn is_needed(target: Target, part: Part, wanted: Rounding, a: Range, b: Rang
     or (a.has_positives() and differs(target, division, false))
 }
 
-pub fn signs_of(b: Range) -> Divisors {
-  if b.has_both_signs() { :either } else if b.has_negatives() { :negative } else { :positive }
+pub fn signs_of(values: Range) -> Signs {
+  if not values.has_negatives() { return :positive }
+  if range.sign_of(values.high) < 0 { :negative } else { :either }
 }
 
 // Whether the target rounds another way for dividends of this sign, and some of the divisors.

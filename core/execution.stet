@@ -206,7 +206,7 @@ pub spec fn divide(target: Target, part: Part, type_name: Text, a: Int, b: Int) 
 // A helper that corrects a division. It needs a divisor of a sign that it's for, and it uses the
 // target's operators, including the remainder.
 pub spec fn correct(target: Target, division: Division, type_name: Text, a: Int, b: Int) -> Value? {
-  if (division.divisors != :either and (b < 0) != (division.divisors == :negative))
+  if not division.divisors.has(b)
       or divide(target, division.part, type_name, a, b) is none
       or divide(target, :remainder, type_name, a, b) is none {
     return none

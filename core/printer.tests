@@ -1,12 +1,12 @@
 import ../tests/toy
-import ./code { Division, Divisors, Purpose }
+import ./code { Division, Purpose, Signs }
 import ./formula { Rounding }
 
 fn every_purpose() -> List<Purpose> {
   var all: List<Purpose> = [:magnitude, :extreme(:min), :extreme(:max)]
   for part in Part.all {
     for rounding in Rounding.all {
-      for divisors in Divisors.all { all.push(:division(Division { part, rounding, divisors })) }
+      for divisors in Signs.all { all.push(:division(Division { part, rounding, divisors })) }
     }
   }
 
