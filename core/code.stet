@@ -23,8 +23,9 @@ pub type Test = comparison(Comparison) | junction(Connective, Test, Test) | oppo
 
 pub data Comparison { left: Code, relation: Relation, right: Code }
 
-// A division that the target's own operator would round another way.
-pub data Division { part: Part, rounding: Rounding, divisors: Signs }
+// A division that the target's own operator would round another way. Only one that rounds to the
+// nearest has helpers for the dividends of one sign.
+pub data Division { part: Part, rounding: Rounding, dividends: Signs = :either, divisors: Signs }
 
 // The signs that an operand may have. Zero counts as positive, though a divisor is never zero.
 pub table Signs | word: Str {

@@ -20,18 +20,25 @@ pub fn is_needed(target: Target, part: Part, wanted: Rounding, a: Range, b: Rang
     }
   }
 
-  division = Division { part, rounding: wanted, divisors: signs_of(b) }
+  division = division_for(part, wanted, a, b)
   (a.has_negatives() and differs(target, division, true))
     or (a.has_positives() and differs(target, division, false))
 }
 
-pub fn signs_of(values: Range) -> Signs {
+// What a helper has to do for these dividends and divisors.
+pub fn division_for(part: Part, rounding: Rounding, a: Range, b: Range) -> Division {
+  dividends: Signs = if rounding == :nearest { signs_of(a) } else { :either }
+  Division { part, rounding, dividends, divisors: signs_of(b) }
+}
+
+fn signs_of(values: Range) -> Signs {
   if not values.has_negatives() { return :positive }
   if range.sign_of(values.high) < 0 { :negative } else { :either }
 }
 
 // Whether the target rounds another way for dividends of this sign, and some of the divisors.
 pub fn differs(target: Target, division: Division, is_dividend_negative: Bool) -> Bool {
+  if division.rounding == :nearest { return true }
   own = own_rounding(target, division.part)
   by_negatives = rounds_down(own, is_dividend_negative, true)
     != rounds_down(division.rounding, is_dividend_negative, true)
@@ -46,7 +53,7 @@ pub fn differs(target: Target, division: Division, is_dividend_negative: Bool) -
 
 // The correction suits every dividend, and not just one formula's.
 pub fn correction_for(target: Target, division: Division) -> Correction {
-  require division.divisors != :either
+  require division.divisors != :either, division.rounding != :nearest
   claim bridges(result, own_rounding(target, division.part), division)
 
   for_negatives = differs(target, division, true)

@@ -203,10 +203,11 @@ pub spec fn divide(target: Target, part: Part, type_name: Text, a: Int, b: Int) 
   stored(target, type_name, apply(:division(part, rounding), a, b))
 }
 
-// A helper that corrects a division. It needs a divisor of a sign that it's for, and it uses the
+// A helper that corrects a division. It needs operands of the signs that it's for, and it uses the
 // target's operators, including the remainder.
 pub spec fn correct(target: Target, division: Division, type_name: Text, a: Int, b: Int) -> Value? {
-  if not division.divisors.has(b)
+  if not division.dividends.has(a)
+      or not division.divisors.has(b)
       or divide(target, division.part, type_name, a, b) is none
       or divide(target, :remainder, type_name, a, b) is none {
     return none

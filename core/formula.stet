@@ -5,8 +5,9 @@ import big { Integer }
 pub table Rounding | word: Str {
   floor            | "floor"  // The remainder has the divisor's sign, as in Python.
   ceiling          | "ceil"
-  toward_zero      | "trunc"   // The remainder has the dividend's sign, as in C.
-  euclidean        | "euclid"  // The remainder is never negative.
+  toward_zero      | "trunc"    // The remainder has the dividend's sign, as in C.
+  euclidean        | "euclid"   // The remainder is never negative.
+  nearest          | "nearest"  // A half goes away from zero. The remainder has either sign.
 }
 
 // Which of a division's two results is wanted.

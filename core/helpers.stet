@@ -35,8 +35,12 @@ pub fn body_of(target: Target, helper: Helper, names: Parameters) -> Body {
     :extreme(which) => extreme(which, names)
     :division(division) => if division.divisors == :either {
       by_sign(target, division, helper.type_name, names)
-    } else {
+    } else if division.rounding != :nearest {
       corrected(target, division, helper.type_name, names)
+    } else if division.dividends == :either {
+      by_dividend_sign(target, division, helper.type_name, names)
+    } else {
+      nearest(target, division, helper.type_name, names)
     }
   }
 }
@@ -76,21 +80,87 @@ fn by_sign(target: Target, division: Division, type_name: Text, names: Parameter
 
 fn by_one_sign(target: Target, division: Division, type_name: Text, names: Parameters) -> Code {
   if corrections.differs(target, division, true) or corrections.differs(target, division, false) {
-    :corrected(division, type_name, :variable(names.a), :variable(names.b))
+    call_of(division, type_name, names)
   } else {
     own_division(division.part, type_name, names)
   }
 }
 
+// The test for the nearest depends on the dividend's sign too.
+fn by_dividend_sign(
+  target: Target,
+  division: Division,
+  type_name: Text,
+  names: Parameters,
+) -> Body {
+  claim implements(result, Helper { purpose: :division(division), type_name }, names, target)
+
+  zero = number(target, type_name, Integer.from_int(0))
+  Body {
+    condition: :only(Comparison { left: :variable(names.a), relation: :less, right: zero }),
+    then: call_of(Division { ..division, dividends: :negative }, type_name, names),
+    otherwise: call_of(Division { ..division, dividends: :positive }, type_name, names),
+  }
+}
+
+// Truncates, and then steps away from zero unless the remainder is under half of the divisor.
+fn nearest(target: Target, division: Division, type_name: Text, names: Parameters) -> Body {
+  require division.rounding == :nearest, division.dividends != :either, division.divisors != :either
+  claim implements(result, Helper { purpose: :division(division), type_name }, names, target)
+
+  away: Step = if division.dividends == division.divisors { :up } else { :down }
+  start = truncated(target, division.part, division, type_name, names)
+  Body {
+    condition: :only(is_under_half(target, division, type_name, names)),
+    then: start,
+    otherwise: stepped(target, division.part, start, away, type_name, names),
+  }
+}
+
+// Gives the remainder the divisor's sign, and compares it with the rest of the divisor. Both lie
+// between zero and the divisor, so they fit its type, where twice the remainder or the size of the
+// divisor might not.
+fn is_under_half(
+  target: Target,
+  division: Division,
+  type_name: Text,
+  names: Parameters,
+) -> Comparison {
+  remainder = truncated(target, :remainder, division, type_name, names)
+  has_same_sign = division.dividends == division.divisors
+  Comparison {
+    left: if has_same_sign { remainder } else { :negation(remainder) },
+    relation: if division.divisors == :positive { :less } else { :greater },
+    right: :arithmetic(if has_same_sign { :sub } else { :add }, :variable(names.b), remainder),
+  }
+}
+
+// A part of the division that rounds toward zero, for operands with the same signs as this one's.
+fn truncated(
+  target: Target,
+  part: Part,
+  division: Division,
+  type_name: Text,
+  names: Parameters,
+) -> Code {
+  truncation = Division { part, rounding: :toward_zero, divisors: division.divisors }
+  if corrections.differs(target, truncation, division.dividends == :negative) {
+    call_of(truncation, type_name, names)
+  } else {
+    own_division(part, type_name, names)
+  }
+}
+
 fn corrected(target: Target, division: Division, type_name: Text, names: Parameters) -> Body {
-  require division.divisors != :either
+  require division.divisors != :either, division.rounding != :nearest
   claim implements(result, Helper { purpose: :division(division), type_name }, names, target)
 
   correction = corrections.correction_for(target, division)
+  own = own_division(division.part, type_name, names)
   body = Body {
     condition: takes_step(target, correction, type_name, names),
-    then: stepped(target, division.part, correction.step, type_name, names),
-    otherwise: own_division(division.part, type_name, names),
+    then: stepped(target, division.part, own, correction.step, type_name, names),
+    otherwise: own,
   }
 
   spec call = as_call(Helper { purpose: :division(division), type_name }, names)
@@ -111,6 +181,10 @@ fn corrected(target: Target, division: Division, type_name: Text, names: Paramet
 
 fn own_division(part: Part, type_name: Text, names: Parameters) -> Code {
   :division(part, type_name, :variable(names.a), :variable(names.b))
+}
+
+fn call_of(division: Division, type_name: Text, names: Parameters) -> Code {
+  :corrected(division, type_name, :variable(names.a), :variable(names.b))
 }
 
 fn takes_step(
@@ -143,28 +217,34 @@ fn takes_step(
   :both(Comparison { left: :variable(names.a), relation, right: zero }, is_inexact)
 }
 
-// The result of the target's own division, once its quotient has taken the step.
-fn stepped(target: Target, part: Part, step: Step, type_name: Text, names: Parameters) -> Code {
+// What a division's quotient or remainder becomes, once its quotient has taken the step.
+fn stepped(
+  target: Target,
+  part: Part,
+  start: Code,
+  step: Step,
+  type_name: Text,
+  names: Parameters,
+) -> Code {
   claim every state: State {
-    if argument(names.a, type_name, target, state) is some(a)
-        and argument(names.b, type_name, target, state) is some(b)
-        and divide(target, part, type_name, a, b) is some(own) {
+    if argument(names.b, type_name, target, state) is some(b)
+        and run(start, target, state) is some(before)
+        and is_argument(target, type_name, before) {
       change = if part == :quotient { 1 } else { -b }
       run(result, target, state) == stored(
         target,
         type_name,
-        if step == :up { own.number + change } else { own.number - change },
+        if step == :up { before.number + change } else { before.number - change },
       )
     }
   }
 
-  own = own_division(part, type_name, names)
   match part {
     :quotient => {
       one = number(target, type_name, Integer.from_int(1))
-      :arithmetic(if step == :up { :add } else { :sub }, own, one)
+      :arithmetic(if step == :up { :add } else { :sub }, start, one)
     }
-    :remainder => :arithmetic(if step == :up { :sub } else { :add }, own, :variable(names.b))
+    :remainder => :arithmetic(if step == :up { :sub } else { :add }, start, :variable(names.b))
   }
 }
 

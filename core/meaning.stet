@@ -69,6 +69,7 @@ pub spec fn relates(relation: Relation, a: Int, b: Int) -> Bool {
 }
 
 // The textbook definition: the remainder is smaller than the divisor, and the rounding gives its
+// sign. For the nearest, it's under half of the divisor, or else half with the dividend's opposite
 // sign.
 pub spec fn is_quotient(q: Int, a: Int, b: Int, rounding: Rounding) -> Bool {
   remainder = a - b * q
@@ -78,6 +79,8 @@ pub spec fn is_quotient(q: Int, a: Int, b: Int, rounding: Rounding) -> Bool {
       :ceiling => (remainder < 0) != (b < 0)
       :toward_zero => (remainder < 0) == (a < 0)
       :euclidean => remainder > 0
+      :nearest => 2 * size_of(remainder) < size_of(b)
+        or (2 * size_of(remainder) == size_of(b) and (remainder < 0) != (a < 0))
     })
 }
 

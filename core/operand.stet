@@ -1,6 +1,6 @@
 // Builds the code for one operation: it chooses a type, and casts the operands that need it.
 import big { Integer }
-import ./code { Code, Comparison, Division, Test }
+import ./code { Code, Comparison, Test }
 import ./corrections
 import ./execution { State, Value, fits, gives, meet, passes, risks_negative_zero, run }
 import ./formula { Arithmetic, Extreme, Operator, Part, Relation, Rounding }
@@ -172,7 +172,7 @@ pub fn division(
 
   a = left.range()
   b = right.range()
-  fix = Division { part, rounding: wanted, divisors: corrections.signs_of(b) }
+  fix = corrections.division_for(part, wanted, a, b)
   is_corrected = corrections.is_needed(target, part, wanted, a, b)
   needed = range.hull(corrections.own_results(target, part, is_corrected, a, b))
   type_name = choose_for(target, left, right, needed)

@@ -134,6 +134,21 @@ test "the lowest value is widened before it's divided by -1, even for a remainde
   expect shown(target, divide(target, :remainder, :toward_zero, x, -1)) == "i16(x) % (-1i16): i16"
 }
 
+test "the nearest gets a helper for each sign that the dividend can have" {
+  target = toy.strict()
+  expect helpers_of(target, divide(target, :remainder, :nearest, variable("x", "i8", -99, 99), 7))
+    == [
+      "i8 nearest_rem_of_neg_by_pos_i8(i8 a, i8 b) = (-(a % b)) < (b + (a % b)) ? a % b : (a % b) + b",
+      "i8 nearest_rem_of_pos_by_pos_i8(i8 a, i8 b) = (a % b) < (b - (a % b)) ? a % b : (a % b) - b",
+      "i8 nearest_rem_by_pos_i8(i8 a, i8 b) = a < 0i8 ? nearest_rem_of_neg_by_pos_i8(a, b) : nearest_rem_of_pos_by_pos_i8(a, b)",
+    ]
+
+  expect helpers_of(target, divide(target, :quotient, :nearest, variable("x", "u8", 0, 255), 7))
+    == [
+      "u8 nearest_div_of_pos_by_pos_u8(u8 a, u8 b) = (a % b) < (b - (a % b)) ? a / b : (a / b) + 1u8",
+    ]
+}
+
 fn divide_by_either_sign(target: Target, part: Part, rounding: Rounding, x: Typed) -> Typed {
   y = variable("y", "i4", -8, 7)
   results = range.of_division(part, rounding, x.range, y.range)
@@ -153,7 +168,12 @@ test "a divisor of either sign gets a helper that comes after the ones it calls"
 }
 
 test "a division by either sign is exact at the ends of a type, however the target rounds" {
-  target = Target { ..toy.strict(), quotient: each(Rounding.all), remainder: each(Rounding.all) }
+  target = Target {
+    ..toy.strict(),
+    quotient: each(toy.own_roundings),
+    remainder: each(toy.own_roundings),
+  }
+
   (part, rounding) = (each(Part.all), each(Rounding.all))
   for (low, high) in [(-8, 7), (-7, 0), (0, 7)] {
     typed = divide_by_either_sign(target, part, rounding, variable("x", "i4", low, high))

@@ -161,13 +161,16 @@ fn name_of(target: Target, helper: Helper) -> Text {
   purpose: Text = match helper.purpose {
     :magnitude => "abs"
     :extreme(which) => which.name
-    :division(wanted) => "{wanted.rounding.word}_{wanted.part.word}_by_{wanted.divisors.word}"
+    :division(wanted) => {
+      dividends: Text = if wanted.dividends == :either { "" } else { "_of_{wanted.dividends.word}" }
+      "{wanted.rounding.word}_{wanted.part.word}{dividends}_by_{wanted.divisors.word}"
+    }
   }
 
   "{target.helpers.prefix}{purpose}_{as_word(helper.type_name)}"
 }
 
-// allow(may-not-terminate): Only a helper for divisors of either sign calls others, and those call none.
+// allow(may-not-terminate): A helper only calls one for fewer signs, or one that truncates and calls none.
 fn define(target: Target, helper: Helper, names: Parameters, edit helpers: Map<Text, Text>) {
   var called = Set<Helper>()
   source = definition(target, helper, names, edit called)

@@ -6,7 +6,11 @@ fn every_purpose() -> List<Purpose> {
   var all: List<Purpose> = [:magnitude, :extreme(:min), :extreme(:max)]
   for part in Part.all {
     for rounding in Rounding.all {
-      for divisors in Signs.all { all.push(:division(Division { part, rounding, divisors })) }
+      for dividends in Signs.all {
+        for divisors in Signs.all {
+          all.push(:division(Division { part, rounding, dividends, divisors }))
+        }
+      }
     }
   }
 

@@ -256,6 +256,8 @@ fn remainders_up_to(farthest: Integer, b: Range, rounding: Rounding) -> Range {
     facts.remainder_is_within_dividend(x, b.low.value(), b.high.value(), rounding)
   }
 
+  if rounding == :nearest { return nearest_remainders_up_to(farthest, b) }
+
   zero = Integer.from_int(0)
   limit = greater(b.low.abs(), b.high.abs()).sub_int(1)
   is_dividend_negative = sign_of(farthest) < 0
@@ -272,19 +274,49 @@ fn remainders_up_to(farthest: Integer, b: Range, rounding: Rounding) -> Range {
   spanning(zero, if is_remainder_negative { size.neg() } else { size })
 }
 
+// The same, for the nearest. A remainder has the dividend's sign where the quotient is rounded
+// toward zero, which takes less than half of the divisor. It has the other sign where the quotient
+// is rounded away, which takes a dividend that's at least half of the divisor.
+fn nearest_remainders_up_to(farthest: Integer, b: Range) -> Range {
+  require not b.has_zero()
+  claim every x in min(farthest.value(), 0)..=max(farthest.value(), 0) {
+    every y in b.low.value()..=b.high.value() {
+      result.has(apply(:division(:remainder, :nearest), x, y))
+    }
+  }
+
+  size = farthest.abs()
+  divisors = of_magnitude(b)
+  same = lesser(size, divisors.high.sub_int(1).shr(1))
+  opposite = if size.mul_int(2).compare(divisors.low) < 0 {
+    Integer.from_int(0)
+  } else {
+    lesser(size, divisors.high.shr(1))
+  }
+
+  if sign_of(farthest) < 0 {
+    spanning(same.neg(), opposite)
+  } else {
+    spanning(opposite.neg(), same)
+  }
+}
+
 fn divide(a: Integer, b: Integer, rounding: Rounding) -> Integer {
   require not b.is_zero()
   claim result.value() == quotient(a.value(), b.value(), rounding)
 
   floored = a.div_rem_floor(b) else panic("the divisor isn't zero")
-  if floored.remainder.is_zero() or rounds_down(rounding, sign_of(a) < 0, sign_of(b) < 0) {
-    floored.quotient
+  is_floor = if rounding == :nearest {
+    past_half = floored.remainder.abs().mul_int(2).compare(b.abs())
+    past_half < 0 or (past_half == 0 and sign_of(floored.quotient) < 0)
   } else {
-    floored.quotient.add_int(1)
+    floored.remainder.is_zero() or rounds_down(rounding, sign_of(a) < 0, sign_of(b) < 0)
   }
+
+  if is_floor { floored.quotient } else { floored.quotient.add_int(1) }
 }
 
-// Once the signs are known, each rounding is either the floor or the ceiling.
+// Once the signs are known, each rounding but the nearest is either the floor or the ceiling.
 pub fn rounds_down(
   rounding: Rounding,
   is_dividend_negative: Bool,
@@ -295,5 +327,6 @@ pub fn rounds_down(
     :ceiling => false
     :toward_zero => is_dividend_negative == is_divisor_negative
     :euclidean => not is_divisor_negative
+    :nearest => panic("the signs alone don't decide which is nearest")
   }
 }

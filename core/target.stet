@@ -61,7 +61,7 @@ pub data Target {
   // unless its reverse is here too. Types with no entry are never mixed.
   mixing: Map<(Text, Text), Text> = Map(),
 
-  // How the target's own two operators round. They needn't agree.
+  // How the target's own two operators round. They needn't agree, and neither can be `:nearest`.
   quotient: Rounding,
   remainder: Rounding,
 
@@ -171,8 +171,15 @@ fn can_compute(target: Target, type_name: Str, values: Range) -> Bool {
   not target.promotions.has(type_name) and holds(target, type_name, values)
 }
 
-// Says what's wrong with the rules, if one of them names no type or could never apply.
+// Says what's wrong with the rules, if one of them names no type, could never apply or gives an
+// operator a rounding that can't be corrected.
 pub fn flaw_in_rules(target: Target) -> Text? {
+  if target.quotient == :nearest or target.remainder == :nearest {
+    operator = if target.quotient == :nearest { "quotient" } else { "remainder" }
+    return "its own {operator} can't round to the nearest, "
+      + "since correcting a division takes a rounding that the signs alone decide"
+  }
+
   var results = List<Text>()
   for from, to in target.promotions {
     if not target.types.has(from) { return "{from} is promoted, but isn't one of the types" }

@@ -46,3 +46,11 @@ test "a rule that names no type, or could never apply, is a flaw" {
   expect flaw_in_rules(Target { ..toy.strict(), mixing: by_rank(["i8", "i8"]) })
     == "i8 is mixed with itself"
 }
+
+test "a target's own operators can't round to the nearest" {
+  why = "since correcting a division takes a rounding that the signs alone decide"
+  expect flaw_in_rules(Target { ..toy.strict(), quotient: :nearest })
+    == "its own quotient can't round to the nearest, {why}"
+  expect flaw_in_rules(Target { ..toy.strict(), remainder: :nearest })
+    == "its own remainder can't round to the nearest, {why}"
+}

@@ -164,10 +164,12 @@ const reference_prelude = """
   def ceil_div(a, b): return ceil(Fraction(a, b))
   def trunc_div(a, b): return trunc(Fraction(a, b))
   def euclid_div(a, b): return floor_div(a, b) if b > 0 else ceil_div(a, b)
+  def nearest_div(a, b): return trunc(Fraction(a, b) + Fraction(1 if a * b > 0 else -1, 2))
   def floor_rem(a, b): return a - b * floor_div(a, b)
   def ceil_rem(a, b): return a - b * ceil_div(a, b)
   def trunc_rem(a, b): return a - b * trunc_div(a, b)
   def euclid_rem(a, b): return a - b * euclid_div(a, b)
+  def nearest_rem(a, b): return a - b * nearest_div(a, b)
   """
 
 // allow(deep-input): The formulas are only a few levels deep.

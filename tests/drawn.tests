@@ -1,8 +1,8 @@
 // Random targets, ranges and formulas, small enough to try every value.
 import random { Rng }
 import ../formulas {
-  ChoiceSyntax, Condition, Formula, HelperSyntax, IntType, Relation, Rounding, Target, Width,
-  choice, constant, input,
+  ChoiceSyntax, Condition, Formula, HelperSyntax, IntType, Relation, Target, Width, choice,
+  constant, input,
 }
 import ./model
 import ./toy
@@ -18,8 +18,8 @@ pub fn pick<T: Copy>(edit rng: Rng, items: [T]) -> T {
 pub fn random_target(edit rng: Rng) -> Target {
   var target = Target {
     types: Map(),
-    quotient: pick(edit rng, Rounding.all),
-    remainder: pick(edit rng, Rounding.all),
+    quotient: pick(edit rng, toy.own_roundings),
+    remainder: pick(edit rng, toy.own_roundings),
     cast: pick(edit rng, toy.casts),
     helpers: HelperSyntax {
       definition: pick(edit rng, toy.definitions),

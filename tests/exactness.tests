@@ -1,6 +1,6 @@
 // Runs what's emitted for many targets and formulas, and compares it with the model.
 import random
-import ../formulas { Formula, Input, IntType, Rounding, Target, choice, constant, emit, input }
+import ../formulas { Formula, Input, IntType, Target, choice, constant, emit, input }
 import ./drawn {
   Span, pick, random_choice, random_close_span, random_formula, random_span, random_target,
   random_target_with_choices,
@@ -54,7 +54,12 @@ test "the machine gives -0 where floats do" {
 }
 
 test "every operation is exact at the ends of a type, however the target rounds" {
-  target = Target { ..toy.strict(), quotient: each(Rounding.all), remainder: each(Rounding.all) }
+  target = Target {
+    ..toy.strict(),
+    quotient: each(toy.own_roundings),
+    remainder: each(toy.own_roundings),
+  }
+
   for operator in model.every_operator() {
     for (x_low, x_high) in [(-8, 7), (-8, 0), (0, 7), (0, 15)] {
       for (y_low, y_high) in [(1, 7), (-8, -1), (13, 15)] {

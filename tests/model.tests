@@ -72,6 +72,7 @@ fn quotient(a: i128, b: i128, rounding: Rounding) -> i128? {
       :ceiling => -b.sign()
       :toward_zero => a.sign()
       :euclidean => 1
+      :nearest => return nearest(a, b)
     }
 
     if remainder == 0 or (remainder.abs() < b.abs() and remainder.sign() == sign) {
@@ -80,4 +81,10 @@ fn quotient(a: i128, b: i128, rounding: Rounding) -> i128? {
   }
 
   panic("one of the three is the quotient")
+}
+
+// The whole number that's nearest to the exact quotient, or of two, the one further from zero.
+fn nearest(a: i128, b: i128) -> i128 {
+  [a / b - 1, a / b, a / b + 1].min_by(q => ((a - b * q).abs(), -q.abs()))
+    else panic("there are three")
 }

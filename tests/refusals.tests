@@ -44,12 +44,26 @@ fn results(operator: Operator, a: Bounds, b: Bounds) -> List<i128> {
     quotients = around(results(:division(:quotient, rounding), a, b))
     if b.low != b.high or quotients.low != quotients.high {
       counted = around([a.low, 0, a.high])
+      if rounding == :nearest { return nearest_remainders(counted, b) }
       largest = max(b.low.abs(), b.high.abs()) - 1
       lefts.extend([-largest, -1, 0, 1, largest].filter(m => counted.low <= m <= counted.high))
     }
   }
 
   lefts.flat_map(m => b.ends().map(n => model.apply(operator, m, n) else panic("no zero")))
+}
+
+// For each divisor, these are at their extremes beside its half, or else at the dividend's ends.
+fn nearest_remainders(a: Bounds, b: Bounds) -> List<i128> {
+  var all = List<i128>()
+  for n in b.low..=b.high {
+    near_half = [(n.abs() - 1) / 2, (n.abs() + 1) / 2].flat_map(size => [size, -size])
+    for m in (near_half + a.ends()).filter(m => a.low <= m <= a.high) {
+      all.push(model.apply(:division(:remainder, :nearest), m, n) else panic("no zero"))
+    }
+  }
+
+  all
 }
 
 // What the target's own operators give on the way to a division's result. Each piece of the
@@ -67,12 +81,12 @@ fn own_results(
   )
 
   // A correction tests the remainder. It's needed if a half with these signs is rounded another
-  // way.
-  is_corrected = pieces.any(b => a.ends().any(end => {
-    divisor = i128(b.low.sign() * 2)
+  // way, or a third.
+  is_corrected = pieces.any(b => a.ends().any(end => [2, 3].any(size => {
+    divisor = i128(b.low.sign() * size)
     model.apply(:division(:quotient, own), i128(end.sign()), divisor)
       != model.apply(:division(:quotient, wanted), i128(end.sign()), divisor)
-  }))
+  })))
 
   if is_corrected {
     for used in Part.all {

@@ -1,5 +1,9 @@
 // Targets whose types are small enough to try every value.
+import ../core/formula { Rounding }
 import ../core/target { HelperSyntax, IntType, Target, Width, by_rank }
+
+// The ways that a target's own operators can round.
+pub const own_roundings: List<Rounding> = [:floor, :ceiling, :toward_zero, :euclidean]
 
 fn types(widths: [(Text, Width)]) -> Map<Text, IntType> {
   Map.of(widths, ((name, width)) => (name, IntType { width, literal: `{x}{type}` }))
