@@ -1,4 +1,4 @@
-// Choices whose answers were worked out by hand.
+// Formulas whose answers were worked out by hand.
 import big { Integer }
 import formulas { Formula, Input, Target, Width, choice, constant, emit, input }
 import ./cases { Case }
@@ -27,6 +27,10 @@ fn example(
 }
 
 pub fn all_for(target: Target) -> List<Case> {
+  choices(target) + nearest(target) + nearest_at_ends(target)
+}
+
+fn choices(target: Target) -> List<Case> {
   (int_min, int_max) = (i128(-2_147_483_648), i128(2_147_483_647))
   m = constant(5).mul(x).add(constant(2)).div(constant(153), :floor)
   is_near = x.at_least(constant(-1000)).and(x.at_most(constant(1000)))
@@ -88,6 +92,109 @@ pub fn all_for(target: Target) -> List<Case> {
         choice(x.less_than(zero).or(x.less_than(y)), one, zero),
         [any_int, Input("y", 0, 0xffff_ffff_ffff_ffff)],
         [[-1, 1, 1], [1, 1, 0], [1, 0xffff_ffff_ffff_ffff, 1]],
+      )
+    )
+  }
+
+  all
+}
+
+fn nearest(target: Target) -> List<Case> {
+  thousand = Input("x", -1000, 1000)
+  by_negative = [Input("x", -100, 100), Input("y", -9, -2)]
+  [
+    example(
+      target,
+      x.div(constant(10), :nearest),
+      [thousand, unused],
+      [[14, 0, 1], [15, 0, 2], [25, 0, 3], [-14, 0, -1], [-15, 0, -2], [-4, 0, 0]],
+    ),
+    example(
+      target,
+      x.rem(constant(10), :nearest),
+      [thousand, unused],
+      [[14, 0, 4], [15, 0, -5], [16, 0, -4], [20, 0, 0], [-15, 0, 5], [-20, 0, 0]],
+    ),
+    example(
+      target,
+      x.mul(y).div(constant(10_000), :nearest),
+      [Input("x", -1_000_000, 1_000_000), Input("y", 0, 10_000)],
+      [[1999, 825, 165], [200, 825, 17], [-200, 825, -17]],
+    ),
+    example(target, x.div(y, :nearest), by_negative, [
+      [7, -2, -4],
+      [-7, -2, 4],
+      [7, -3, -2],
+      [8, -3, -3],
+    ]),
+    example(target, x.rem(y, :nearest), by_negative, [
+      [7, -2, -1],
+      [-7, -2, 1],
+      [7, -3, 1],
+      [8, -3, -1],
+    ]),
+    example(
+      target,
+      choice(y.differs_from(zero), x.div(y, :nearest), zero),
+      [thousand, Input("y", -50, 50)],
+      [[7, 2, 4], [7, -2, -4], [7, 0, 0]],
+    ),
+    example(
+      target,
+      x.mul(constant(255)).div(constant(1023), :nearest),
+      [Input("x", 0, 1023), unused],
+      [[2, 0, 0], [3, 0, 1], [1023, 0, 255]],
+    ),
+    example(target, constant(-5).div(constant(2), :nearest), [thousand, unused], [[0, 0, -3]]),
+  ]
+}
+
+// Adding half of the divisor, doubling the remainder or negating the divisor would overflow here.
+fn nearest_at_ends(target: Target) -> List<Case> {
+  (low, high, half) = (i128(Int.min_value()), i128(Int.max_value()), i128(1) << 62)
+  (safe, half_safe) = ((i128(1) << 53) - 1, i128(1) << 52)
+  by_positive = [any_int, Input("y", 1, high)]
+  by_negative = [any_int, Input("y", low, -2)]
+  var all: List<Case> = [
+    example(target, x.div(y, :nearest), by_positive, [
+      [high, 2, half],
+      [low, high, -1],
+      [half, high, 1],
+      [half - 1, high, 0],
+    ]),
+    example(target, x.div(y, :nearest), by_negative, [
+      [half, low, -1],
+      [half - 1, low, 0],
+      [-half, low, 1],
+      [low, low, 1],
+    ]),
+    example(target, x.rem(y, :nearest), by_negative, [
+      [half, low, -half],
+      [half - 1, low, half - 1],
+      [-half, low, half],
+      [high, low, -1],
+    ]),
+    example(
+      target,
+      x.div(y, :nearest),
+      [Input("x", -safe, safe), Input("y", 1, safe)],
+      [
+        [safe, 2, half_safe],
+        [-safe, 2, -half_safe],
+        [half_safe, safe, 1],
+        [half_safe - 1, safe, 0],
+      ],
+    ),
+  ]
+
+  if type_of(target, :unsigned(64)) is not none {
+    top = 4 * half - 1
+    all.push(
+      example(
+        target,
+        x.div(y, :nearest),
+        [Input("x", 0, top), Input("y", 1, top)],
+        [[top, 2, 2 * half], [high + 1, top, 1], [high, top, 0]],
       )
     )
   }
