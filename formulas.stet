@@ -96,6 +96,8 @@ pub fn emit(formula: Formula, inputs: [Input], target: Target, result_type: Str?
   claim if succeeds { planner.are_types_for(inputs, result.input_types, target) }
   claim if succeeds and result_type is some(wanted) { result.type_name == wanted }
 
+  claim if target.quotient == :nearest or target.remainder == :nearest { fails :bad_target(_) }
+
   // A refusal has a cause. Once the target is accepted, it's the fault that the planner finds
   // first.
   claim if fails problem { planner.is_justified(problem, formula, target) }

@@ -115,7 +115,9 @@ pub spec fn has_own(range: Range, target: Target, part: Part, a: Int, b: Int) ->
 }
 
 // Whether the correction's step is the gap between the two roundings, for dividends of both signs.
+// No one step is, if either rounding is the nearest.
 pub spec fn bridges(correction: Correction, own: Rounding, wanted: Division) -> Bool {
+  if own == :nearest or wanted.rounding == :nearest { return false }
   b = if wanted.divisors == :negative { -1 } else { 1 }
   rise(wanted.rounding, -1, b) == rise(own, -1, b) + correction.step_for(-1)
     and rise(wanted.rounding, 1, b) == rise(own, 1, b) + correction.step_for(1)
@@ -129,6 +131,8 @@ pub spec fn Correction.step_for(self, a: Int) -> Int {
 
 // How far a quotient that isn't whole is above the floor.
 spec fn rise(rounding: Rounding, a: Int, b: Int) -> Int {
+  require rounding != :nearest
+
   if rounds_down(rounding, a < 0, b < 0) { 0 } else { 1 }
 }
 

@@ -2,9 +2,11 @@
 import big { Integer }
 import ./code { Body, Code, Comparison, Condition, Division, Helper, Parameters }
 import ./corrections { Correction, Step }
-import ./execution { State, decide, divide, is_argument, run, run_body, stored }
+import ./execution { State, decide, divide, gives, is_argument, run, run_body, stored }
 import ./formula { Extreme, Part, Relation }
+import ./meaning { apply, size_of }
 import ./numbers { number }
+import ./proofs/arithmetic as facts
 import ./target { Target }
 
 // A call of the helper whose arguments are its own parameters.
@@ -110,11 +112,32 @@ fn nearest(target: Target, division: Division, type_name: Text, names: Parameter
 
   away: Step = if division.dividends == division.divisors { :up } else { :down }
   start = truncated(target, division.part, division, type_name, names)
-  Body {
+  body = Body {
     condition: :only(is_under_half(target, division, type_name, names)),
     then: start,
     otherwise: stepped(target, division.part, start, away, type_name, names),
   }
+
+  spec call = as_call(Helper { purpose: :division(division), type_name }, names)
+  prove every state: State {
+    if run(call, target, state) is some(value) { run_body(body, target, state) == value }
+  } by {
+    if run(call, target, state) is some(value)
+        and argument(names.a, type_name, target, state) is some(a)
+        and argument(names.b, type_name, target, state) is some(b) {
+      facts.nearest_from_truncated(a, b)
+      prove execution.correct(target, division, type_name, a, b) == value
+      prove gives(
+        body.then,
+        type_name,
+        apply(:division(division.part, :toward_zero), a, b),
+        target,
+        state,
+      )
+    }
+  }
+
+  body
 }
 
 // Gives the remainder the divisor's sign, and compares it with the rest of the divisor. Both lie
@@ -126,6 +149,18 @@ fn is_under_half(
   type_name: Text,
   names: Parameters,
 ) -> Comparison {
+  require division.dividends != :either, division.divisors != :either
+  claim every state: State {
+    if argument(names.a, type_name, target, state) is some(a)
+        and argument(names.b, type_name, target, state) is some(b)
+        and division.dividends.has(a)
+        and division.divisors.has(b)
+        and divide(target, :remainder, type_name, a, b) is not none {
+      decide(:only(result), target, state)
+        == (2 * size_of(apply(:division(:remainder, :toward_zero), a, b)) < size_of(b))
+    }
+  }
+
   remainder = truncated(target, :remainder, division, type_name, names)
   has_same_sign = division.dividends == division.divisors
   Comparison {
@@ -143,6 +178,19 @@ fn truncated(
   type_name: Text,
   names: Parameters,
 ) -> Code {
+  require division.dividends != :either, division.divisors != :either
+  claim every state: State {
+    if argument(names.a, type_name, target, state) is some(a)
+        and argument(names.b, type_name, target, state) is some(b)
+        and division.dividends.has(a)
+        and division.divisors.has(b)
+        and divide(target, part, type_name, a, b) is not none
+        and divide(target, :remainder, type_name, a, b) is not none {
+      run(result, target, state)
+        == stored(target, type_name, apply(:division(part, :toward_zero), a, b))
+    }
+  }
+
   truncation = Division { part, rounding: :toward_zero, divisors: division.divisors }
   if corrections.differs(target, truncation, division.dividends == :negative) {
     call_of(truncation, type_name, names)

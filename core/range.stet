@@ -1,7 +1,7 @@
 // Ranges of whole numbers, and the range of each operation's result.
 import big { Integer }
 import ./formula { Arithmetic, Extreme, Operator, Part, Relation, Rounding }
-import ./meaning { apply, quotient, relates }
+import ./meaning { apply, quotient, relates, size_of }
 import ./proofs/arithmetic as facts
 
 // The numbers from `low` to `high`, including both.
@@ -23,6 +23,12 @@ pub spec fn Range.bounds(self, operator: Operator, a: Range, b: Range) -> Bool {
       (operator is :division(_, _) and y == 0) or @has(apply(operator, x, y))
     }
   }
+}
+
+// Whether it goes no further from zero than half the size of the largest divisor.
+spec fn Range.is_within_half_of(self, divisors: Range) -> Bool {
+  largest = max(size_of(divisors.low.value()), size_of(divisors.high.value()))
+  -largest <= 2 * @low.value() and 2 * @high.value() <= largest
 }
 
 pub fn Range.new(low: i128, high: i128) -> Range {
@@ -129,6 +135,9 @@ pub fn of_binary(operator: Operator, a: Range, b: Range, b_skips_zero: Bool = fa
     == (operator is :division(_, _) and b.has(0) and not (b_skips_zero and b.has_both_signs()))
   claim if result is some(range) { range.bounds(operator, a, b) }
   claim if result is some(range) and a.is_single() and b.is_single() { range.is_single() }
+  claim if result is some(range) and operator == :division(:remainder, :nearest) {
+    range.is_within_half_of(b)
+  }
 
   match operator {
     :arithmetic(arithmetic) => of_arithmetic(arithmetic, a, b)
@@ -176,6 +185,7 @@ pub fn of_division(part: Part, rounding: Rounding, a: Range, b: Range) -> Range 
   require not b.ends_at_zero()
   claim result.bounds(:division(part, rounding), a, b)
   claim if a.is_single() and b.is_single() { result.is_single() }
+  claim if part == :remainder and rounding == :nearest { result.is_within_half_of(b) }
 
   if not b.has_zero() { return by_one_sign(part, rounding, a, b) }
   negatives = Range { low: b.low, high: Integer.from_int(-1) }
@@ -187,6 +197,7 @@ fn by_one_sign(part: Part, rounding: Rounding, a: Range, b: Range) -> Range {
   require not b.has_zero()
   claim result.bounds(:division(part, rounding), a, b)
   claim if a.is_single() and b.is_single() { result.is_single() }
+  claim if part == :remainder and rounding == :nearest { result.is_within_half_of(b) }
 
   match part {
     :quotient => of_quotient(rounding, a, b)
@@ -230,6 +241,7 @@ fn of_remainder(rounding: Rounding, a: Range, b: Range) -> Range {
   require not b.has_zero()
   claim result.bounds(:division(:remainder, rounding), a, b)
   claim if a.is_single() and b.is_single() { result.is_single() }
+  claim if rounding == :nearest { result.is_within_half_of(b) }
 
   // With one divisor and one quotient, the remainder just follows the dividend. This is also what
   // makes the remainder of two constants a constant.
@@ -322,6 +334,8 @@ pub fn rounds_down(
   is_dividend_negative: Bool,
   is_divisor_negative: Bool,
 ) -> Bool {
+  require rounding != :nearest
+
   match rounding {
     :floor => true
     :ceiling => false

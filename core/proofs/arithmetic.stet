@@ -52,6 +52,34 @@ pub proof fn remainder_is_within_dividend(a: Int, low: Int, high: Int, rounding:
   }
 }
 
+// No whole number is nearer to the exact quotient, and one that's as near is no further from zero.
+// Both distances are multiplied by the divisor's size.
+pub proof fn nearest_is_nearest(a: Int, b: Int, other: Int) {
+  require b != 0
+
+  spec chosen = quotient(a, b, :nearest)
+  claim size_of(a - b * chosen) <= size_of(a - b * other)
+  claim if size_of(a - b * chosen) == size_of(a - b * other) { size_of(other) <= size_of(chosen) }
+}
+
+// A refund is rounded to the same size as its charge.
+pub proof fn nearest_only_changes_sign(a: Int, b: Int) {
+  require b != 0
+  claim quotient(-a, b, :nearest) == -quotient(a, b, :nearest)
+  claim quotient(a, -b, :nearest) == -quotient(a, b, :nearest)
+}
+
+// The nearest is the truncated quotient, or else one step further from zero.
+pub proof fn nearest_from_truncated(a: Int, b: Int) {
+  require b != 0
+
+  spec truncated = quotient(a, b, :toward_zero)
+  spec away = if (a < 0) == (b < 0) { 1 } else { -1 }
+  claim truncated * away >= 0
+  claim quotient(a, b, :nearest)
+    == if 2 * size_of(a - b * truncated) < size_of(b) { truncated } else { truncated + away }
+}
+
 pub proof fn power_grows(low: Int, high: Int) {
   require 0 <= low < high
   claim big.power(2, low) < big.power(2, high)
