@@ -14,9 +14,7 @@
 
 ## Other rules
 - Every division names its rounding. A divisor that may be zero where it's evaluated is refused, and the division is named.
-- The nearest quotient is the whole number that's nearest to the exact one, and a half goes away from zero. Its remainder can have either sign, and its range goes no further from zero than half the size of the largest divisor.
-- Rounding to the nearest takes the same divisors as the other roundings, and works in every description that they do, even one with no `choices`. Like them, it only needs a type for its operands, its result and what the target's own operators give.
-- A description whose own quotient or remainder rounds to the nearest is refused, whatever the formula is.
+- Rounding to the nearest takes the same divisors as the other roundings. Like them, it only needs a type for its operands, its result and what the target's own operators give.
 - If several subexpressions are at fault, the innermost is named, and then the leftmost. That's the leftmost of those that have no other fault inside them, however deep the others are. A flaw in the target, a repeated input or a given type that doesn't hold its input is reported before any of them.
 - In a choice, the condition's faults come first, from left to right, then the first branch's, the second's and the choice's own.
 - A condition narrows bounds in both branches and in the right part of an "and" or an "or", and nowhere else. Each side of a comparison is bounded by the other's bounds, wherever the same formula appears again. Comparisons are used once, from left to right. Both parts are known where an "and" is true or an "or" is false.

@@ -27,7 +27,7 @@ demo/main.stet is a longer example, with a target of its own and a refusal.
 |-|-|
 | An input or a number | `input(name)`, `constant(n)`, or `big_constant(n)` for a `big.Integer` |
 | Arithmetic | `a.add(b)`, `a.sub(b)`, `a.mul(b)`, `a.neg()`, `a.abs()`, `a.min(b)`, `a.max(b)` |
-| Division | `a.div(b, rounding)` and `a.rem(b, rounding)`, with `:floor`, `:ceiling`, `:toward_zero` or `:euclidean` |
+| Division | `a.div(b, rounding)` and `a.rem(b, rounding)`, with `:floor`, `:ceiling`, `:toward_zero`, `:euclidean` or `:nearest` |
 | A choice | `choice(condition, then, otherwise)` |
 | A comparison | `a.less_than(b)`, `a.at_most(b)`, `a.greater_than(b)`, `a.at_least(b)`, `a.equals(b)`, `a.differs_from(b)` |
 | Other conditions | `c.and(d)`, `c.or(d)`, `c.not()` |
@@ -44,6 +44,28 @@ It errs on the side of refusing:
 - A remainder is bounded as if its dividend's range reached zero, unless it has just one divisor and one quotient.
 - A divisor's range can't include zero, unless a condition says that this very formula differs from zero.
 - One type has to hold an operation's operands as well as its result. Nothing relies on wrapping.
+
+## Roundings
+A remainder is always the dividend less the divisor times the quotient.
+
+| Rounding | The quotient is | 5 / 2 | -5 / 2 | The remainder | A refusal prints |
+|-|-|-|-|-|-|
+| `:floor` | rounded down | 2 | -3 | has the divisor's sign | `floor_div`, `floor_rem` |
+| `:ceiling` | rounded up | 3 | -2 | has the opposite of the divisor's sign | `ceil_div`, `ceil_rem` |
+| `:toward_zero` | truncated | 2 | -2 | has the dividend's sign | `trunc_div`, `trunc_rem` |
+| `:euclidean` | rounded down if the divisor is positive, and otherwise up | 2 | -3 | is never negative | `euclid_div`, `euclid_rem` |
+| `:nearest` | the nearest whole number, and a half goes away from zero | 3 | -3 | has either sign, and is at most half the divisor's size | `nearest_div`, `nearest_rem` |
+
+Use `:nearest` for prices, tax and readings, and don't add half the divisor yourself. A refund then rounds to the same size as its charge:
+
+```stet
+tax = input("cents").mul(input("rate")).div(constant(10_000), :nearest)
+code = emit(tax, [Input("cents", -1_000_000, 1_000_000), Input("rate", 0, 10_000)], targets.c())
+```
+```c
+nearest_div_by_pos_int64_t(((int64_t)cents) * rate, INT64_C(10000))  // -1000000..=1000000
+```
+At a rate of 825, that's 17 for 200 cents and -17 for -200. It works in any description, even one with no `choices`, and needs no extra width to round. Its code has a helper for each pair of signs that the operands can have, and others that choose among them. Its remainder can be negative even if both operands are positive, and then needs a signed type.
 
 ## Choices
 A choice goes wherever a formula can. Its code only evaluates the branch that's chosen, and only evaluates the right part of an "and" or an "or" if the left doesn't settle it. So a condition can guard a division or an overflow:
@@ -63,7 +85,7 @@ A condition narrows bounds in both branches, including the choices inside them, 
 - A side that differs from a single value loses it, if it's an end of its range. One that differs from zero can be a divisor, even with both signs.
 - Both parts are known where an "and" is true or an "or" is false.
 - Nothing more is worked out. `x + 1 < 10` doesn't bound x, and `b != 0` doesn't let you divide by `abs(b)`. Write `if b == 0 then a else a / b`, and not `a / (if b == 0 then 1 else b)`.
-- Comparisons are used from left to right, so put limits first. `y < 5 and x < y` puts x below 4, but `x < y and y < 5` doesn't.
+- Comparisons are used once, from left to right, so put limits first. `y < 5 and x < y` puts x below 4, but `x < y and y < 5` doesn't.
 
 A branch or a right part that the bounds rule out is left out of the code, and is only refused if it uses an input with no range. A choice's range is the smallest that covers the branches that can be taken.
 
@@ -77,7 +99,7 @@ A comparison compares exact values, whatever the types of its sides. If the boun
 | `types` | Each type's name, its width and how its literals and divisions are written, in order of preference |
 | `promotions` | The types that turn into another before any arithmetic |
 | `mixing` | The type in which two different types meet. `by_rank` builds the usual table. |
-| `quotient`, `remainder` | How the target's own operators round |
+| `quotient`, `remainder` | How the target's own operators round. A description that gives either as `:nearest` is refused. |
 | `cast`, `helpers` | Templates for a cast and a function, such as `` `({type}){x}` `` |
 | `choices` | Templates for a choice, such as `` `{condition} ? {then} : {otherwise}` ``, and for the comparisons, "and", "or" and "not" |
 
@@ -102,6 +124,12 @@ If you get code, and the inputs are in their ranges and have the `input_types` t
 - The answer isn't -0 unless an input is.
 - Each input's type holds its range. A type that you gave for an input or the result is kept.
 
+That includes rounding to the nearest, so every target's tree gives the same quotient. For that rounding:
+- No whole number is nearer to the exact quotient, and of two that are as near, it's the one that's further from zero.
+- Negating the dividend or the divisor only changes the quotient's sign.
+- The bounds that are worked out for a remainder go no further from zero than half the size of the largest divisor. That those are the bounds you're given is only tested.
+- A description whose own quotient or remainder rounds that way is refused as wrong, whatever the formula is. The message is only tested.
+
 If a formula is refused as too wide, or because it may divide by zero:
 - What's named is a part of the formula, or an input. The range that's reported fits no type that arithmetic can be done in, or for a divisor it includes zero. That it's the range of that operation is only tested.
 - A fault inside an operand is reported before the operation's own, and the left operand's before the right's. A choice's come in the order that's given above.
@@ -118,5 +146,6 @@ The proofs stop at the trees, so they say nothing about the text that's printed 
 - **That a helper's name has one source** in all of a target's formulas, and that no input, helper or parameter hides a word of the description.
 - **That the six descriptions match their languages.** test/compilers.stet runs 400 random formulas with choices, 400 without and some worked examples through each real compiler that's installed, and compares the answers with Python's fractions. It does the same for C with `__int128`, for Rust with methods as its casts and divisions, and for Python with methods as its divisions.
 - **That formulas which fit are accepted,** and that conditions narrow as much as is said above. For thousands of random formulas, with and without choices, a model predicts whether each is refused, which subexpression is named, and the range.
+- **That rounding to the nearest needs no extra width.** Targets with a single small type run it at every pair of that type's values whose quotient fits. The real compilers run it at the ends of their 64-bit types, and of JavaScript's safe integers.
 - That one operation's bounds are as tight as they can be (with a remainder's dividends counted from zero), which of several suitable types is chosen, and that bad names and descriptions are refused.
 - That `emit` doesn't panic. There's no greatest depth. A formula that's 10,000 operations deep takes up to about a tenth of a second, and one that's 100,000 deep runs out of stack, which is a panic. Nested choices take time by the square of their depth: under a tenth of a second for 1,000, and 2 to 10 seconds for 10,000.

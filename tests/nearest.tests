@@ -34,6 +34,8 @@ test "a quotient's range is tight, and a remainder's is within half of the divis
   tax = input("cents").mul(input("rate")).div(constant(10_000), :nearest)
   sale = [Input("cents", -1_000_000, 1_000_000), Input("rate", 0, 10_000)]
   expect emit(tax, sale, target).range == Range(-1_000_000, 1_000_000)
+  expect emit(tax, sale, targets.c()).expression
+    == "nearest_div_by_pos_int64_t(((int64_t)cents) * rate, INT64_C(10000))"
 
   by_negative = [Input("a", -100, 100), Input("b", -9, -2)]
   expect emit(a.div(b, :nearest), by_negative, target).range == Range(-50, 50)
