@@ -146,6 +146,6 @@ The proofs stop at the trees, so they say nothing about the text that's printed 
 - **That a helper's name has one source** in all of a target's formulas, and that no input, helper or parameter hides a word of the description.
 - **That the six descriptions match their languages.** test/compilers.stet runs 400 random formulas with choices, 400 without and some worked examples through each real compiler that's installed, and compares the answers with Python's fractions. It does the same for C with `__int128`, for Rust with methods as its casts and divisions, and for Python with methods as its divisions.
 - **That formulas which fit are accepted,** and that conditions narrow as much as is said above. For thousands of random formulas, with and without choices, a model predicts whether each is refused, which subexpression is named, and the range.
-- **That rounding to the nearest needs no extra width.** Targets with a single small type run it at every pair of that type's values whose quotient fits. The real compilers run it at the ends of their 64-bit types, and of JavaScript's safe integers.
+- **That rounding to the nearest needs no extra width.** Targets with a single small type run it at every pair of that type's values whose quotient fits, and signed ones run the remainder there too. The real compilers run it at the ends of their 64-bit types, and of JavaScript's safe integers.
 - That one operation's bounds are as tight as they can be (with a remainder's dividends counted from zero), which of several suitable types is chosen, and that bad names and descriptions are refused.
 - That `emit` doesn't panic. There's no greatest depth. A formula that's 10,000 operations deep takes up to about a tenth of a second, and one that's 100,000 deep runs out of stack, which is a panic. Nested choices take time by the square of their depth: under a tenth of a second for 1,000, and 2 to 10 seconds for 10,000.
