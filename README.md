@@ -114,31 +114,34 @@ A target has no list of keywords, so an input named `True` is accepted for Pytho
 A compiler's own limits aren't described, so it may reject a very large formula. Python 3.11 stops at 200 nested parentheses, a sum of a few thousand terms or a number of 4,300 digits. Each choice in a chain is one more level of nesting. A chain of 150 compiled in C, Go, Rust and Python, but 1,000 were too many for Python and rustc.
 
 ## What's proved
-These hold for every formula and target description, in each call of `emit` that doesn't panic. core/meaning.stet defines a formula's exact value, and core/execution.stet what code does under a target's described rules. In both, a choice only evaluates its chosen branch, and an "and" or an "or" only evaluates its right part if it has to.
+`emit` builds the expression and each helper as a tree, and then prints the trees as text. **The proofs are about the trees. That the text means the same is only tested.** They also take a description at its word, including that its templates mean what they should, and skip what they should.
+
+The rules below hold for every formula and description, in each call of `emit` that doesn't panic. core/meaning.stet defines a formula's exact value, and core/execution.stet what a tree does under a target's described rules. In both, a choice only evaluates its chosen branch, and an "and" or an "or" only evaluates its right part if it has to.
 
 If you get code, and the inputs are in their ranges and have the `input_types` that you're given:
 - The formula never divides by zero in a part that it evaluates, and its exact value is in the range that's returned.
-- The expression is printed from a tree that gives that exact value, in the type that's returned. No cast, promotion, comparison or operation that it evaluates overflows or loses a value, and each division rounds as you asked. Each literal that it evaluates is of a type that has a `literal` form and holds it.
-- Wherever a condition is reached, its code goes the same way as its exact values do. No value that can occur is narrowed away, and no branch that can be taken is left out.
-- Each helper's body is a tree too, which gives the exact result in the same way for all the arguments that it can be called with. That takes a helper to evaluate only the branch that it returns.
+- The expression's tree gives that exact value, in the type that's returned. Each division rounds as you asked.
+- Nothing that's evaluated overflows or loses a value, whether it's a literal, a cast, a promotion, a comparison or an operation.
+- Each condition that's reached goes the same way as it does with exact values. No value that can occur is narrowed away, and no branch that can be taken is left out.
+- Each helper's tree is exact too, for all the arguments that it can be called with. Your template for a helper must only evaluate the branch that it returns.
 - The answer isn't -0 unless an input is.
 - Each input's type holds its range. A type that you gave for an input or the result is kept.
 
-That includes rounding to the nearest, so every target's tree gives the same quotient. For that rounding:
-- No whole number is nearer to the exact quotient, and of two that are as near, it's the one that's further from zero.
+Those rules cover rounding to the nearest, so every target's tree gives the same quotient. For that rounding:
+- No whole number is nearer to the exact quotient, and a half goes away from zero.
 - Negating the dividend or the divisor only changes the quotient's sign.
-- The bounds that are worked out for a remainder go no further from zero than half the size of the largest divisor. That those are the bounds you're given is only tested.
+- A remainder's range goes no further from zero than half the size of the largest divisor. That's proved of the function that works out the range, and only tested of what `emit` returns.
 - A description whose own quotient or remainder rounds that way is refused as wrong, whatever the formula is. The message is only tested.
 
-If a formula is refused as too wide, or because it may divide by zero:
-- What's named is a part of the formula, or an input. The range that's reported fits no type that arithmetic can be done in, or for a divisor it includes zero. That it's the range of that operation is only tested.
-- A fault inside an operand is reported before the operation's own, and the left operand's before the right's. A choice's come in the order that's given above.
+If you get a refusal:
+- "Too wide" names a part of the formula or an input, and reports a range that fits no type that arithmetic can be done in.
+- "May divide by zero" names a division in the formula, and reports a range that includes zero.
+- A type that you gave is refused as unknown only if the target lacks it, and as too narrow only if it doesn't hold the range that's reported.
+- A fault inside an operand is reported before the operation's own, and the left operand's before the right's. A choice's come in the order that's given under Choices.
 
-Once a condition is found to rule out a branch or a right part, that gets no code, and is only refused for an input with no range. Finding those is only tested.
+That a refusal reports the right range is only tested. So is that a formula which fits is accepted.
 
-A type that you gave is refused as unknown only if the target lacks it, and as too narrow only if it doesn't hold the range that's reported. That it's the right range is only tested.
-
-The proofs stop at the trees, so they say nothing about the text that's printed from them. They also take a description at its word, including that its templates mean what they should, and skip what they should.
+Once a condition is found to rule out a branch, or the right part of an "and" or an "or", that part gets no code, and is only refused for an input with no range. Finding those parts is only tested.
 
 ## What's only tested
 - **Printing the trees,** including parentheses, and giving each helper that's called its definition. An interpreter runs the text of thousands of random formulas at every value of their inputs. Each has a random small target, with its own mix of templates such as `{x}.to_{type}()`, `{a} div {b}` and `CAST({x} AS {type})`. The interpreter rejects any text that relies on a precedence other than that of `*` over `+` and `-`, and it follows the sign of a zero.
