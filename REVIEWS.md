@@ -57,3 +57,46 @@ I read the library's code, and called it from a separate program.
 - Two more descriptions of Python were exact too: one that divides by `divmod`, and one whose own operators round up.
 - Sums, products, negations, divisions and Horner's rule 10,000 deep, and a sum of 10,000 inputs, each took 0.1 s or less. Tables, brackets and chains of "and" or "or" with 10,000 comparisons of one input took 4 to 7 s.
 - Odd names, the lowest 64-bit constant, narrow result types and refusals at the ends of a type did what README.md and NOTES.md say.
+
+## 2027-01-09, second review, at 15a3fc2
+I looked where the review above didn't, and found one more bug. It isn't in one of the six supplied targets. The code hasn't changed since that review, so its two bugs are still open.
+
+### Bug 3: wrong answers, with no warning, if a helper's template negates its condition
+This describes Python with the branches of a helper the other way round. The template tests the condition, and only evaluates the branch that it returns, which is all that README.md and core/target.stet ask of it. The divisions are the supplied ones, so bug 1's input plays no part.
+
+```stet
+var target = targets.python()
+target.helpers.definition = `def {name}({parameters}): return {otherwise} if not {condition} else {then}`
+code = emit(input("n").div(constant(10), :toward_zero), [Input("n", -1000, 1000)], target)
+```
+
+| n | -20 | -15 | 0 | 15 | 20 |
+|-|-|-|-|-|-|
+| The right answer | -2 | -1 | 0 | 1 | 2 |
+| The emitted code, in Python | **-1** | -1 | **1** | 1 | **3** |
+
+```python
+def trunc_div_by_pos_int(a, b): return a // b if not a < 0 and (a % b) != 0 else (a // b) + 1
+```
+
+That breaks SPEC.md's exact answer, and rules 1 and 3 of NOTES.md. The same words work as a template for choices: `{otherwise} if not {condition} else {then}` gave the right answers. Nothing says that a helper's `{condition}` is treated differently.
+
+C goes wrong too, and gcc compiles it with no warning by default. Start from `targets.c()`, and give it the definition `static inline {type} {name}({parameters}) { if (!{condition}) return {otherwise}; return {then}; }`. With n in -1000..1000:
+- `abs(n)` gives -14 for n = 14. That's outside the range 0..=1000 that's returned, which breaks rule 4.
+- `floor_div(n, 10)` gives -1 for n = 0, and 0 for 15. They should be 0 and 1.
+- `nearest_div(n, 10)` gives 0 for n = 15, and -3 for -20. They should be 2 and -2.
+
+### More gaps, for the owner to decide
+I don't count these as bugs, since the documents warn of them or don't promise them. Each could hurt a user.
+- **The parts of a helper's condition get no parentheses,** as core/target.stet says. With Python's `helpers.not_equal` as `{a} < {b} or {a} > {b}`, `trunc_div(n, 10)` gives 2 for n = 14. The same template works in `choices`.
+- **A C macro is accepted as a helper,** though the documents speak of a function. With `#define {name}({parameters}) (({condition}) ? ({then}) : ({otherwise}))`, and `{name}` as the parameter, `floor_div(n + 5, 10)` gives 20 for n = 20, and not 2.
+- **javac 17 can't compile the largest of 256 inputs,** built as `v0.max(v1).max(v2)…`. It runs out of stack, though 220 compile. README.md warns of compilers' limits, but gives no figure for Java. Go took 8 s to compile a chain of 400 choices, and I stopped it after 25 s on 1,000.
+- **A slot that a template doesn't have is left in the code.** With `{type}_le({a}, {b})` for "at most", `emit` succeeds with `({type}_le(n, 0)) ? 1 : 2`. A division's template does get its `{type}`.
+
+### What else I tried
+I read the library's code, and called it from a separate program.
+- **Rule 10.** For 60,000 random formulas that don't round to the nearest, in all six targets, the code or the refusal is the same as at aa009be, before that rounding was added.
+- **Other descriptions.** I wrote seven: awk, bc, C with `float` and `double`, C with `__int128`, JavaScript with `Math.floor` and arrow functions, Python with lambdas as its choices, and Rust with `match`, a Euclidean quotient and a truncating remainder. With those and the supplied Rust and JavaScript, about 16,600 random formulas gave 200,000 answers in the real languages. All were exact and in range, and none was -0. I asked for a result type in half of the calls, and merged each target's helpers into one program.
+- **Nesting.** Six shapes of nested choices and calls, up to 60 levels each, compiled and gave the right answer in C, Java, Go and Rust.
+- **Times.** I timed 24 shapes of formula at about 1,000 and 10,000 operations. Chains of `min`, clamps and roundings, guarded sums and a balanced table of 100,000 entries each took under half a second. Nested choices took up to 12 s at 10,000. One shape took 38 s: 2,500 tests of `x != k`, joined by "and", around a sum of 2,500 choices on `x >= 0`. It's like the second half of bug 2, so I don't count it again.
+- **Depth.** A sum or a chain of choices that's 10,000 deep also works inside `tasks.map`, and in a development build.
