@@ -6,6 +6,7 @@ import formulas { Condition, Formula, IntType, Target, big_constant, emit }
 import io
 import targets
 import ./support/cases { Case, names }
+import ./support/edited
 import ./support/examples
 
 // There are this many random formulas with choices, and as many without.
@@ -34,6 +35,13 @@ fn subjects() -> List<Subject> {
     Subject { title: "C with 128 bits", language: :c, target: wide_c() },
     Subject { title: "Rust with methods", language: :rust, target: rust_with_methods() },
     Subject { title: "Python with methods", language: :python, target: python_with_methods() },
+    Subject { title: "C that negates", language: :c, target: edited.negating_c() },
+    Subject { title: "Python that negates", language: :python, target: edited.negating_python() },
+    Subject { title: "Truncating Python", language: :python, target: edited.truncating_python() },
+    Subject { title: "Careful Python", language: :python, target: edited.careful_python() },
+    Subject { title: "Euclidean Python", language: :python, target: edited.euclidean_python() },
+    Subject { title: "Python with `or`", language: :python, target: edited.python_with_or() },
+    Subject { title: "C with `||`", language: :c, target: edited.c_with_or() },
   ]
 }
 

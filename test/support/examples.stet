@@ -27,7 +27,47 @@ fn example(
 }
 
 pub fn all_for(target: Target) -> List<Case> {
-  choices(target) + nearest(target) + nearest_at_ends(target)
+  helpers(target) + choices(target) + nearest(target) + nearest_at_ends(target)
+}
+
+// These take both ways through the helpers, in the targets that need them.
+fn helpers(target: Target) -> List<Case> {
+  (ten, inputs) = (constant(10), [Input("x", -1000, 1000), unused])
+  [
+    example(target, x.abs(), inputs, [[14, 0, 14], [-14, 0, 14]]),
+    example(target, x.div(ten, :floor), inputs, [
+      [-20, 0, -2],
+      [-14, 0, -2],
+      [0, 0, 0],
+      [14, 0, 1],
+      [15, 0, 1],
+      [20, 0, 2],
+    ]),
+    example(target, x.div(ten, :toward_zero), inputs, [
+      [-20, 0, -2],
+      [-15, 0, -1],
+      [-14, 0, -1],
+      [0, 0, 0],
+      [14, 0, 1],
+      [15, 0, 1],
+      [20, 0, 2],
+    ]),
+    example(target, x.div(ten, :nearest), inputs, [
+      [14, 0, 1],
+      [15, 0, 2],
+      [19, 0, 2],
+      [25, 0, 3],
+      [-15, 0, -2],
+      [-19, 0, -2],
+      [-20, 0, -2],
+    ]),
+    example(
+      target,
+      choice(x.differs_from(zero), constant(7).div(x, :ceiling), zero),
+      [Input("x", -9, 9), unused],
+      [[2, 0, 4], [-2, 0, -3], [7, 0, 1], [0, 0, 0]],
+    ),
+  ]
 }
 
 fn choices(target: Target) -> List<Case> {
