@@ -277,13 +277,16 @@ fn slots_of(template: Str, text: Str) -> Map<Text, Text>? {
   for index in 1..pieces.size {
     (slot, following) = pieces[index].cut('}')
     separator = try following
+    var value = rest
     if index == pieces.size - 1 {
-      slots[slot] = try rest.strip_suffix(separator)
+      value = try rest.strip_suffix(separator)
     } else {
-      (value, after) = rest.cut_text(separator)
-      slots[slot] = value
+      (before, after) = rest.cut_text(separator)
+      value = before
       rest = try after
     }
+
+    if slots.get_or_insert(slot, value) != value { return none }
   }
 
   slots
@@ -297,34 +300,67 @@ pub fn read_function(target: Target, source: Str) -> Function {
     Parameter { name: parts["name"], type_name: parts.get("type") }
   })
 
-  comparisons = slots_of(syntax.both, slots["condition"])?.values() else [slots["condition"]]
+  condition = condition_in(syntax.definition, slots, "condition")
+  comparisons: List<Text> = if slots_of(syntax.both, condition) is some(parts) {
+    [condition_in(syntax.both, parts, "a"), condition_in(syntax.both, parts, "b")]
+  } else {
+    [condition]
+  }
+
   Function {
     name: slots["name"],
     parameters,
     type_name: slots.get("type"),
     condition: comparisons.map(text => read_comparison(target, text)),
-    then: read_expression(target, slots["then"]),
-    otherwise: read_expression(target, slots["otherwise"]),
+    then: number_in(target, syntax.definition, slots, "then"),
+    otherwise: number_in(target, syntax.definition, slots, "otherwise"),
   }
 }
 
 fn read_comparison(target: Target, text: Str) -> Comparison {
   for (symbol, template) in [
+    ("!=", target.helpers.not_equal[..]),
     ("<", `{a} < {b}`),
     (">", `{a} > {b}`),
-    ("!=", target.helpers.not_equal[..]),
   ] {
     slots = slots_of(template, text) else continue
     return Comparison {
-      left: read_atom(target, slots["a"]),
+      left: number_in(target, template, slots, "a"),
       symbol,
-      right: read_atom(target, slots["b"]),
+      right: number_in(target, template, slots, "b"),
     }
   }
 
   panic("can't read {text}")
 }
 
-fn read_atom(target: Target, text: Str) -> Node {
-  read_all(text, (edit input) => atom(target, edit input))
+// What's in a slot has to hold together as a plain name would, unless the template sees to that.
+fn number_in(target: Target, template: Str, slots: Map<Text, Text>, name: Str) -> Node {
+  if encloses(template, name) { return read_expression(target, slots[name]) }
+  read_all(slots[name], (edit input) => atom(target, edit input))
+}
+
+// The same, for a condition. It's returned without the parentheses that hold it together.
+fn condition_in(template: Str, slots: Map<Text, Text>, name: Str) -> Text {
+  text = slots[name]
+  if encloses(template, name) { return text }
+  start = text.bytes.skip(0, word)
+  if not is_bracketed(text[start..]) { panic("nothing holds {text} together in {template}") }
+  if start > 0 { text } else { text[1..text.size - 1] }
+}
+
+fn encloses(template: Str, name: Str) -> Bool {
+  template.count("(\{{name}})") == template.count("\{{name}}")
+}
+
+// Whether it begins with a parenthesis that's only closed at its end.
+fn is_bracketed(text: Str) -> Bool {
+  var depth = 0
+  for at, byte in text.bytes {
+    if byte == '(' { depth += 1 }
+    if byte == ')' { depth -= 1 }
+    if depth == 0 { return at > 0 and at == text.size - 1 }
+  }
+
+  false
 }

@@ -73,11 +73,25 @@ pub const definitions: List<Text> = [
   `{type} {name}({parameters}) = {condition} ? {then} : {otherwise}`,
   `def {name}({parameters}): return {then} if {condition} else {otherwise}`,
   `FUNCTION {name}({parameters}) RETURNS {type} CASE WHEN {condition} THEN {then} ELSE {otherwise} END`,
+  `def {name}({parameters}): return {otherwise} if not {condition} else {then}`,
+  `{type} {name}({parameters}): if ({condition}) return ({then}); return {otherwise};`,
 ]
 
 pub const parameters: List<Text> = [`{type} {name}`, `{name}: {type}`, `{name}`]
-pub const conjunctions: List<Text> = [`{a} && {b}`, `({a}) and ({b})`, `all({a}; {b})`]
-pub const inequalities: List<Text> = [`{a} != {b}`, `{a} <> {b}`, `not ({a} == {b})`]
+
+pub const conjunctions: List<Text> = [
+  `{a} && {b}`,
+  `({a}) and ({b})`,
+  `all({a}; {b})`,
+  `!(!{a} || !{b})`,
+]
+
+pub const inequalities: List<Text> = [
+  `{a} != {b}`,
+  `{a} <> {b}`,
+  `not ({a} == {b})`,
+  `{a} < {b} or {a} > {b}`,
+]
 
 pub const choices: List<Text> = [
   `{condition} ? {then} : {otherwise}`,
