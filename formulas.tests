@@ -37,7 +37,7 @@ test "it returns the expression, its helpers, its type and its range" {
     helpers: Map.of_pairs([
       (
         "floor_div_by_pos_i16",
-        "i16 floor_div_by_pos_i16(i16 a, i16 b) = a < 0i16 && (a % b) != 0i16 ? (a / b) - 1i16 : a / b",
+        "i16 floor_div_by_pos_i16(i16 a, i16 b) = ((a < 0i16) && ((a % b) != 0i16)) ? ((a / b) - 1i16) : (a / b)",
       ),
     ]),
     type_name: "i16",

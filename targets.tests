@@ -19,6 +19,38 @@ test "each language gets its own casts and corrections" {
   expect cost(python()) == "(grams * price) // 1000"
 }
 
+fn floor_helper(target: Target) -> Text {
+  emitted = emit(input("n").div(constant(10), :floor), [Input("n", -1000, 1000)], target)
+  emitted.helpers.values().join("\n")
+}
+
+// README.md shows such a helper for C.
+test "C's helpers rely on its precedence, and Rust's have no parentheses that it warns of" {
+  expect floor_helper(c()).ends_with(`{ return a < 0 && (a % b) != 0 ? (a / b) - 1 : a / b; }`)
+  expect floor_helper(rust())
+    .ends_with(`{ if (a < 0i32) && ((a % b) != 0i32) { (a / b) - 1i32 } else { a / b } }`)
+}
+
+test "C's precedence isn't relied on once any of a helper's templates is the caller's own" {
+  var target = c()
+  match each(0..5) {
+    0 => target.helpers.definition = "/* mine */ {target.helpers.definition}"
+    1 => target.helpers.both = `{a} ? {b} : 0`
+    2 => target.helpers.not_equal = `{a} ^ {b}`
+    3 => target.types["int32_t"].quotient = `{b} ? {a} / {b} : 0`
+    else => target.types["int32_t"].remainder = `{b} ? {a} % {b} : 0`
+  }
+
+  expect floor_helper(target).contains("return ((a < 0) ")
+  expect floor_helper(target).ends_with("); }")
+}
+
+test "Rust's braces aren't relied on if the definition has a slot outside them too" {
+  var target = rust()
+  target.helpers.definition = target.helpers.definition.replace("if ", `let _ = !{condition}; if `)
+  expect floor_helper(target).contains("let _ = !((a < 0i32) && ((a % b) != 0i32));")
+}
+
 test "C multiplies two uint16_t as an int, so they're widened first" {
   inputs = [Input("a", 0, 65_535, "uint16_t"), Input("b", 0, 65_535, "uint16_t")]
   expect emit(input("a").mul(input("b")), inputs, c()).expression == "((uint32_t)a) * b"
@@ -64,7 +96,7 @@ test "a helper's parameter doesn't take the name of a variable in its definition
   target.helpers.definition =
     `def {name}({parameters}): b = {condition}; return {then} if b else {otherwise}`
   expect larger(target).helpers.values()
-    == ["def max_int(a_, b_): b = a_ > b_; return a_ if b else b_"]
+    == ["def max_int(a_, b_): b = (a_ > b_); return a_ if b else b_"]
 }
 
 test "a helper's parameter doesn't hide a type" {
@@ -74,7 +106,7 @@ test "a helper's parameter doesn't hide a type" {
   }
 
   expect emit(input("x").abs(), [Input("x", -9, 9)], target).helpers.values()
-    == ["func abs_a(a_ a) a \{ if a_ < a(0) \{ return -a_ }; return a_ }"]
+    == ["func abs_a(a_ a) a \{ if (a_ < a(0)) \{ return (-a_) }; return a_ }"]
 }
 
 test "an input can't hide a word of a helper, if there is one" {
@@ -159,5 +191,5 @@ test "a type isn't hidden, even if the templates only have it inside other words
   }
 
   expect larger(target, "a") fails :name_in_use("a")
-  expect larger(target).helpers.values() == ["def max_a(a_, b_): return a_ if a_ > b_ else b_"]
+  expect larger(target).helpers.values() == ["def max_a(a_, b_): return a_ if (a_ > b_) else b_"]
 }

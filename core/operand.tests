@@ -72,7 +72,7 @@ test "a magnitude is widened if the lowest value is possible, and left out if no
   target = toy.strict()
   widened = magnitude(target, variable("x", "i8", -128, 0))
   expect shown(target, widened) == "abs_i16(i16(x)): i16"
-  expect helpers_of(target, widened) == ["i16 abs_i16(i16 a) = a < 0i16 ? -a : a"]
+  expect helpers_of(target, widened) == ["i16 abs_i16(i16 a) = (a < 0i16) ? (-a) : a"]
   expect shown(target, magnitude(target, variable("x", "i8", -127, 0))) == "abs_i8(x): i8"
   expect shown(target, magnitude(target, variable("x", "u8", 0, 255))) == "x: u8"
 }
@@ -83,7 +83,7 @@ test "a helper's arguments have its type, and it's defined once" {
   inner = extreme(target, :min, x, :typed(variable("y", "i4", -8, 7)), Range(-8, 7))
   outer = extreme(target, :min, :typed(inner), constant(-1), Range(-8, -1))
   expect shown(target, outer) == "min_i16(min_i16(i16(x), i16(y)), -1i16): i16"
-  expect helpers_of(target, outer) == ["i16 min_i16(i16 a, i16 b) = a < b ? a : b"]
+  expect helpers_of(target, outer) == ["i16 min_i16(i16 a, i16 b) = (a < b) ? a : b"]
 }
 
 test "a helper's name is one word, and begins with the target's prefix" {
@@ -113,11 +113,13 @@ test "a division is corrected for the dividends that the target rounds another w
   x = variable("x", "i8", -128, 127)
   floor = divide(target, :quotient, :floor, x, 7)
   expect shown(target, floor) == "floor_div_by_pos_i8(x, 7i8): i8"
-  expect helpers_of(target, floor)
-    == ["i8 floor_div_by_pos_i8(i8 a, i8 b) = a < 0i8 && (a % b) != 0i8 ? (a / b) - 1i8 : a / b"]
+  expect helpers_of(target, floor) == [
+    "i8 floor_div_by_pos_i8(i8 a, i8 b) = ((a < 0i8) && ((a % b) != 0i8)) ? ((a / b) - 1i8) : (a / b)",
+  ]
 
-  expect helpers_of(target, divide(target, :remainder, :floor, x, -7))
-    == ["i8 floor_rem_by_neg_i8(i8 a, i8 b) = a > 0i8 && (a % b) != 0i8 ? (a % b) + b : a % b"]
+  expect helpers_of(target, divide(target, :remainder, :floor, x, -7)) == [
+    "i8 floor_rem_by_neg_i8(i8 a, i8 b) = ((a > 0i8) && ((a % b) != 0i8)) ? ((a % b) + b) : (a % b)",
+  ]
 }
 
 test "a target's quotient and remainder can round differently, as Dart's do" {
@@ -138,14 +140,14 @@ test "the nearest gets a helper for each sign that the dividend can have" {
   target = toy.strict()
   expect helpers_of(target, divide(target, :remainder, :nearest, variable("x", "i8", -99, 99), 7))
     == [
-      "i8 nearest_rem_of_neg_by_pos_i8(i8 a, i8 b) = (-(a % b)) < (b + (a % b)) ? a % b : (a % b) + b",
-      "i8 nearest_rem_of_pos_by_pos_i8(i8 a, i8 b) = (a % b) < (b - (a % b)) ? a % b : (a % b) - b",
-      "i8 nearest_rem_by_pos_i8(i8 a, i8 b) = a < 0i8 ? nearest_rem_of_neg_by_pos_i8(a, b) : nearest_rem_of_pos_by_pos_i8(a, b)",
+      "i8 nearest_rem_of_neg_by_pos_i8(i8 a, i8 b) = ((-(a % b)) < (b + (a % b))) ? (a % b) : ((a % b) + b)",
+      "i8 nearest_rem_of_pos_by_pos_i8(i8 a, i8 b) = ((a % b) < (b - (a % b))) ? (a % b) : ((a % b) - b)",
+      "i8 nearest_rem_by_pos_i8(i8 a, i8 b) = (a < 0i8) ? nearest_rem_of_neg_by_pos_i8(a, b) : nearest_rem_of_pos_by_pos_i8(a, b)",
     ]
 
   expect helpers_of(target, divide(target, :quotient, :nearest, variable("x", "u8", 0, 255), 7))
     == [
-      "u8 nearest_div_of_pos_by_pos_u8(u8 a, u8 b) = (a % b) < (b - (a % b)) ? a / b : (a / b) + 1u8",
+      "u8 nearest_div_of_pos_by_pos_u8(u8 a, u8 b) = ((a % b) < (b - (a % b))) ? (a / b) : ((a / b) + 1u8)",
     ]
 }
 
@@ -163,7 +165,7 @@ test "a divisor of either sign gets a helper that comes after the ones it calls"
 
   flooring = Target { ..toy.strict(), quotient: :floor }
   expect helpers_of(flooring, divide_by_either_sign(flooring, :quotient, :euclidean, x)).last()
-    == "i4 euclid_div_by_signed_i4(i4 a, i4 b) = b < 0i4 ? euclid_div_by_neg_i4(a, b) : a / b"
+    == "i4 euclid_div_by_signed_i4(i4 a, i4 b) = (b < 0i4) ? euclid_div_by_neg_i4(a, b) : (a / b)"
   expect shown(flooring, divide_by_either_sign(flooring, :quotient, :floor, x)) == "x / y: i4"
 }
 

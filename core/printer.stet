@@ -103,6 +103,17 @@ fn division(
 // Its keyword and braces set each part apart, and Rust warns of parentheses there.
 const braced_if = `if {condition} { {then} } else { {otherwise} }`
 
+// Whether a template only has its condition and branches inside that form.
+fn is_braced(template: Str) -> Bool {
+  template.contains(braced_if)
+    and [`{condition}`, `{then}`, `{otherwise}`].all(slot => template.count(slot) == 1)
+}
+
+// Leaves out the parentheses that `fill` would give these, where they're known to be needless.
+fn leave_bare(edit slots: [(Str, Fragment)]) {
+  for edit slot in slots { slot.1.binding = :atom }
+}
+
 // allow(may-not-terminate): It only goes on to the parts of the choice.
 fn choice(
   target: Target,
@@ -117,10 +128,7 @@ fn choice(
   slots.push(("condition", test_of_choice(target, test, edit called)))
   slots.push(("then", expression(target, then, edit called)))
   slots.push(("otherwise", expression(target, otherwise, edit called)))
-  if form == braced_if {
-    for edit slot in slots { slot.1.binding = :atom }
-  }
-
+  if form == braced_if { leave_bare(edit slots) }
   fill(form, slots)
 }
 
@@ -187,37 +195,56 @@ fn definition(target: Target, helper: Helper, names: Parameters, edit called: Se
     ]).text
   })
 
+  form = target.helpers.definition
   body = body_of(target, helper, names)
-  fill(target.helpers.definition, [
+  is_c = is_plain_c(target, helper.type_name)
+  var slots: List<(Str, Fragment)> = [
     ("name", atom(name_of(target, helper))),
     ("type", atom(helper.type_name)),
     ("parameters", atom(parameters.join(", "))),
-    ("condition", atom(condition(target, body.condition, edit called))),
-    ("then", atom(expression(target, body.then, edit called).text)),
-    ("otherwise", atom(expression(target, body.otherwise, edit called).text)),
-  ]).text
+    ("condition", condition(target, body.condition, is_c, edit called)),
+    ("then", expression(target, body.then, edit called)),
+    ("otherwise", expression(target, body.otherwise, edit called)),
+  ]
+  if is_c or is_braced(form) { leave_bare(edit slots) }
+  fill(form, slots).text
 }
 
-fn condition(target: Target, test: Condition, edit called: Set<Helper>) -> Text {
+const c_definition =
+  `static inline {type} {name}({parameters}) { return {condition} ? {then} : {otherwise}; }`
+
+// Whether a helper is C, and is written with C's own operators, whose precedence is known.
+fn is_plain_c(target: Target, type_name: Str) -> Bool {
+  described = int_type(target, type_name)
+  target.helpers.definition == c_definition
+    and target.helpers.both == `{a} && {b}`
+    and target.helpers.not_equal == `{a} != {b}`
+    and described.quotient == `{a} / {b}`
+    and described.remainder == `{a} % {b}`
+}
+
+fn condition(target: Target, test: Condition, is_c: Bool, edit called: Set<Helper>) -> Fragment {
   match test {
     :only(only) => comparison(target, only, edit called)
     :both(first, second) => {
-      a = comparison(target, first, edit called)
-      join(target.helpers.both, a, comparison(target, second, edit called))
+      var slots: List<(Str, Fragment)> = [
+        ("a", comparison(target, first, edit called)),
+        ("b", comparison(target, second, edit called)),
+      ]
+      if is_c { leave_bare(edit slots) }
+      fill(target.helpers.both, slots)
     }
   }
 }
 
-// Even a sum gets parentheses, since no description says that `+` binds more tightly than `<`.
-fn comparison(target: Target, compared: Comparison, edit called: Set<Helper>) -> Text {
-  a = expression(target, compared.left, edit called).as_operand(:atom)
-  b = expression(target, compared.right, edit called).as_operand(:atom)
-  match compared.relation {
-    :less => "{a} < {b}"
-    :greater => "{a} > {b}"
-    :not_equal => join(target.helpers.not_equal, a, b)
+fn comparison(target: Target, compared: Comparison, edit called: Set<Helper>) -> Fragment {
+  form: Str = match compared.relation {
+    :less => `{a} < {b}`
+    :greater => `{a} > {b}`
+    :not_equal => target.helpers.not_equal
     :at_most | :at_least | :equal => panic("no helper makes that comparison")
   }
-}
 
-fn join(form: Str, a: Str, b: Str) -> Text { fill(form, [("a", atom(a)), ("b", atom(b))]).text }
+  a = expression(target, compared.left, edit called)
+  fill(form, [("a", a), ("b", expression(target, compared.right, edit called))])
+}

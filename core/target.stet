@@ -96,7 +96,8 @@ pub data ChoiceSyntax {
   opposite: Text? = none,
 }
 
-// How to define a function. Every helper tests one condition, and returns one of two values.
+// How to define a function. Every helper tests one condition, and returns one of two values. What
+// goes in a slot gets parentheses if it might need them.
 pub data HelperSyntax {
   // It has `{name}`, `{parameters}`, `{condition}`, `{then}` and `{otherwise}`, and may have
   // `{type}`. The parameters get names that no template uses, so it can't refer to them itself.
@@ -105,7 +106,7 @@ pub data HelperSyntax {
   // Declares one parameter. It has `{name}`, and may have `{type}`.
   parameter: Text,
 
-  // These two make up the conditions, along with `<` and `>`. `{a}` and `{b}` get no parentheses.
+  // These two make up the conditions, along with `<` and `>`.
   both: Text = `{a} && {b}`,
   not_equal: Text = `{a} != {b}`,
 
