@@ -42,6 +42,13 @@ fn subjects() -> List<Subject> {
     Subject { title: "Euclidean Python", language: :python, target: edited.euclidean_python() },
     Subject { title: "Python with `or`", language: :python, target: edited.python_with_or() },
     Subject { title: "C with `||`", language: :c, target: edited.c_with_or() },
+    Subject {
+      title: "JavaScript with `,`",
+      language: :javascript,
+      target: edited.javascript_with_comma(),
+    },
+    Subject { title: "Python with `not`", language: :python, target: edited.python_with_not() },
+    Subject { title: "Rust with a block", language: :rust, target: edited.rust_with_block() },
   ]
 }
 

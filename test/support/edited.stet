@@ -46,3 +46,26 @@ pub fn c_with_or() -> Target {
   target.helpers.both = `!(!{a} || !{b})`
   target
 }
+
+pub fn javascript_with_comma() -> Target {
+  var target = targets.javascript()
+  target.types["Number"].quotient = `console.assert({b} !== 0), Math.trunc({a} / {b})`
+  target
+}
+
+pub fn python_with_not() -> Target {
+  var target = targets.python()
+  target.helpers.not_equal = `not({a} == {b})`
+  target.helpers.definition =
+    `def {name}({parameters}): return {condition} * {then} + (1 - {condition}) * {otherwise}`
+  target
+}
+
+pub fn rust_with_block() -> Target {
+  var target = targets.rust()
+  for _, edit described in target.types {
+    described.quotient = `match {b} { 0 => 0, _ => {a} } / {b}`
+  }
+
+  target
+}
