@@ -55,7 +55,12 @@ fn Machine.evaluate(self, node: Node, variables: Variables) -> Value {
         @apply(:division(part, rounding), @evaluate(left, variables), @evaluate(right, variables))
       described = @described(value.type_name)
       own_form = if part == :quotient { described.quotient } else { described.remainder }
-      if form != own_form { panic("{value.type_name} isn't divided by {form}") }
+
+      // The reader doesn't tell a template's parentheses from its operands'.
+      if form != own_form.replace(`({a}).over.({b})`, `{a}.over.{b}`) {
+        panic("{value.type_name} isn't divided by {form}")
+      }
+
       value
     }
     :call(name, arguments) => {

@@ -58,6 +58,19 @@ fn number(edit input: Scanner) -> i128 {
   i128.parse(input.eat_while(digits)) catch _ { panic("a number is missing") }
 }
 
+// These forms have to be alone in parentheses. One has a comma, which would end an argument, and
+// the other has a block, which would end a statement.
+fn parenthesized(target: Target, edit input: Scanner) -> Node {
+  for (before, between) in [("check(), ", " / "), ("do \{ ", " } / ")] {
+    if input.eat(before) {
+      a = atom_before(target, edit input, between)
+      return :division("{before}\{a}{between}\{b}", :quotient, a, atom(target, edit input))
+    }
+  }
+
+  expression(target, edit input)
+}
+
 // Reads a type's name, if one comes next between these two texts.
 fn type_between(target: Target, edit input: Scanner, before: Str, after: Str) -> Text? {
   var ahead = copy input
@@ -71,7 +84,10 @@ fn type_between(target: Target, edit input: Scanner, before: Str, after: Str) ->
 // A form with an open end has to be a whole expression, and its operands have to be atoms.
 fn expression(target: Target, edit input: Scanner) -> Node {
   if input.eat("-") { return :negation(atom(target, edit input)) }
-  if input.eat("!") or input.eat("not ") { return :opposite(atom(target, edit input)) }
+  if input.eat("!") or input.eat("not ") or (input.rest.starts_with("not(") and input.eat("not")) {
+    return :opposite(atom(target, edit input))
+  }
+
   if choice_by_keyword(target, edit input) is some(node) { return node }
   if type_between(target, edit input, "(", ")") is some(name) {
     return :cast(`({type}){x}`, name, atom(target, edit input))
@@ -247,11 +263,12 @@ fn bracketed(target: Target, edit input: Scanner) -> Node? {
     return :division("{part.word}_into(\{b}, \{a})", part, expression(target, edit input), b)
   }
 
+  if input.eat("(") { return parenthesized(target, edit input) }
   var ahead = copy input
   name = ahead.eat_while(word)
   if not input.eat("{name}(") { return none }
+  if name == "not" { panic("`not` is an operator, even before a parenthesis") }
   var arguments: List<Node> = [expression(target, edit input)]
-  if name.is_empty() { return arguments.pop() }
   while input.eat(", ") { arguments.push(expression(target, edit input)) }
   built_in(name, arguments) else :call(name, arguments)
 }
@@ -345,7 +362,10 @@ fn condition_in(template: Str, slots: Map<Text, Text>, name: Str) -> Text {
   text = slots[name]
   if encloses(template, name) { return text }
   start = text.bytes.skip(0, word)
-  if not is_bracketed(text[start..]) { panic("nothing holds {text} together in {template}") }
+  if text[..start] == "not" or not is_bracketed(text[start..]) {
+    panic("nothing holds {text} together in {template}")
+  }
+
   if start > 0 { text } else { text[1..text.size - 1] }
 }
 

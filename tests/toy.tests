@@ -60,6 +60,9 @@ pub const quotients: List<Text> = [
   `{a}.over.{b}`,
   `div_into({b}, {a})`,
   `Math.round({a} / {b})`,
+  `({a}).over.({b})`,
+  `check(), {a} / {b}`,
+  `do { {a} } / {b}`,
 ]
 
 pub const remainders: List<Text> = [
@@ -90,6 +93,7 @@ pub const inequalities: List<Text> = [
   `{a} != {b}`,
   `{a} <> {b}`,
   `not ({a} == {b})`,
+  `not({a} == {b})`,
   `{a} < {b} or {a} > {b}`,
 ]
 
@@ -106,4 +110,4 @@ pub fn infix_or_call(symbol: Str, name: Str) -> List<Text> {
   ["\{a} {symbol} \{b}", "{name}(\{a}, \{b})"]
 }
 
-pub const opposites: List<Text> = [`!{a}`, `not {a}`, `opposite({a})`]
+pub const opposites: List<Text> = [`!{a}`, `not {a}`, `not({a})`, `opposite({a})`]
