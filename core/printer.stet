@@ -5,7 +5,7 @@ import ./formula { Arithmetic, Part }
 import ./helpers { body_of }
 import ./syntax { as_word }
 import ./target { IntType, Target }
-import ./template { Fragment, atom, fill }
+import ./template { Fragment, atom, fill, fill_declaration }
 
 // `helpers` has the source of each function that the expression calls, by its name. Each comes
 // after those that it calls.
@@ -189,10 +189,10 @@ fn define(target: Target, helper: Helper, names: Parameters, edit helpers: Map<T
 fn definition(target: Target, helper: Helper, names: Parameters, edit called: Set<Helper>) -> Text {
   parameter_count = if helper.purpose == :magnitude { 1 } else { 2 }
   parameters = [names.a, names.b][..parameter_count].map(parameter => {
-    fill(target.helpers.parameter, [
+    fill_declaration(target.helpers.parameter, [
       ("name", atom(parameter)),
       ("type", atom(helper.type_name)),
-    ]).text
+    ])
   })
 
   form = target.helpers.definition
@@ -207,7 +207,7 @@ fn definition(target: Target, helper: Helper, names: Parameters, edit called: Se
     ("otherwise", expression(target, body.otherwise, edit called)),
   ]
   if is_c or is_braced(form) { leave_bare(edit slots) }
-  fill(form, slots).text
+  fill_declaration(form, slots)
 }
 
 const c_definition =

@@ -15,8 +15,24 @@ pub fn Fragment.as_operand(take self, needed: Binding) -> Text {
   if Int(@binding) >= Int(needed) { @text } else { "({@text})" }
 }
 
-// Replaces each `{name}` that's among the slots. Other braces are left as they are.
+// Fills in a template that's an expression.
 pub fn fill(template: Str, slots: [(Str, Fragment)]) -> Fragment {
+  (text, shape) = with_slots_replaced(template, slots)
+  if outside_brackets(shape) is some(outer) and stays_whole(outer) {
+    Fragment { text, binding: if is_atom(outer) { :atom } else { :loose } }
+  } else {
+    atom("({text})")
+  }
+}
+
+// Fills in one that isn't, such as a function's definition.
+pub fn fill_declaration(template: Str, slots: [(Str, Fragment)]) -> Text {
+  with_slots_replaced(template, slots).0
+}
+
+// Replaces each `{name}` that's among the slots. Other braces are left as they are. It returns the
+// text, and its shape, which has one character in place of each slot.
+fn with_slots_replaced(template: Str, slots: [(Str, Fragment)]) -> (Text, Text) {
   var text = "", shape = ""
   for index, piece in template.split('{').list() {
     (name, rest) = piece.cut('}')
@@ -36,7 +52,7 @@ pub fn fill(template: Str, slots: [(Str, Fragment)]) -> Fragment {
     }
   }
 
-  Fragment { text, binding: if is_atom(shape) { :atom } else { :loose } }
+  (text, shape)
 }
 
 // A number gets parentheses before a dot, since Python reads `5.` as a float, and Ruby reads
@@ -57,19 +73,33 @@ fn is_enclosed(before: Str, after: Str) -> Bool {
 
 pub const word_bytes = ascii_set_where(c => c is 'a'..='z' | 'A'..='Z' | '0'..='9' | '_')
 
-// Whether the text is like `x`, `(x as T)`, `Math.trunc(x / x)` or `x.toLong()`, but not `(T)x`.
-fn is_atom(shape: Str) -> Bool {
-  var depth = 0, is_after_brackets = false
-  for byte in shape.bytes {
-    if depth == 0 {
-      may_follow = byte == '.' or (not is_after_brackets and (byte == '(' or word_bytes.has(byte)))
-      if not may_follow { return false }
-    }
-
-    if byte == '(' { depth += 1 }
-    if byte == ')' { depth -= 1 }
-    is_after_brackets = byte == ')'
+// Empties the outermost brackets, so that `f(x, y) + 1` becomes `f() + 1`. Returns none if they
+// don't pair up, as when one is inside a string.
+fn outside_brackets(shape: Str) -> Text? {
+  var outer = "", depth = 0
+  for c in shape.chars {
+    if c is ')' | ']' | '}' { depth -= 1 }
+    if depth < 0 { return none }
+    if depth == 0 { outer.push_char(c) }
+    if c is '(' | '[' | '{' { depth += 1 }
   }
 
-  true
+  if depth == 0 { outer } else { none }
+}
+
+// Whether it can be an argument or a statement. A comma operator would end the one, and in Rust a
+// block would end the other, as in `match x {} / y`.
+fn stays_whole(outer: Str) -> Bool {
+  after_blocks = outer.split('}').map(after => after.trim())[1..]
+  not outer.has(',')
+    and not outer.has(';')
+    and after_blocks.all(after => after.is_empty() or after == "()" or after.starts_with("else"))
+}
+
+// Whether it's like `x`, `()`, `Math.trunc()` or `x.toLong()`, but not a cast such as `()x`.
+// Python's `not()` and Fortran's `().ne.()` only look like calls.
+fn is_atom(outer: Str) -> Bool {
+  not outer.lower_ascii().starts_with("not(")
+    and not outer.contains(".(")
+    and outer.split('.').all(part => part.trim_suffix("()").bytes.all(byte => word_bytes.has(byte)))
 }

@@ -27,7 +27,24 @@ test "a result is an atom only if nothing beside it could split it" {
   }
 }
 
+test "an operator isn't taken for a call" {
+  for template in [`not({x})`, `NOT({x})`, `.not.({x})`, `({x}).ne.({x})`] {
+    expect fill_x(template, "a", :atom).binding == :loose
+  }
+}
+
+test "a result that could come apart as an argument or a statement gets parentheses at once" {
+  for template in [`f(), {x}`, `f(); {x}`, `match {x} {} / 2`, `f("("), {x}`, `f(")") + g("(")`] {
+    expect fill_x(template, "a", :atom) == atom("({template.replace(`{x}`, "a")})")
+  }
+
+  for template in [`[0, {x}][1]`, `if {x} { 0 } else { 1 }`, `func() int { f(); return {x} }()`] {
+    expect fill_x(template, "a", :atom).binding == :loose
+  }
+}
+
 test "other braces are kept, and what's filled in isn't read again" {
-  expect fill_x(`{type}{{x}} { {y} }{`, `{type}`, :atom).text == `long{{type}} { {y} }{`
-  expect fill_x(`x}{x}`, "a", :atom).text == `x}a`
+  slots = [("x", atom(`{type}`)), ("type", atom("long"))]
+  expect fill_declaration(`{type}{{x}} { {y} }{`, slots) == `long{{type}} { {y} }{`
+  expect fill_declaration(`x}{x}`, [("x", atom("a"))]) == `x}a`
 }
