@@ -49,6 +49,7 @@ fn subjects() -> List<Subject> {
     },
     Subject { title: "Python with `not`", language: :python, target: edited.python_with_not() },
     Subject { title: "Rust with a block", language: :rust, target: edited.rust_with_block() },
+    Subject { title: "C with guards", language: :c, target: edited.guarded_c() },
   ]
 }
 

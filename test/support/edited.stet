@@ -69,3 +69,15 @@ pub fn rust_with_block() -> Target {
 
   target
 }
+
+// It has a `#define`, but its helpers are still functions.
+pub fn guarded_c() -> Target {
+  var target = targets.c()
+  target.helpers.definition = [
+    `#ifndef {name}_DEFINED`,
+    `#define {name}_DEFINED`,
+    `static {type} {name}({parameters}) { return {condition} ? {then} : {otherwise}; }`,
+    `#endif`,
+  ].join("\n")
+  target
+}

@@ -43,6 +43,7 @@ fn helpers(target: Target) -> List<Case> {
       [15, 0, 1],
       [20, 0, 2],
     ]),
+    example(target, x.add(constant(5)).div(ten, :floor), inputs, [[20, 0, 2], [-20, 0, -2]]),
     example(target, x.div(ten, :toward_zero), inputs, [
       [-20, 0, -2],
       [-15, 0, -1],
