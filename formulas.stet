@@ -115,6 +115,9 @@ pub fn emit(formula: Formula, inputs: [Input], target: Target, result_type: Str?
 
   source = printer.print(target, plan.answer.code)
   check_names(inputs, target, source.helpers.keys(), needed)
+  if not source.helpers.is_empty() and syntax.is_macro(target.helpers.definition) {
+    fail :bad_target("a helper has to be a function, and its `definition` is a macro")
+  }
 
   spec planned = plan.answer.code
   emitted = Emitted {

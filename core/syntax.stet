@@ -57,6 +57,17 @@ pub fn flaw_in_forms(target: Target, needed: [Form]) -> Text? {
   if lacking.is_empty() { none } else { "it doesn't tell {lacking.join(", or ")}" }
 }
 
+// Whether it has `#define {name}(`. A macro takes its arguments as text, so `n + 5` would come
+// apart.
+pub fn is_macro(definition: Str) -> Bool {
+  definition.split('#').list()[1..].any(directive => {
+    directive.trim_chars(blanks).strip_prefix("define") is some(rest)
+      and rest.trim_chars(blanks).starts_with(`{name}(`)
+  })
+}
+
+const blanks = ascii_set(" \t")
+
 fn missing_slot(template: Str, slots: [Text]) -> Text? {
   slot = try slots.first_where(slot => not template.contains("\{{slot}}"))
   "the template `{template}` lacks \{{slot}}"

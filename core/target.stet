@@ -101,6 +101,7 @@ pub data ChoiceSyntax {
 pub data HelperSyntax {
   // It has `{name}`, `{parameters}`, `{condition}`, `{then}` and `{otherwise}`, and may have
   // `{type}`. The parameters get names that no template uses, so it can't refer to them itself.
+  // It has to define a function. `#define {name}(` is refused, but no other macro is noticed.
   definition: Text,
 
   // Declares one parameter. It has `{name}`, and may have `{type}`.
