@@ -1,5 +1,7 @@
 // Times `emit` on large formulas with choices, and checks what it returns for them.
-import formulas { Emitted, Formula, Input, Range, choice, constant, emit, input }
+import formulas {
+  Condition, Emitted, Formula, Input, Range, Relation, choice, constant, emit, input,
+}
 import targets
 
 const limit = 5s
@@ -75,8 +77,56 @@ fn many_values_ruled_out() {
   check(emitted, "{test} ? ({terms.join(" + ")}) : 0", Range(0, 5000))
 }
 
+// What each of a chain's comparisons has on its left. The last two differ from one to the next,
+// either near the top or at the very bottom.
+type Side = one_input | sum | copies | sum_plus_number | number_plus_copies
+
+// The order of the numbers that it's compared with.
+type Order = rising | falling | scattered
+
+const chain_size = 1000
+const summands = List.filled_by(100, at => input("v{at}"))
+
+fn comparison(side: Side, relation: Relation, order: Order, k: Int) -> Condition {
+  copies = List.filled(summands.size, x)
+  left = match side {
+    :one_input => x
+    :sum => sum_of(summands)
+    :copies => sum_of(copies)
+    :sum_plus_number => sum_of(summands).add(constant(k))
+    :number_plus_copies => sum_of([constant(k)] + copies)
+  }
+
+  number = match order {
+    :rising => k
+    :falling => chain_size - k
+    :scattered => k * 389 % chain_size
+  }
+
+  :comparison(relation, left, constant(number))
+}
+
+// No condition may make those inside it slow, whatever it compares, and however they're nested.
+fn chains(side: Side, relation: Relation, order: Order) {
+  inputs = summands.map(term => Input("{term}", 0, 255)) + [Input("x", 0, 9999), Input("y", 0, 9)]
+  conditions = List.filled_by(chain_size, k => comparison(side, relation, order, k))
+  var chain = zero, none_holds = y.equals(zero)
+  for k, condition in reverse conditions { chain = choice(condition, constant(k), chain) }
+
+  for condition in conditions { none_holds = none_holds.and(condition.not()) }
+
+  title = "{side} {relation.symbol} {order}"
+  _ = timed("{title}, in a chain", chain, inputs)
+  uses = conditions.map(condition => choice(condition, x, y))
+  _ = timed("{title}, around a sum", choice(none_holds, sum_of(uses), zero), inputs)
+}
+
 fn main() {
   brackets_on_a_sum()
   two_tables_in_turn()
   many_values_ruled_out()
+  for side in Side.all {
+    chains(side, :less, :rising)
+    for order in Order.all { chains(side, :equal, order) }
+  }
 }
