@@ -1,3 +1,4 @@
+import random
 import ../tests/model
 
 const x: Formula = :input("x")
@@ -61,4 +62,41 @@ test "a fact is only about its own formula" {
   zero = Integer.from_int(0)
   expect known.excludes(x, zero) and not known.excludes(y, zero)
   expect known.narrow(y, Range(0, 5)) == Range(0, 5)
+}
+
+// Their tops are all alike, apart from the last few.
+fn many_subjects() -> List<Formula> {
+  List.filled_by(30, k => x.add(:constant(Integer.from_int(k))).neg().abs().neg().abs())
+    + [x, y, x.neg(), x.add(y), y.add(x)]
+}
+
+// The values that each subject can still have, which are tried one by one.
+type Left = List<List<i128>>
+
+test "with many subjects and gaps, each branch narrows as a plain list of values does" (seed: Int) {
+  var rng = random.new(seed)
+  subjects = many_subjects()
+  everything = List.filled_by(25, at => i128(at - 12))
+  var branches: List<(Facts, Left)> = [(:nothing, List.filled(subjects.size, everything))]
+  for _ in 0..300 {
+    // It's usually a recent branch, so that facts pile up, and often the same subject.
+    (known, left) = branches[max(0, branches.size - 1 - rng.below(3))]
+    at = if rng.chance(0.5) { 0 } else { rng.below(subjects.size) }
+    relation = if rng.chance(0.9) { Relation.not_equal } else { Relation.all[rng.below(6)] }
+    n = rng.below(25) - 12
+    own = known.narrow(subjects[at], Range(-12, 12)) else panic("it can be reached")
+    var kept = copy left
+    kept[at].retain(m => model.relates(relation, m, n))
+    next = known.assuming(subjects[at], own, relation, :constant(Integer.from_int(n)), Range(n, n))
+    expect (next is none) == kept[at].is_empty()
+    narrower = next else continue
+    for asked in [at, rng.below(subjects.size)] {
+      low = rng.between(-12, 12)
+      high = rng.between(low, 12)
+      expect narrower.narrow(subjects[asked], Range(low, high))
+        == around(kept[asked].filter(m => low <= m <= high))
+    }
+
+    branches.push((narrower, kept))
+  }
 }
