@@ -1,5 +1,9 @@
 # Notes
 
+## Open questions
+- May C's own helpers gain parentheses? Any helper may, but README.md's examples have to print as shown, and one of them is a helper for C. So a helper that only uses the supplied C templates has no more than it needs in C.
+- Rule 11 can't be kept by parentheses for a template that ends with a line comment, or that assigns to a shared variable, as Python's `:=` does. README.md rules those out, but they aren't refused. Should they be?
+
 ## Rules that must always hold
 1. For inputs within their ranges, the emitted code gives the exact mathematical answer.
 2. Nothing in the emitted code overflows, wraps, divides by zero or loses a value, whether that's in a literal, a cast or one of the target's own promotions.
@@ -10,7 +14,9 @@
 7. A guard really guards: a branch or a right part is never evaluated for inputs that don't reach it.
 8. With choices too, the answer is exact and in the range that I'm given, and nothing that's evaluated overflows, loses a value or divides by zero.
 9. Every target gives the same nearest quotient, and negating the dividend or the divisor only changes its sign.
-10. A formula that doesn't round to the nearest gets the same code or refusal as it did before that rounding was added.
+10. A formula that doesn't round to the nearest gets the same code or refusal as it did before that rounding was added, apart from parentheses in its helpers or for rule 11, and the refusal of a macro.
+11. If each of my templates is right when read by itself, with plain names in its slots, and my helpers are functions, the code gives the exact answer. That holds inside helpers as well as in the expression.
+12. In the six supplied targets, every formula keeps its expression, types and range, or its refusal. Their helpers bring no new compiler warnings.
 
 ## Other rules
 - Every division names its rounding. A divisor that may be zero where it's evaluated is refused, and the division is named.
@@ -32,6 +38,8 @@
 - An input's name is an ASCII identifier, or a path of them such as `size.width`. It can't hide a type, a helper or another word that the code uses, including the words in its helpers. The words of a template for choices or conditions only count if the code needs that template.
 - A target has no list of keywords and no description of its compiler's limits, and a formula has no greatest depth.
 - A helper's parameters are `a` and `b`, or get underscores if the description uses either word. If a helper's own name is a word that the description uses, the target is refused for the formulas that call it, after any fault of theirs.
+- A macro as a helper is the last thing that's refused, so any other fault of the formula, its inputs or the description comes first.
+- A template with a comma or a semicolon outside its brackets, or that goes on after a block, always gets parentheses, even as the whole expression. `not(…)` is taken for an operator, and not a call.
 - For one target, a helper's name always has the same source, so the helpers of several formulas can be merged.
 - A helper that corrects a division is only right for divisors of the sign in its name. One named `by_signed` takes either sign, and calls the others. One named `of_neg` is only right for negative dividends, and one named `of_pos` for the rest. A helper is listed after those that it calls.
 - In a type that has a negative zero, as JavaScript's Number does, the answer is never -0 unless an input is.

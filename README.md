@@ -109,9 +109,28 @@ You can leave out `choices`, or any of its templates. The description is then re
 
 The language needs infix `+`, `-`, `*`, `<` and `>`, a prefix `-`, and calls like `f(a, b)`. A template that names an operand twice doubles that operand's text at each level of nesting, so call a function there instead.
 
+Write each template so that it's right with plain names in its slots. Parentheses are added for you, inside helpers as well as in the expression. Templates are nested in each other on one line, so one can't end with a line comment, or assign to a variable that isn't its own, as Python's `:=` does. Neither is noticed.
+
+A helper has to be a function, since a macro takes its arguments as text. A `definition` that has `#define {name}(`, with any spaces or tabs around `define`, is refused for a formula whose code needs a helper. No other kind of macro is noticed. A function inside an `#ifndef` guard is fine.
+
 A target has no list of keywords, so an input named `True` is accepted for Python, though you can't declare it.
 
 A compiler's own limits aren't described, so it may reject a very large formula. Python 3.11 stops at 200 nested parentheses, a sum of a few thousand terms or a number of 4,300 digits. Each choice in a chain is one more level of nesting. A chain of 150 compiled in C, Go, Rust and Python, but 1,000 were too many for Python and rustc.
+
+## How long it takes
+These are times of `emit` in an optimized build.
+
+| Formula | Time |
+|-|-|
+| 10,000 operations deep, with no choices | up to about 0.1 s |
+| A chain of 1,000 choices with short conditions | under 0.1 s |
+| A chain of 10,000 of them | 0.1 to 1 s |
+| 1,000 brackets on a sum of 200 inputs | about 0.3 s |
+
+Three shapes are still slow when they're large, since they take time by the square of their size:
+- **A choice inside the condition of the next,** and so on. 1,000 levels take 0.1 s, and 10,000 take about 17 s.
+- **A long formula whose own parts look like something that's compared,** as in a sum of copies of one input, or running totals that are each compared. 1,000 choices on such sums take 0.3 s with 200 terms, and 4 to 6 s with up to 1,000.
+- **Many values ruled out by `==` or `!=`,** with many more comparisons of the same formula under them. 10,000 of each take about 2 s.
 
 ## What's proved
 `emit` builds the expression and each helper as a tree, and then prints the trees as text. **The proofs are about the trees. That the text means the same is only tested.** They also take a description at its word, including that its templates mean what they should, and skip what they should.
@@ -144,11 +163,12 @@ That a refusal reports the right range is only tested. So is that a formula whic
 Once a condition is found to rule out a branch, or the right part of an "and" or an "or", that part gets no code, and is only refused for an input with no range. Finding those parts is only tested.
 
 ## What's only tested
-- **Printing the trees,** including parentheses, and giving each helper that's called its definition. An interpreter runs the text of thousands of random formulas at every value of their inputs. Each has a random small target, with its own mix of templates such as `{x}.to_{type}()`, `{a} div {b}` and `CAST({x} AS {type})`. The interpreter rejects any text that relies on a precedence other than that of `*` over `+` and `-`, and it follows the sign of a zero.
+- **Printing the trees,** including parentheses, and giving each helper that's called its definition. An interpreter runs the text of thousands of random formulas at every value of their inputs. Each has a random small target, with its own mix of templates such as `{x}.to_{type}()`, `{a} div {b}` and `CAST({x} AS {type})`. The interpreter rejects any expression or helper that relies on a precedence other than that of `*` over `+` and `-`, and it follows the sign of a zero. Helpers that only use the supplied C templates rely on C's precedence, so those are left to the real compiler.
 - **That the text of a guard really guards.** Each branch and comparison of a random formula gets an input of its own, and the interpreter is only given those that should be reached.
 - **That a helper's name has one source** in all of a target's formulas, and that no input, helper or parameter hides a word of the description.
-- **That the six descriptions match their languages.** test/compilers.stet runs 400 random formulas with choices, 400 without and some worked examples through each real compiler that's installed, and compares the answers with Python's fractions. It does the same for C with `__int128`, for Rust with methods as its casts and divisions, and for Python with methods as its divisions.
+- **That the six descriptions match their languages.** test/compilers.stet runs 400 random formulas with choices, 400 without and some worked examples through each real compiler that's installed, and compares the answers with Python's fractions. It does the same for C with `__int128`, for Rust with methods as its casts and divisions, for Python with methods as its divisions, and for the descriptions in test/support/edited.stet, whose templates would go wrong without parentheses.
 - **That formulas which fit are accepted,** and that conditions narrow as much as is said above. For thousands of random formulas, with and without choices, a model predicts whether each is refused, which subexpression is named, and the range.
 - **That rounding to the nearest needs no extra width.** Targets with a single small type run it at every pair of that type's values whose quotient fits, and signed ones run the remainder there too. The real compilers run it at the ends of their 64-bit types, and of JavaScript's safe integers.
-- That one operation's bounds are as tight as they can be (with a remainder's dividends counted from zero), which of several suitable types is chosen, and that bad names and descriptions are refused.
-- That `emit` doesn't panic. There's no greatest depth. A formula that's 10,000 operations deep takes up to about a tenth of a second, and one that's 100,000 deep runs out of stack, which is a panic. Nested choices take time by the square of their depth: under a tenth of a second for 1,000, and 2 to 10 seconds for 10,000.
+- That one operation's bounds are as tight as they can be (with a remainder's dividends counted from zero), which of several suitable types is chosen, and that bad names and descriptions are refused, including a macro as a helper.
+- That `emit` doesn't panic. There's no greatest depth, but a formula that's 100,000 deep runs out of stack, which is a panic.
+- That nested choices are quick. test/speed.stet gives each of 43 large formulas 5 seconds.

@@ -57,7 +57,7 @@ pub fn choice(take condition: Condition, take then: Formula, take otherwise: For
 pub fn by_rank(lowest_first: [Str]) -> Map<(Text, Text), Text> { rules.by_rank(lowest_first) }
 
 pub data Emitted {
-  // It has no parentheses around it, so add them if it's going into a larger expression.
+  // It may have no parentheses around it, so add them if it's going into a larger expression.
   expression: Text,
 
   // The source of each function that the expression calls, by its name. For one target, a name
