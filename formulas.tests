@@ -1,7 +1,9 @@
+import ./tests/common { refusal }
 import ./tests/toy
 
 const x = input("x")
 const y = input("y")
+const like_c = toy.like_c()
 
 test "a formula prints with the parentheses that its meaning needs" {
   expect "{x.add(y).mul(x.sub(constant(-3)))}" == "(x + y) * (x - (-3))"
@@ -32,7 +34,7 @@ test "a constant can have any size" {
 
 test "it returns the expression, its helpers, its type and its range" {
   inputs = [Input("x", -100, 100), Input("y", 0, 15, "u4")]
-  expect emit(x.mul(y).div(constant(8), :floor), inputs, toy.like_c()) == Emitted {
+  expect emit(x.mul(y).div(constant(8), :floor), inputs, like_c) == Emitted {
     expression: "floor_div_by_pos_i16(i16(x) * y, 8i16)",
     helpers: Map.of_pairs([
       (
@@ -46,63 +48,62 @@ test "it returns the expression, its helpers, its type and its range" {
   }
 }
 
-fn refusal(formula: Formula, inputs: [Input], result_type: Str? = none) -> Text {
-  emitted = emit(formula, inputs, toy.like_c(), result_type) catch problem { return "{problem}" }
-  "emitted {emitted.expression}"
-}
-
 test "the subexpression that's too wide is named, even if the final answer would fit" {
   inputs = [Input("x", 0, 300), Input("y", 0, 300)]
   product = x.add(constant(1)).mul(y)
   whole = constant(7).add(product.div(constant(1000), :floor))
-  expect emit(whole, inputs, toy.like_c()) fails Problem.too_wide(product, Range(0, 90_300))
-  expect refusal(whole, inputs) == "no type is wide enough for (x + 1) * y, which needs 0..=90300"
+  expect emit(whole, inputs, like_c) fails Problem.too_wide(product, Range(0, 90_300))
+  expect refusal(whole, inputs, like_c)
+    == "no type is wide enough for (x + 1) * y, which needs 0..=90300"
 }
 
 test "an input or a constant that no type holds is named" {
-  expect refusal(x.neg(), [Input("x", -1, 40_000)])
+  expect refusal(x.neg(), [Input("x", -1, 40_000)], like_c)
     == "no type is wide enough for x, which needs -1..=40000"
-  expect refusal(constant(70_000), [])
+  expect refusal(constant(70_000), [], like_c)
     == "no type is wide enough for 70000, which needs 70000..=70000"
 }
 
 test "a division whose divisor may be zero is named" {
-  expect refusal(x.add(x.rem(y.sub(constant(1)), :floor)), [Input("x", 0, 9), Input("y", 1, 9)])
-    == "floor_rem(x, y - 1) may divide by zero, since its divisor is in 0..=8"
-  expect refusal(constant(1).div(constant(0), :floor), [])
+  expect refusal(
+    x.add(x.rem(y.sub(constant(1)), :floor)),
+    [Input("x", 0, 9), Input("y", 1, 9)],
+    like_c,
+  ) == "floor_rem(x, y - 1) may divide by zero, since its divisor is in 0..=8"
+  expect refusal(constant(1).div(constant(0), :floor), [], like_c)
     == "floor_div(1, 0) may divide by zero, since its divisor is in 0..=0"
 }
 
 test "constants are worked out first, however large they get" {
   huge = big_constant(Integer.from_int(10).pow(60))
   seven = huge.add(constant(7)).neg().abs().rem(huge, :floor)
-  expect emit(x.mul(seven), [Input("x", 0, 9)], toy.like_c()).expression == "x * 7i8"
+  expect emit(x.mul(seven), [Input("x", 0, 9)], like_c).expression == "x * 7i8"
 }
 
 test "a square is known not to be negative" {
   inputs = [Input("x", -100, 100), Input("y", -100, 100)]
   gap = x.sub(y)
-  expect emit(gap.mul(gap), inputs, toy.like_c()) fails Problem.too_wide(
+  expect emit(gap.mul(gap), inputs, like_c) fails Problem.too_wide(
     gap.mul(gap),
     Range(-200, 40_000),
   )
-  falloff = emit(constant(99).div(x.mul(x).add(constant(1)), :floor), inputs, toy.like_c())
+  falloff = emit(constant(99).div(x.mul(x).add(constant(1)), :floor), inputs, like_c)
   expect falloff.expression == "99i16 / (i16(x) * x + 1i16)" and falloff.range == Range(0, 99)
 }
 
 test "the result can be given a type that holds it" {
   inputs = [Input("x", 0, 1000)]
-  digit = emit(x.rem(constant(10), :floor), inputs, toy.like_c(), "u4")
+  digit = emit(x.rem(constant(10), :floor), inputs, like_c, "u4")
   expect digit.expression == "u4(x % 10i16)" and digit.type_name == "u4"
-  expect refusal(x.add(x), inputs, "u8") == "x + x is in 0..=2000, which doesn't fit in u8"
-  expect refusal(x, inputs, "u9") == "the target has no type named u9"
+  expect refusal(x.add(x), inputs, like_c, "u8") == "x + x is in 0..=2000, which doesn't fit in u8"
+  expect refusal(x, inputs, like_c, "u9") == "the target has no type named u9"
 }
 
 test "each input needs one range, and a type that holds it" {
-  expect refusal(x.add(y), [Input("x", 0, 9)]) == "no range was given for y"
-  expect refusal(x, [Input("x", 0, 9), Input("x", 0, 9)]) == "two inputs are named x"
-  expect refusal(x, [Input("x", -1, 9, "u8")]) == "x is in -1..=9, which doesn't fit in u8"
-  expect refusal(x, [Input("x", 0, 9, "int")]) == "the target has no type named int"
+  expect refusal(x.add(y), [Input("x", 0, 9)], like_c) == "no range was given for y"
+  expect refusal(x, [Input("x", 0, 9), Input("x", 0, 9)], like_c) == "two inputs are named x"
+  expect refusal(x, [Input("x", -1, 9, "u8")], like_c) == "x is in -1..=9, which doesn't fit in u8"
+  expect refusal(x, [Input("x", 0, 9, "int")], like_c) == "the target has no type named int"
 }
 
 test "a target with flawed rules is refused" {
@@ -112,17 +113,18 @@ test "a target with flawed rules is refused" {
 
 test "an input is an identifier or a path" {
   for name in ["x", "_Row2", "self.size.width", "a", "type"] {
-    expect refusal(input(name).neg(), [Input(name, 0, 9)]) == "emitted -{name}"
+    expect refusal(input(name).neg(), [Input(name, 0, 9)], like_c) == "emitted -{name}"
   }
 
   for name in ["", "a + b", "5", "-x", "x.", "x.5", "f()"] {
-    expect refusal(input(name), [Input(name, 0, 9)]) == "`{name}` can't be the name of an input"
+    expect refusal(input(name), [Input(name, 0, 9)], like_c)
+      == "`{name}` can't be the name of an input"
   }
 }
 
 test "an input can't hide a type or a helper" {
   name = each("i16", "i16.x", "abs_i8")
-  expect refusal(input(name).abs(), [Input(name, -9, 9)])
+  expect refusal(input(name).abs(), [Input(name, -9, 9)], like_c)
     == "an input named {name} would hide a name that the code uses"
 }
 

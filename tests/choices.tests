@@ -1,7 +1,8 @@
 // What's accepted and refused for formulas with choices, in the six supplied targets.
-// test/compilers.stet runs the code of the ticket's cases.
+// test/support/examples.stet has the answers of several of them, for the real compilers to give.
 import ../formulas { Formula, Input, Problem, Range, Target, choice, constant, emit, input }
 import ../targets
+import ./common { each_target, refusal }
 import ./toy
 
 const x = input("x")
@@ -11,23 +12,7 @@ const one = constant(1)
 const failing = one.div(zero, :floor)
 const any_int = Input("x", Int.min_value(), Int.max_value())
 
-fn each_target() -> Target {
-  each(
-    targets.c(),
-    targets.java(),
-    targets.go(),
-    targets.rust(),
-    targets.javascript(),
-    targets.python(),
-  )
-}
-
 fn each_64_bit_target() -> Target { each(targets.c(), targets.go()) }
-
-fn refusal(formula: Formula, inputs: [Input], target: Target) -> Text {
-  emitted = emit(formula, inputs, target) catch problem { return "{problem}" }
-  "emitted {emitted.expression}"
-}
 
 test "an average can be zero when the count is" {
   average = choice(y.equals(zero), zero, x.div(y, :floor))
@@ -143,7 +128,7 @@ test "an input with no range is refused even where it can't be reached" {
   }
 }
 
-test "a description from before choices is only refused for code that has one" {
+test "a description with no `choices` is only refused for code that has one" {
   inputs = [Input("x", -1000, 1000), Input("y", 0, 50)]
   expect refusal(x.add(one), inputs, toy.strict()) == "emitted x + 1i16"
   expect refusal(choice(y.less_than(zero), failing, x), inputs, toy.strict()) == "emitted x"

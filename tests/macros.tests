@@ -7,13 +7,15 @@ import ./drawn { pick, random_choice, random_close_span, random_target_with_choi
 const n = input("n")
 const inputs = [Input("n", -1000, 1000)]
 const signature_and_body = `{name}({parameters}) (({condition}) ? ({then}) : ({otherwise}))`
-const refusal = Problem.bad_target("a helper has to be a function, and its `definition` is a macro")
+
+const not_a_function =
+  Problem.bad_target("a helper has to be a function, and its `definition` is a macro")
 
 test "a macro is refused if the code needs a helper, and after the formula's own faults" {
   var target = targets.c()
   target.helpers.definition = "{each("#define", "#  define")} {signature_and_body}"
   target.helpers.parameter = `{name}`
-  expect emit(n.add(constant(5)).div(constant(10), :floor), inputs, target) fails refusal
+  expect emit(n.add(constant(5)).div(constant(10), :floor), inputs, target) fails not_a_function
   expect emit(n.add(constant(1)), inputs, target).range == Range(-999, 1001)
   expect emit(constant(10).div(n, :floor), inputs, target) fails :may_divide_by_zero(_, _)
 }
@@ -61,7 +63,7 @@ test "a macro anywhere in a definition changes just the verdicts on code that ha
     }
 
     if is_macro and not expected.helpers.is_empty() {
-      expect emit(formula, spans, target) fails refusal
+      expect emit(formula, spans, target) fails not_a_function
       refused += 1
     } else {
       expect emit(formula, spans, target).expression == expected.expression

@@ -3,6 +3,7 @@ import ../formulas {
   Formula, HelperSyntax, Input, IntType, Part, Range, Target, Width, choice, constant, emit, input,
 }
 import ../targets
+import ./common { each_target, refusal }
 import ./machine { Machine, Variables }
 import ./model
 import ./toy
@@ -14,17 +15,6 @@ const zero = constant(0)
 const tens = n.div(constant(10), :nearest)
 const units = n.rem(constant(10), :nearest)
 const thousand = Input("n", -1000, 1000)
-
-fn each_target() -> Target {
-  each(
-    targets.c(),
-    targets.java(),
-    targets.go(),
-    targets.rust(),
-    targets.javascript(),
-    targets.python(),
-  )
-}
 
 test "a quotient's range is tight, and a remainder's is within half of the divisor" {
   target = each_target()
@@ -54,11 +44,6 @@ test "a divisor that may be zero needs a guard" {
     == "nearest_div(s, n) may divide by zero, since its divisor is in -50..=50"
   expect refusal(s.rem(n, :nearest), inputs, target)
     == "nearest_rem(s, n) may divide by zero, since its divisor is in -50..=50"
-}
-
-fn refusal(formula: Formula, inputs: [Input], target: Target) -> Text {
-  emitted = emit(formula, inputs, target) catch problem { return "{problem}" }
-  "emitted {emitted.expression}"
 }
 
 test "constants alone need no helper" {
