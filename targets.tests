@@ -1,4 +1,4 @@
-import ./formulas { Emitted, Input, constant, emit, input }
+import ./formulas { Emitted, Input, choice, constant, emit, input }
 
 // The cost in cents of some grams, at a price for each kilogram. A refund has negative grams.
 fn cost(target: Target) -> Text {
@@ -31,6 +31,18 @@ test "C's helpers rely on its precedence, and Rust's have no parentheses that it
     .ends_with(`{ if (a < 0i32) && ((a % b) != 0i32) { (a / b) - 1i32 } else { a / b } }`)
 }
 
+test "Java's helpers don't rely on precedence, though they have C's operators" {
+  expect floor_helper(java())
+    == `static int floor_div_by_pos_int(int a, int b) { return ((a < 0) && ((a % b) != 0)) ? ((a / b) - 1) : (a / b); }`
+}
+
+test "C's precedence is still relied on with the caller's own literals" {
+  var target = c()
+  target.types["int32_t"].literal = `INT32_C({x})`
+  expect floor_helper(target)
+    == `static inline int32_t floor_div_by_pos_int32_t(int32_t a, int32_t b) { return a < INT32_C(0) && (a % b) != INT32_C(0) ? (a / b) - INT32_C(1) : a / b; }`
+}
+
 test "C's precedence isn't relied on once any of a helper's templates is the caller's own" {
   var target = c()
   match each(0..5) {
@@ -49,6 +61,15 @@ test "Rust's braces aren't relied on if the definition has a slot outside them t
   var target = rust()
   target.helpers.definition = target.helpers.definition.replace("if ", `let _ = !{condition}; if `)
   expect floor_helper(target).contains("let _ = !((a < 0i32) && ((a % b) != 0i32));")
+}
+
+test "Rust's braces aren't relied on in a choice that has anything around them" {
+  sign = choice(input("n").less_than(constant(0)), constant(-1), constant(1))
+  inputs = [Input("n", -1000, 1000)]
+  var target = rust()
+  expect emit(sign, inputs, target).expression == `if n < 0i32 { -1i32 } else { 1i32 }`
+  target.choices.choice = `(if {condition} { {then} } else { {otherwise} })`
+  expect emit(sign, inputs, target).expression == `(if (n < 0i32) { (-1i32) } else { 1i32 })`
 }
 
 test "C multiplies two uint16_t as an int, so they're widened first" {
