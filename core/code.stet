@@ -18,10 +18,8 @@ pub type Code =
   | extreme(Extreme, Text, Code, Code)
   | corrected(Division, Text, Code, Code)
 
-// The condition of a choice.
-pub type Test = comparison(Comparison) | junction(Connective, Test, Test) | opposite(Test)
-
-pub data Comparison { left: Code, relation: Relation, right: Code }
+// The code of a formula's `Condition`, or of the one that a helper tests.
+pub type Test = comparison(Relation, Code, Code) | junction(Connective, Test, Test) | opposite(Test)
 
 // A division that the target's own operator would round another way. Only one that rounds to the
 // nearest has helpers for the dividends of one sign.
@@ -44,11 +42,11 @@ pub type Purpose = magnitude | extreme(Extreme) | division(Division)
 // The names of a helper's parameters. A magnitude only has the first.
 pub data Parameters { a: Text, b: Text } where a != b
 
-// What a helper returns. Its variables are its parameters.
-pub data Body { condition: Condition, then: Code, otherwise: Code }
-
-// A helper's condition only uses `<`, `>` and `!=`, which every target can write.
-pub type Condition = only(Comparison) | both(Comparison, Comparison)
+// What a helper returns. Its variables are its parameters. Its test differs from a choice's in two
+// ways. It's written with the helpers' own templates, so it can only use the forms that
+// `Form.in_helper` has. And their "and" may evaluate both parts, as `execution.passes_in_helper`
+// does. `helpers.body_of` proves that each body allows for both.
+pub data Body { test: Test, then: Code, otherwise: Code }
 
 // Whether a floating-point type could make this -0, if no variable is.
 pub fn Code.may_be_negative_zero(self) -> Bool {

@@ -1,7 +1,7 @@
 // What code does under a target's described rules. The claims are stated in these terms, and no
 // code uses them. Anything that a real target might get wrong or reject has no value here.
 import big
-import ./code { Body, Code, Comparison, Condition, Division, Test }
+import ./code { Body, Code, Division, Test }
 import ./formula { Part }
 import ./meaning { Values, apply, quotient, relates, size_of }
 import ./target { Target, Width }
@@ -74,7 +74,12 @@ pub spec fn run(code: Code, target: Target, state: State) -> Value? {
 // The right part of a junction is only evaluated if the left doesn't settle it.
 pub spec fn passes(test: Test, target: Target, state: State) -> Bool? {
   match test {
-    :comparison(comparison) => compare(comparison, target, state)
+    :comparison(relation, left, right) => {
+      a = try run(left, target, state)
+      b = try run(right, target, state)
+      if meet(target, a, b) is none { return none }
+      relates(relation, a.number, b.number)
+    }
     :junction(:both, left, right) =>
       (try passes(left, target, state)) and (try passes(right, target, state))
     :junction(:either, left, right) =>
@@ -83,31 +88,27 @@ pub spec fn passes(test: Test, target: Target, state: State) -> Bool? {
   }
 }
 
-// A helper evaluates all of its condition, and then only the value that it returns.
+// A helper's "and" needn't skip its right part, so nothing may go wrong in any of its comparisons.
+pub spec fn passes_in_helper(test: Test, target: Target, state: State) -> Bool? {
+  if can_compare_all(test, target, state) { passes(test, target, state) } else { none }
+}
+
+spec fn can_compare_all(test: Test, target: Target, state: State) -> Bool {
+  match test {
+    :comparison(_, _, _) => passes(test, target, state) is not none
+    :junction(_, left, right) =>
+      can_compare_all(left, target, state) and can_compare_all(right, target, state)
+    :opposite(inner) => can_compare_all(inner, target, state)
+  }
+}
+
+// A helper only evaluates the value that it returns.
 pub spec fn run_body(body: Body, target: Target, state: State) -> Value? {
-  if try decide(body.condition, target, state) {
+  if try passes_in_helper(body.test, target, state) {
     run(body.then, target, state)
   } else {
     run(body.otherwise, target, state)
   }
-}
-
-pub spec fn decide(condition: Condition, target: Target, state: State) -> Bool? {
-  match condition {
-    :only(comparison) => compare(comparison, target, state)
-    :both(first, second) => {
-      is_first_true = try compare(first, target, state)
-      is_second_true = try compare(second, target, state)
-      is_first_true and is_second_true
-    }
-  }
-}
-
-spec fn compare(comparison: Comparison, target: Target, state: State) -> Bool? {
-  a = try run(comparison.left, target, state)
-  b = try run(comparison.right, target, state)
-  if meet(target, a, b) is none { return none }
-  relates(comparison.relation, a.number, b.number)
 }
 
 // Whether the code's value could be -0, if no variable's is. By IEEE 754, a sum is -0 only if both

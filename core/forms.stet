@@ -1,11 +1,22 @@
-// The forms that choices and conditions are written in. A description may lack any of them.
+// The forms that choices and their tests are written in, and the template for each.
 import ./code { Code, Test }
 import ./formula { Connective, Relation }
-import ./target { ChoiceSyntax }
+import ./target { ChoiceSyntax, HelperSyntax, Target }
 
 pub type Form = choice | comparison(Relation) | junction(Connective) | opposite
 
-pub fn Form.template(self, syntax: ChoiceSyntax) -> Text? {
+// Where a form is written. A helper has templates of its own, and works in one type.
+pub type Place = expression | helper(Text)
+
+pub fn Form.template(self, target: Target, place: Place) -> Text? {
+  match place {
+    :expression => @in_expression(target.choices)
+    :helper(_) => @in_helper(target.helpers)
+  }
+}
+
+// A description may lack any but `<` and `>`.
+fn Form.in_expression(self, syntax: ChoiceSyntax) -> Text? {
   match self {
     :choice => syntax.choice
     :comparison(:less) => syntax.less
@@ -17,6 +28,29 @@ pub fn Form.template(self, syntax: ChoiceSyntax) -> Text? {
     :junction(:both) => syntax.both
     :junction(:either) => syntax.either
     :opposite => syntax.opposite
+  }
+}
+
+// These four are all that a helper uses, so every description can have
+// helpers, whatever its `choices` are.
+fn Form.in_helper(self, syntax: HelperSyntax) -> Text? {
+  match self {
+    :comparison(:less) => `{a} < {b}`
+    :comparison(:greater) => `{a} > {b}`
+    :comparison(:not_equal) => syntax.not_equal
+    :junction(:both) => syntax.both
+    else => none
+  }
+}
+
+// Whether a helper has a template for each comparison, "and", "or" and "not" of this test.
+pub spec fn suits_helper(test: Test, syntax: HelperSyntax) -> Bool {
+  match test {
+    :comparison(relation, _, _) => Form.comparison(relation).in_helper(syntax) is not none
+    :junction(connective, left, right) => Form.junction(connective).in_helper(syntax) is not none
+      and suits_helper(left, syntax)
+      and suits_helper(right, syntax)
+    :opposite(inner) => Form.opposite.in_helper(syntax) is not none and suits_helper(inner, syntax)
   }
 }
 
@@ -68,10 +102,10 @@ fn find_in_code(code: Code, edit forms: List<Form>) {
 
 fn find_in_test(test: Test, edit forms: List<Form>) {
   match test {
-    :comparison(compared) => {
-      forms.push_unique(:comparison(compared.relation))
-      find_in_code(compared.left, edit forms)
-      find_in_code(compared.right, edit forms)
+    :comparison(relation, left, right) => {
+      forms.push_unique(:comparison(relation))
+      find_in_code(left, edit forms)
+      find_in_code(right, edit forms)
     }
     :junction(connective, left, right) => {
       forms.push_unique(:junction(connective))

@@ -1,8 +1,9 @@
 // The bodies of the functions that emitted code calls.
 import big { Integer }
-import ./code { Body, Code, Comparison, Condition, Division, Helper, Parameters }
+import ./code { Body, Code, Division, Helper, Parameters, Test }
 import ./corrections { Correction, Step }
-import ./execution { State, decide, divide, gives, is_argument, run, run_body, stored }
+import ./execution { State, divide, gives, is_argument, passes_in_helper, run, run_body, stored }
+import ./forms
 import ./formula { Extreme, Part, Relation }
 import ./meaning { apply, size_of }
 import ./numbers { number }
@@ -31,6 +32,7 @@ pub spec fn implements(body: Body, helper: Helper, names: Parameters, target: Ta
 // It depends on nothing in a formula, so that formulas can share their helpers.
 pub fn body_of(target: Target, helper: Helper, names: Parameters) -> Body {
   claim implements(result, helper, names, target)
+  claim forms.suits_helper(result.test, target.helpers)
 
   match helper.purpose {
     :magnitude => magnitude(target, helper.type_name, names)
@@ -52,29 +54,28 @@ fn magnitude(target: Target, type_name: Text, names: Parameters) -> Body {
 
   zero = number(target, type_name, Integer.from_int(0))
   Body {
-    condition: :only(Comparison { left: :variable(names.a), relation: :less, right: zero }),
+    test: :comparison(:less, :variable(names.a), zero),
     then: :negation(:variable(names.a)),
     otherwise: :variable(names.a),
   }
 }
 
 fn extreme(which: Extreme, names: Parameters) -> Body {
-  comparison = Comparison {
-    left: :variable(names.a),
-    relation: if which == :min { :less } else { :greater },
-    right: :variable(names.b),
+  relation: Relation = if which == :min { :less } else { :greater }
+  Body {
+    test: :comparison(relation, :variable(names.a), :variable(names.b)),
+    then: :variable(names.a),
+    otherwise: :variable(names.b),
   }
-
-  Body { condition: :only(comparison), then: :variable(names.a), otherwise: :variable(names.b) }
 }
 
-// A helper only has one condition, so this one leaves each sign's correction to another.
+// A helper only has one test, so this one leaves each sign's correction to another.
 fn by_sign(target: Target, division: Division, type_name: Text, names: Parameters) -> Body {
   claim implements(result, Helper { purpose: :division(division), type_name }, names, target)
 
   zero = number(target, type_name, Integer.from_int(0))
   Body {
-    condition: :only(Comparison { left: :variable(names.b), relation: :less, right: zero }),
+    test: :comparison(:less, :variable(names.b), zero),
     then: by_one_sign(target, Division { ..division, divisors: :negative }, type_name, names),
     otherwise: by_one_sign(target, Division { ..division, divisors: :positive }, type_name, names),
   }
@@ -99,7 +100,7 @@ fn by_dividend_sign(
 
   zero = number(target, type_name, Integer.from_int(0))
   Body {
-    condition: :only(Comparison { left: :variable(names.a), relation: :less, right: zero }),
+    test: :comparison(:less, :variable(names.a), zero),
     then: call_of(Division { ..division, dividends: :negative }, type_name, names),
     otherwise: call_of(Division { ..division, dividends: :positive }, type_name, names),
   }
@@ -113,7 +114,7 @@ fn nearest(target: Target, division: Division, type_name: Text, names: Parameter
   away: Step = if division.dividends == division.divisors { :up } else { :down }
   start = truncated(target, division.part, division, type_name, names)
   body = Body {
-    condition: :only(is_under_half(target, division, type_name, names)),
+    test: is_under_half(target, division, type_name, names),
     then: start,
     otherwise: stepped(target, division.part, start, away, type_name, names),
   }
@@ -143,12 +144,7 @@ fn nearest(target: Target, division: Division, type_name: Text, names: Parameter
 // Gives the remainder the divisor's sign, and compares it with the rest of the divisor. Both lie
 // between zero and the divisor, so they fit its type, where twice the remainder or the size of the
 // divisor might not.
-fn is_under_half(
-  target: Target,
-  division: Division,
-  type_name: Text,
-  names: Parameters,
-) -> Comparison {
+fn is_under_half(target: Target, division: Division, type_name: Text, names: Parameters) -> Test {
   require division.dividends != :either, division.divisors != :either
   claim every state: State {
     if argument(names.a, type_name, target, state) is some(a)
@@ -156,18 +152,18 @@ fn is_under_half(
         and division.dividends.has(a)
         and division.divisors.has(b)
         and divide(target, :remainder, type_name, a, b) is not none {
-      decide(:only(result), target, state)
+      passes_in_helper(result, target, state)
         == (2 * size_of(apply(:division(:remainder, :toward_zero), a, b)) < size_of(b))
     }
   }
 
   remainder = truncated(target, :remainder, division, type_name, names)
   has_same_sign = division.dividends == division.divisors
-  Comparison {
-    left: if has_same_sign { remainder } else { :negation(remainder) },
-    relation: if division.divisors == :positive { :less } else { :greater },
-    right: :arithmetic(if has_same_sign { :sub } else { :add }, :variable(names.b), remainder),
-  }
+  :comparison(
+    if division.divisors == :positive { :less } else { :greater },
+    if has_same_sign { remainder } else { :negation(remainder) },
+    :arithmetic(if has_same_sign { :sub } else { :add }, :variable(names.b), remainder),
+  )
 }
 
 // A part of the division that rounds toward zero, for operands with the same signs as this one's.
@@ -206,7 +202,7 @@ fn corrected(target: Target, division: Division, type_name: Text, names: Paramet
   correction = corrections.correction_for(target, division)
   own = own_division(division.part, type_name, names)
   body = Body {
-    condition: takes_step(target, correction, type_name, names),
+    test: takes_step(target, correction, type_name, names),
     then: stepped(target, division.part, own, correction.step, type_name, names),
     otherwise: own,
   }
@@ -235,34 +231,25 @@ fn call_of(division: Division, type_name: Text, names: Parameters) -> Code {
   :corrected(division, type_name, :variable(names.a), :variable(names.b))
 }
 
-fn takes_step(
-  target: Target,
-  correction: Correction,
-  type_name: Text,
-  names: Parameters,
-) -> Condition {
+fn takes_step(target: Target, correction: Correction, type_name: Text, names: Parameters) -> Test {
   claim every state: State {
     if argument(names.a, type_name, target, state) is some(a)
         and argument(names.b, type_name, target, state) is some(b)
         and divide(target, :remainder, type_name, a, b) is some(remainder) {
-      decide(result, target, state) == (remainder.number != 0 and correction.step_for(a) != 0)
+      passes_in_helper(result, target, state)
+        == (remainder.number != 0 and correction.step_for(a) != 0)
     }
   }
 
   zero = number(target, type_name, Integer.from_int(0))
-  is_inexact = Comparison {
-    left: own_division(:remainder, type_name, names),
-    relation: :not_equal,
-    right: zero,
-  }
-
+  is_inexact: Test = :comparison(:not_equal, own_division(:remainder, type_name, names), zero)
   relation: Relation = match correction.dividends {
     :negative => :less
     :positive => :greater
-    :either => return :only(is_inexact)
+    :either => return is_inexact
   }
 
-  :both(Comparison { left: :variable(names.a), relation, right: zero }, is_inexact)
+  :junction(:both, :comparison(relation, :variable(names.a), zero), is_inexact)
 }
 
 // What a division's quotient or remainder becomes, once its quotient has taken the step.

@@ -1,6 +1,6 @@
 // Builds the code for one operation: it chooses a type, and casts the operands that need it.
 import big { Integer }
-import ./code { Code, Comparison, Test }
+import ./code { Code, Test }
 import ./corrections
 import ./execution { State, Value, fits, gives, meet, passes, risks_negative_zero, run }
 import ./formula { Arithmetic, Extreme, Operator, Part, Relation, Rounding }
@@ -224,7 +224,7 @@ pub fn comparison(
 
   type_name = choose_for(target, left, right, left.range())
   (left_code, right_code) = meet_in(target, type_name, left, right)
-  :comparison(Comparison { left: left_code, relation, right: right_code })
+  :comparison(relation, left_code, right_code)
 }
 
 pub fn choice(

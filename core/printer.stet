@@ -1,6 +1,6 @@
 // Writes code as text, in the target's syntax.
-import ./code { Code, Comparison, Condition, Helper, Parameters, Test }
-import ./forms { Form }
+import ./code { Code, Helper, Parameters, Test }
+import ./forms { Form, Place }
 import ./formula { Arithmetic, Part }
 import ./helpers { body_of }
 import ./syntax { as_word }
@@ -123,34 +123,42 @@ fn choice(
   otherwise: Code,
   edit called: Set<Helper>,
 ) -> Fragment {
-  form = template_for(target, :choice)
+  form = template_for(target, :choice, :expression)
   var slots: List<(Str, Fragment)> = [("type", atom(type_name))]
-  slots.push(("condition", test_of_choice(target, test, edit called)))
+  slots.push(("condition", written_test(target, test, :expression, edit called)))
   slots.push(("then", expression(target, then, edit called)))
   slots.push(("otherwise", expression(target, otherwise, edit called)))
   if form == braced_if { leave_bare(edit slots) }
   fill(form, slots)
 }
 
-fn test_of_choice(target: Target, test: Test, edit called: Set<Helper>) -> Fragment {
+fn written_test(target: Target, test: Test, place: Place, edit called: Set<Helper>) -> Fragment {
   match test {
-    :comparison(compared) => {
-      a = expression(target, compared.left, edit called)
-      b = expression(target, compared.right, edit called)
-      fill(template_for(target, :comparison(compared.relation)), [("a", a), ("b", b)])
+    :comparison(relation, left, right) => {
+      a = expression(target, left, edit called)
+      b = expression(target, right, edit called)
+      fill(template_for(target, :comparison(relation), place), [("a", a), ("b", b)])
     }
     :junction(connective, left, right) => {
-      a = test_of_choice(target, left, edit called)
-      b = test_of_choice(target, right, edit called)
-      fill(template_for(target, :junction(connective)), [("a", a), ("b", b)])
+      a = written_test(target, left, place, edit called)
+      var slots: List<(Str, Fragment)> = [
+        ("a", a),
+        ("b", written_test(target, right, place, edit called)),
+      ]
+      if place is :helper(type_name) and is_plain_c(target, type_name) { leave_bare(edit slots) }
+      fill(template_for(target, :junction(connective), place), slots)
     }
-    :opposite(inner) =>
-      fill(template_for(target, :opposite), [("a", test_of_choice(target, inner, edit called))])
+    :opposite(inner) => {
+      a = written_test(target, inner, place, edit called)
+      fill(template_for(target, :opposite, place), [("a", a)])
+    }
   }
 }
 
-fn template_for(target: Target, form: Form) -> Text {
-  form.template(target.choices) else panic("a target that lacks a form is refused first")
+// A description that lacks a form of the expression is refused first, and `body_of` is proved to
+// use none that a helper lacks.
+fn template_for(target: Target, form: Form, place: Place) -> Text {
+  form.template(target, place) else panic("code only has forms that the target can write")
 }
 
 fn call(
@@ -197,16 +205,15 @@ fn definition(target: Target, helper: Helper, names: Parameters, edit called: Se
 
   form = target.helpers.definition
   body = body_of(target, helper, names)
-  is_c = is_plain_c(target, helper.type_name)
   var slots: List<(Str, Fragment)> = [
     ("name", atom(name_of(target, helper))),
     ("type", atom(helper.type_name)),
     ("parameters", atom(parameters.join(", "))),
-    ("condition", condition(target, body.condition, is_c, edit called)),
+    ("condition", written_test(target, body.test, :helper(helper.type_name), edit called)),
     ("then", expression(target, body.then, edit called)),
     ("otherwise", expression(target, body.otherwise, edit called)),
   ]
-  if is_c or is_braced(form) { leave_bare(edit slots) }
+  if is_plain_c(target, helper.type_name) or is_braced(form) { leave_bare(edit slots) }
   fill_declaration(form, slots)
 }
 
@@ -221,30 +228,4 @@ fn is_plain_c(target: Target, type_name: Str) -> Bool {
     and target.helpers.not_equal == `{a} != {b}`
     and described.quotient == `{a} / {b}`
     and described.remainder == `{a} % {b}`
-}
-
-fn condition(target: Target, test: Condition, is_c: Bool, edit called: Set<Helper>) -> Fragment {
-  match test {
-    :only(only) => comparison(target, only, edit called)
-    :both(first, second) => {
-      var slots: List<(Str, Fragment)> = [
-        ("a", comparison(target, first, edit called)),
-        ("b", comparison(target, second, edit called)),
-      ]
-      if is_c { leave_bare(edit slots) }
-      fill(target.helpers.both, slots)
-    }
-  }
-}
-
-fn comparison(target: Target, compared: Comparison, edit called: Set<Helper>) -> Fragment {
-  form: Str = match compared.relation {
-    :less => `{a} < {b}`
-    :greater => `{a} > {b}`
-    :not_equal => target.helpers.not_equal
-    :at_most | :at_least | :equal => panic("no helper makes that comparison")
-  }
-
-  a = expression(target, compared.left, edit called)
-  fill(form, [("a", a), ("b", expression(target, compared.right, edit called))])
 }

@@ -47,7 +47,7 @@ pub fn flaw_in_syntax(target: Target) -> Text? {
 pub fn flaw_in_forms(target: Target, needed: [Form]) -> Text? {
   var lacking = List<Text>()
   for form in needed {
-    if form.template(target.choices) is some(template) {
+    if form.template(target, :expression) is some(template) {
       if missing_slot(template, form.slots()) is some(flaw) { return flaw }
     } else {
       lacking.push("how {form.title()} is written")
@@ -127,7 +127,7 @@ pub fn parameter_names(target: Target) -> Parameters {
 // `Math`. A variable or a helper with such a name would hide the real thing.
 pub fn words_in_use(target: Target, has_helpers: Bool, forms: [Form] = []) -> Set<Text> {
   helpers = target.helpers
-  form_templates = forms.filter_map(form => form.template(target.choices))
+  form_templates = forms.filter_map(form => form.template(target, :expression))
   var words = Set<Text>()
   for name, described in target.types {
     var templates: List<Str> = [

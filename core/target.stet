@@ -107,7 +107,8 @@ pub data HelperSyntax {
   // Declares one parameter. It has `{name}`, and may have `{type}`.
   parameter: Text,
 
-  // These two make up the conditions, along with `<` and `>`.
+  // These two make up the conditions, along with a plain `<` and `>`. A helper uses nothing from
+  // `choices`, and its "and" is allowed to evaluate both parts.
   both: Text = `{a} && {b}`,
   not_equal: Text = `{a} != {b}`,
 
