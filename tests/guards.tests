@@ -1,9 +1,12 @@
 // Checks that emitted code evaluates no branch or right part that the inputs don't reach.
 import random
+import sim
+import tasks
 import ../formulas { Condition, Formula, Input, IntType, emit, input }
 import ./drawn { random_choice, random_close_span, random_target_with_choices }
 import ./machine { Machine, Variables }
 import ./model
+import ./toy
 
 type Values = Map<Text, i128>
 
@@ -66,6 +69,19 @@ fn reached_by_condition(condition: Condition, values: Values) -> List<Text> {
     }
     :opposite(inner) => reached_by_condition(inner, values)
   }
+}
+
+test "the machine skips a right part in a choice, but not in a helper" {
+  target = toy.strict()
+  expect Machine(target, "((0i8 > 0i8) and ((1i8 / 0i8) > 0i8)) ? 1i8 : 2i8").run().number == 2
+
+  helper = "i8 f(i8 a) = ((a > 0i8) && ((1i8 / a) > 0i8)) ? 1i8 : 2i8"
+  helpers = Map<Text, Text>.of_pairs([("f", helper)])
+  expect Machine(target, "f(-1i8)", helpers).run().number == 2
+
+  by_zero = Machine(target, "f(0i8)", helpers)
+  sim.allow_panics(1)
+  expect tasks.isolated(() => by_zero.run()) fails tasks.StopReport { .. }
 }
 
 // The machine panics if it reads a variable that it wasn't given.

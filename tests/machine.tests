@@ -3,7 +3,7 @@
 import ../core/formula { Operator }
 import ../core/target { IntType, Target, Width }
 import ./model
-import ./reader { Comparison, Function, Node }
+import ./reader { Function, Node }
 
 pub data Value { type_name: Text, number: i128, is_negative_zero: Bool = false }
 
@@ -69,8 +69,8 @@ fn Machine.evaluate(self, node: Node, variables: Variables) -> Value {
     }
     :choice(named_type, condition, then, otherwise) => {
       // As in C, the branch is promoted.
-      value =
-        @promote(@evaluate(if @passes(condition, variables) { then } else { otherwise }, variables))
+      is_true = @passes(condition, variables, :only_if_needed)
+      value = @promote(@evaluate(if is_true { then } else { otherwise }, variables))
       if named_type is some(name) and value.type_name != name {
         panic("a branch isn't of type {name}")
       }
@@ -81,15 +81,23 @@ fn Machine.evaluate(self, node: Node, variables: Variables) -> Value {
   }
 }
 
-fn Machine.passes(self, node: Node, variables: Variables) -> Bool {
+// When the right part of an "and" or an "or" is evaluated.
+type RightPart = only_if_needed | always
+
+fn Machine.passes(self, node: Node, variables: Variables, right_part: RightPart) -> Bool {
   match node {
     :comparison(relation, left, right) => {
       (a, b) = @meet(@evaluate(left, variables), @evaluate(right, variables))
       model.relates(relation, a.number, b.number)
     }
-    :junction(:both, left, right) => @passes(left, variables) and @passes(right, variables)
-    :junction(:either, left, right) => @passes(left, variables) or @passes(right, variables)
-    :opposite(inner) => not @passes(inner, variables)
+    :junction(connective, left, right) => {
+      first = @passes(left, variables, right_part)
+      is_settled = first == (connective == :either)
+      if is_settled and right_part == :only_if_needed { return first }
+      second = @passes(right, variables, right_part)
+      if is_settled { first } else { second }
+    }
+    :opposite(inner) => not @passes(inner, variables, right_part)
     else => panic("a number isn't a condition")
   }
 }
@@ -105,9 +113,8 @@ fn Machine.call(self, function: Function, arguments: [Value]) -> Value {
     variables[parameter.name] = arguments[index]
   }
 
-  // Every comparison is made, since a target's `both` needn't stop at the first that's false.
-  holds = function.condition.count(comparison => not @is_true(comparison, variables)) == 0
-  returned = if holds {
+  // A helper's "and" needn't skip its right part.
+  returned = if @passes(function.condition, variables, :always) {
     @evaluate(function.then, variables)
   } else {
     @evaluate(function.otherwise, variables)
@@ -118,15 +125,6 @@ fn Machine.call(self, function: Function, arguments: [Value]) -> Value {
   }
 
   returned
-}
-
-fn Machine.is_true(self, comparison: Comparison, variables: Variables) -> Bool {
-  (a, b) = @meet(@evaluate(comparison.left, variables), @evaluate(comparison.right, variables))
-  match comparison.symbol {
-    "<" => a.number < b.number
-    ">" => a.number > b.number
-    else => a.number != b.number
-  }
 }
 
 fn Machine.apply(self, operator: Operator, left: Value, right: Value) -> Value {

@@ -24,14 +24,13 @@ pub type Node =
   | junction(Connective, Node, Node)
   | opposite(Node)
 
-pub data Comparison { left: Node, symbol: Text, right: Node }
 pub data Parameter { name: Text, type_name: Text? }
 
 pub data Function {
   name: Text,
   parameters: List<Parameter>,
   type_name: Text?,
-  condition: List<Comparison>,
+  condition: Node,
   then: Node,
   otherwise: Node,
 }
@@ -317,35 +316,36 @@ pub fn read_function(target: Target, source: Str) -> Function {
     Parameter { name: parts["name"], type_name: parts.get("type") }
   })
 
-  condition = condition_in(syntax.definition, slots, "condition")
-  comparisons: List<Text> = if slots_of(syntax.both, condition) is some(parts) {
-    [condition_in(syntax.both, parts, "a"), condition_in(syntax.both, parts, "b")]
-  } else {
-    [condition]
-  }
-
   Function {
     name: slots["name"],
     parameters,
     type_name: slots.get("type"),
-    condition: comparisons.map(text => read_comparison(target, text)),
+    condition: helper_condition(target, condition_in(syntax.definition, slots, "condition")),
     then: number_in(target, syntax.definition, slots, "then"),
     otherwise: number_in(target, syntax.definition, slots, "otherwise"),
   }
 }
 
-fn read_comparison(target: Target, text: Str) -> Comparison {
-  for (symbol, template) in [
-    ("!=", target.helpers.not_equal[..]),
-    ("<", `{a} < {b}`),
-    (">", `{a} > {b}`),
+// A helper has its own templates, for one comparison or the "and" of two.
+fn helper_condition(target: Target, text: Str) -> Node {
+  both = target.helpers.both
+  parts = slots_of(both, text) else return helper_comparison(target, text)
+  :junction(
+    :both,
+    helper_comparison(target, condition_in(both, parts, "a")),
+    helper_comparison(target, condition_in(both, parts, "b")),
+  )
+}
+
+fn helper_comparison(target: Target, text: Str) -> Node {
+  for (relation, template) in [
+    (Relation.not_equal, target.helpers.not_equal[..]),
+    (:less, `{a} < {b}`),
+    (:greater, `{a} > {b}`),
   ] {
     slots = slots_of(template, text) else continue
-    return Comparison {
-      left: number_in(target, template, slots, "a"),
-      symbol,
-      right: number_in(target, template, slots, "b"),
-    }
+    left = number_in(target, template, slots, "a")
+    return :comparison(relation, left, number_in(target, template, slots, "b"))
   }
 
   panic("can't read {text}")
