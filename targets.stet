@@ -1,7 +1,11 @@
 // Descriptions of some common languages. To adjust one, write `Target { ..targets.c(), … }`.
+//
+// `c_definition` and `rust_if` are in core/parentheses.stet, since code has fewer parentheses where
+// a description has just those templates.
 
 pub module
 
+import ./core/parentheses { c_definition, rust_if }
 import ./formulas { ChoiceSyntax, HelperSyntax, IntType, Target, Width, by_rank }
 
 // C99 or C++11 with <stdint.h>, where an int has 32 bits.
@@ -22,10 +26,7 @@ pub fn c() -> Target {
     quotient: :toward_zero,
     remainder: :toward_zero,
     cast: `({type}){x}`,
-    helpers: HelperSyntax {
-      definition: `static inline {type} {name}({parameters}) { return {condition} ? {then} : {otherwise}; }`,
-      parameter: `{type} {name}`,
-    },
+    helpers: HelperSyntax { definition: c_definition, parameter: `{type} {name}` },
     choices: c_style(ternary),
   }
 }
@@ -77,10 +78,10 @@ pub fn rust() -> Target {
     remainder: :toward_zero,
     cast: `{x} as {type}`,
     helpers: HelperSyntax {
-      definition: `fn {name}({parameters}) -> {type} { if {condition} { {then} } else { {otherwise} } }`,
+      definition: `fn {name}({parameters}) -> {type} { ` + rust_if + ` }`,
       parameter: `{name}: {type}`,
     },
-    choices: c_style(`if {condition} { {then} } else { {otherwise} }`),
+    choices: c_style(rust_if),
   }
 }
 

@@ -1,11 +1,12 @@
-// Writes code as text, in the target's syntax.
+// Writes code as text, in the target's syntax. parentheses.stet decides where it gets parentheses.
 import ./code { Code, Helper, Parameters, Test }
 import ./forms { Form, Place }
-import ./formula { Arithmetic, Part }
+import ./formula { Part }
 import ./helpers { body_of }
+import ./parentheses { Fragment, arithmetic, atom, negation }
 import ./syntax { as_word }
 import ./target { IntType, Target }
-import ./template { Fragment, atom, fill, fill_declaration }
+import ./template { fill, fill_declaration }
 
 // `helpers` has the source of each function that the expression calls, by its name. Each comes
 // after those that it calls.
@@ -60,29 +61,14 @@ fn int_type(target: Target, type_name: Str) -> read IntType {
 }
 
 fn literal(target: Target, type_name: Str, digits: Str) -> Fragment {
-  form = int_type(target, type_name).literal else panic("code only has the target's literals")
+  template = int_type(target, type_name).literal else panic("code only has the target's literals")
 
-  // The digits aren't an operand, so a form such as `{x}.0` puts no parentheses around them.
-  fill(form.replace(`{x}`, digits), [("type", atom(type_name))])
+  // The digits aren't an operand, so a template such as `{x}.0` puts no parentheses around them.
+  fill(template.replace(`{x}`, digits), [("type", atom(type_name))])
 }
 
 fn cast(target: Target, type_name: Str, take operand: Fragment) -> Fragment {
   fill(target.cast, [("x", operand), ("type", atom(type_name))])
-}
-
-// A negation always gets parentheses as an operand, since Pascal reads `-a div b` as `-(a div b)`,
-// and `--a` is a decrement in C and a comment in Lua.
-fn negation(take operand: Fragment) -> Fragment {
-  Fragment { text: "-{operand.as_operand(:atom)}", binding: :loose }
-}
-
-// `a + (b + c)` keeps its parentheses, since `a + b` might overflow where `b + c` doesn't.
-fn arithmetic(operator: Arithmetic, take left: Fragment, take right: Fragment) -> Fragment {
-  is_product = operator == :mul
-  var text = left.as_operand(if is_product { :product } else { :sum })
-  text.add(" {operator.symbol} ")
-  text.add(right.as_operand(if is_product { :atom } else { :product }))
-  Fragment { text, binding: if is_product { :product } else { :sum } }
 }
 
 fn division(
@@ -92,26 +78,12 @@ fn division(
   take left: Fragment,
   take right: Fragment,
 ) -> Fragment {
-  form = match part {
+  template = match part {
     :quotient => int_type(target, type_name).quotient
     :remainder => int_type(target, type_name).remainder
   }
 
-  fill(form, [("a", left), ("b", right), ("type", atom(type_name))])
-}
-
-// Its keyword and braces set each part apart, and Rust warns of parentheses there.
-const braced_if = `if {condition} { {then} } else { {otherwise} }`
-
-// Whether a template only has its condition and branches inside that form.
-fn is_braced(template: Str) -> Bool {
-  template.contains(braced_if)
-    and [`{condition}`, `{then}`, `{otherwise}`].all(slot => template.count(slot) == 1)
-}
-
-// Leaves out the parentheses that `fill` would give these, where they're known to be needless.
-fn leave_bare(edit slots: [(Str, Fragment)]) {
-  for edit slot in slots { slot.1.binding = :atom }
+  fill(template, [("a", left), ("b", right), ("type", atom(type_name))])
 }
 
 // allow(may-not-terminate): It only goes on to the parts of the choice.
@@ -123,13 +95,12 @@ fn choice(
   otherwise: Code,
   edit called: Set<Helper>,
 ) -> Fragment {
-  form = template_for(target, :choice, :expression)
-  var slots: List<(Str, Fragment)> = [("type", atom(type_name))]
-  slots.push(("condition", written_test(target, test, :expression, edit called)))
-  slots.push(("then", expression(target, then, edit called)))
-  slots.push(("otherwise", expression(target, otherwise, edit called)))
-  if form == braced_if { leave_bare(edit slots) }
-  fill(form, slots)
+  in_form(target, :choice, :expression, [
+    ("type", atom(type_name)),
+    ("condition", written_test(target, test, :expression, edit called)),
+    ("then", expression(target, then, edit called)),
+    ("otherwise", expression(target, otherwise, edit called)),
+  ])
 }
 
 fn written_test(target: Target, test: Test, place: Place, edit called: Set<Helper>) -> Fragment {
@@ -137,28 +108,23 @@ fn written_test(target: Target, test: Test, place: Place, edit called: Set<Helpe
     :comparison(relation, left, right) => {
       a = expression(target, left, edit called)
       b = expression(target, right, edit called)
-      fill(template_for(target, :comparison(relation), place), [("a", a), ("b", b)])
+      in_form(target, :comparison(relation), place, [("a", a), ("b", b)])
     }
     :junction(connective, left, right) => {
       a = written_test(target, left, place, edit called)
-      var slots: List<(Str, Fragment)> = [
-        ("a", a),
-        ("b", written_test(target, right, place, edit called)),
-      ]
-      if place is :helper(type_name) and is_plain_c(target, type_name) { leave_bare(edit slots) }
-      fill(template_for(target, :junction(connective), place), slots)
+      b = written_test(target, right, place, edit called)
+      in_form(target, :junction(connective), place, [("a", a), ("b", b)])
     }
-    :opposite(inner) => {
-      a = written_test(target, inner, place, edit called)
-      fill(template_for(target, :opposite, place), [("a", a)])
-    }
+    :opposite(inner) =>
+      in_form(target, :opposite, place, [("a", written_test(target, inner, place, edit called))])
   }
 }
 
 // A description that lacks a form of the expression is refused first, and `body_of` is proved to
 // use none that a helper lacks.
-fn template_for(target: Target, form: Form, place: Place) -> Text {
-  form.template(target, place) else panic("code only has forms that the target can write")
+fn in_form(target: Target, form: Form, place: Place, slots: [(Str, Fragment)]) -> Fragment {
+  template = form.template(target, place) else panic("code only has the target's forms")
+  fill(template, slots, parentheses.operands_of_form(target, form, place))
 }
 
 fn call(
@@ -203,9 +169,8 @@ fn definition(target: Target, helper: Helper, names: Parameters, edit called: Se
     ])
   })
 
-  form = target.helpers.definition
   body = body_of(target, helper, names)
-  var slots: List<(Str, Fragment)> = [
+  slots: List<(Str, Fragment)> = [
     ("name", atom(name_of(target, helper))),
     ("type", atom(helper.type_name)),
     ("parameters", atom(parameters.join(", "))),
@@ -213,19 +178,6 @@ fn definition(target: Target, helper: Helper, names: Parameters, edit called: Se
     ("then", expression(target, body.then, edit called)),
     ("otherwise", expression(target, body.otherwise, edit called)),
   ]
-  if is_plain_c(target, helper.type_name) or is_braced(form) { leave_bare(edit slots) }
-  fill_declaration(form, slots)
-}
-
-const c_definition =
-  `static inline {type} {name}({parameters}) { return {condition} ? {then} : {otherwise}; }`
-
-// Whether a helper is C, and is written with C's own operators, whose precedence is known.
-fn is_plain_c(target: Target, type_name: Str) -> Bool {
-  described = int_type(target, type_name)
-  target.helpers.definition == c_definition
-    and target.helpers.both == `{a} && {b}`
-    and target.helpers.not_equal == `{a} != {b}`
-    and described.quotient == `{a} / {b}`
-    and described.remainder == `{a} % {b}`
+  operands = parentheses.operands_of_definition(target, helper.type_name)
+  fill_declaration(target.helpers.definition, slots, operands)
 }

@@ -1,8 +1,9 @@
 // Checks the text that callers supply, where a slip could give code that compiles but is wrong.
 import ./code { Parameters }
 import ./forms { Form }
+import ./parentheses { atom }
 import ./target { Target }
-import ./template { atom, fill, word_bytes }
+import ./template { fill }
 
 // Says what's wrong, if a template is missing or would drop part of the code, if two helpers
 // could share a name, or if two types would be written in the same way.
@@ -154,4 +155,5 @@ pub fn words_in_use(target: Target, has_helpers: Bool, forms: [Form] = []) -> Se
 }
 
 const blank_slots: [Str] = ["x", "a", "b", "name", "parameters", "condition", "then", "otherwise"]
+pub const word_bytes = ascii_set_where(c => c is 'a'..='z' | 'A'..='Z' | '0'..='9' | '_')
 const other_bytes = ascii_set_where(byte => not word_bytes.has(byte))

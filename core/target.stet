@@ -2,6 +2,7 @@
 import big { Integer }
 import ./execution { fits, is_within }
 import ./formula { Rounding }
+import ./parentheses { c_both, c_not_equal, c_quotient, c_remainder }
 import ./range { Range }
 
 pub type Bits = Size where it >= 2
@@ -41,9 +42,10 @@ pub data IntType {
   // literals.
   literal: Text? = none,
 
-  // The target's own division of `{a}` by `{b}`, where they meet in this type.
-  quotient: Text = `{a} / {b}`,
-  remainder: Text = `{a} % {b}`,
+  // The target's own division of `{a}` by `{b}`, where they meet in this type. The defaults are
+  // C's `/` and `%`.
+  quotient: Text = c_quotient,
+  remainder: Text = c_remainder,
 
   // Whether it's a floating-point type, in which `0 * -1` is -0. That prints with its sign, so zero
   // is added to a result that might be -0.
@@ -107,10 +109,11 @@ pub data HelperSyntax {
   // Declares one parameter. It has `{name}`, and may have `{type}`.
   parameter: Text,
 
-  // These two make up the conditions, along with a plain `<` and `>`. A helper uses nothing from
-  // `choices`, and its "and" is allowed to evaluate both parts.
-  both: Text = `{a} && {b}`,
-  not_equal: Text = `{a} != {b}`,
+  // The "and" and "differs" of `{a}` and `{b}`, whose defaults are C's `&&` and `!=`. They make up
+  // the conditions, along with a plain `<` and `>`. A helper uses nothing from `choices`, and its
+  // "and" is allowed to evaluate both parts.
+  both: Text = c_both,
+  not_equal: Text = c_not_equal,
 
   // Begins the name of every helper, to keep it apart from the names around it.
   prefix: Text = "",

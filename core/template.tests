@@ -1,3 +1,6 @@
+import ./formula { Binding }
+import ./parentheses { atom }
+
 fn fill_x(template: Str, x: Str, binding: Binding) -> Fragment {
   fill(template, [("x", Fragment { text: x, binding }), ("type", atom("long"))])
 }
