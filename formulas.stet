@@ -4,16 +4,16 @@
 pub module
 
 import big { Integer }
+import ./core/checks
 import ./core/code { Code }
 import ./core/execution { State, risks_negative_zero, run }
-import ./core/forms { Form }
+import ./core/forms
 import ./core/formula
 import ./core/meaning { Values, exact }
 import ./core/planner
 import ./core/printer
 import ./core/problem
 import ./core/range
-import ./core/syntax
 import ./core/target as rules
 
 pub type Relation = formula.Relation
@@ -105,19 +105,12 @@ pub fn emit(formula: Formula, inputs: [Input], target: Target, result_type: Str?
     fails reported and (reported is :bad_target(_) or reported == first)
   }
 
-  if (rules.flaw_in_rules(target) else syntax.flaw_in_syntax(target)) is some(flaw) {
-    fail :bad_target(flaw)
-  }
-
+  checks.before_planning(target)
   plan = planner.plan(formula, inputs, target, result_type)
   needed = forms.needed_by(plan.answer.code)
-  if syntax.flaw_in_forms(target, needed) is some(flaw) { fail :bad_target(flaw) }
-
+  checks.before_printing(target, needed)
   source = printer.print(target, plan.answer.code)
-  check_names(inputs, target, source.helpers.keys(), needed)
-  if not source.helpers.is_empty() and syntax.is_macro(target.helpers.definition) {
-    fail :bad_target("a helper has to be a function, and its `definition` is a macro")
-  }
+  checks.after_printing(target, needed, source.helpers.keys(), inputs)
 
   spec planned = plan.answer.code
   emitted = Emitted {
@@ -154,20 +147,5 @@ spec fn is_right(
         and answer.type_name == emitted.type_name
         and not risks_negative_zero(code, target, state)
     }
-  }
-}
-
-fn check_names(inputs: [Input], target: Target, helper_names: [Text], needed: [Form]) {
-  var in_use = syntax.words_in_use(target, has_helpers: not helper_names.is_empty(), forms: needed)
-  if helper_names.first_where(name => in_use.has(name)) is some(name) {
-    fail Problem.bad_target(
-      "the helper {name} would hide a name that the code uses, unless it's given a `prefix`"
-    )
-  }
-
-  in_use.extend(helper_names)
-  for given in inputs {
-    if not syntax.is_input_name(given.name) { fail Problem.bad_name(given.name) }
-    if in_use.has(given.name.cut('.').0) { fail Problem.name_in_use(given.name) }
   }
 }

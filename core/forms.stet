@@ -8,7 +8,7 @@ pub type Form = choice | comparison(Relation) | junction(Connective) | opposite
 // Where a form is written. A helper has templates of its own, and works in one type.
 pub type Place = expression | helper(Text)
 
-pub fn Form.template(self, target: Target, place: Place) -> Text? {
+pub fn Form.template(self, target: Target, place: Place) -> Str? {
   match place {
     :expression => @in_expression(target.choices)
     :helper(_) => @in_helper(target.helpers)
@@ -16,7 +16,7 @@ pub fn Form.template(self, target: Target, place: Place) -> Text? {
 }
 
 // A description may lack any but `<` and `>`.
-fn Form.in_expression(self, syntax: ChoiceSyntax) -> Text? {
+pub fn Form.in_expression(self, syntax: ChoiceSyntax) -> Str? {
   match self {
     :choice => syntax.choice
     :comparison(:less) => syntax.less
@@ -31,9 +31,9 @@ fn Form.in_expression(self, syntax: ChoiceSyntax) -> Text? {
   }
 }
 
-// These four are all that a helper uses, so every description can have
-// helpers, whatever its `choices` are.
-fn Form.in_helper(self, syntax: HelperSyntax) -> Text? {
+// These four are all that a helper uses, so every description can have helpers, whatever its
+// `choices` are.
+fn Form.in_helper(self, syntax: HelperSyntax) -> Str? {
   match self {
     :comparison(:less) => `{a} < {b}`
     :comparison(:greater) => `{a} > {b}`
@@ -51,15 +51,6 @@ pub spec fn suits_helper(test: Test, syntax: HelperSyntax) -> Bool {
       and suits_helper(left, syntax)
       and suits_helper(right, syntax)
     :opposite(inner) => Form.opposite.in_helper(syntax) is not none and suits_helper(inner, syntax)
-  }
-}
-
-// The slots that its template has to have.
-pub fn Form.slots(self) -> List<Text> {
-  match self {
-    :choice => ["condition", "then", "otherwise"]
-    :comparison(_) | :junction(_) => ["a", "b"]
-    :opposite => ["a"]
   }
 }
 

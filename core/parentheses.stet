@@ -8,7 +8,7 @@
 // - The template is one of C's or Rust's that are named at the end of this file.
 import ./forms { Form, Place }
 import ./formula { Arithmetic, Binding }
-import ./syntax { word_bytes }
+import ./names { word_bytes }
 import ./target { Target }
 
 // A piece of source code.

@@ -3,10 +3,10 @@ import ./code { Code, Helper, Parameters, Test }
 import ./forms { Form, Place }
 import ./formula { Part }
 import ./helpers { body_of }
+import ./names { as_word, parameter_names }
 import ./parentheses { Fragment, arithmetic, atom, negation }
-import ./syntax { as_word }
 import ./target { IntType, Target }
-import ./template { fill, fill_declaration }
+import ./template { fill, fill_text }
 
 // `helpers` has the source of each function that the expression calls, by its name. Each comes
 // after those that it calls.
@@ -16,7 +16,7 @@ pub fn print(target: Target, code: Code) -> Source {
   var called = Set<Helper>(), helpers = Map<Text, Text>()
   whole = expression(target, code, edit called)
   if not called.is_empty() {
-    names = syntax.parameter_names(target)
+    names = parameter_names(target)
     for helper in called { define(target, helper, names, edit helpers) }
   }
 
@@ -163,7 +163,7 @@ fn define(target: Target, helper: Helper, names: Parameters, edit helpers: Map<T
 fn definition(target: Target, helper: Helper, names: Parameters, edit called: Set<Helper>) -> Text {
   parameter_count = if helper.purpose == :magnitude { 1 } else { 2 }
   parameters = [names.a, names.b][..parameter_count].map(parameter => {
-    fill_declaration(target.helpers.parameter, [
+    fill_text(target.helpers.parameter, [
       ("name", atom(parameter)),
       ("type", atom(helper.type_name)),
     ])
@@ -179,5 +179,5 @@ fn definition(target: Target, helper: Helper, names: Parameters, edit called: Se
     ("otherwise", expression(target, body.otherwise, edit called)),
   ]
   operands = parentheses.operands_of_definition(target, helper.type_name)
-  fill_declaration(target.helpers.definition, slots, operands)
+  fill_text(target.helpers.definition, slots, operands)
 }

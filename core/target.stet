@@ -176,31 +176,3 @@ pub fn arithmetic_type(target: Target, preferred: [Text], values: Range) -> Text
 fn can_compute(target: Target, type_name: Str, values: Range) -> Bool {
   not target.promotions.has(type_name) and holds(target, type_name, values)
 }
-
-// Says what's wrong with the rules, if one of them names no type, could never apply or gives an
-// operator a rounding that can't be corrected.
-pub fn flaw_in_rules(target: Target) -> Text? {
-  if target.quotient == :nearest or target.remainder == :nearest {
-    operator = if target.quotient == :nearest { "quotient" } else { "remainder" }
-    return "its own {operator} can't round to the nearest, "
-      + "since correcting a division takes a rounding that the signs alone decide"
-  }
-
-  var results = List<Text>()
-  for from, to in target.promotions {
-    if not target.types.has(from) { return "{from} is promoted, but isn't one of the types" }
-    results.push(to)
-  }
-
-  for (left, right), common in target.mixing {
-    if left == right { return "{left} is mixed with itself" }
-    results.extend([left, right, common])
-  }
-
-  for name in results {
-    if not target.types.has(name) { return "a rule uses {name}, which isn't one of the types" }
-    if target.promotions.has(name) { return "a rule does arithmetic in {name}, which is promoted" }
-  }
-
-  none
-}

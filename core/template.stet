@@ -7,12 +7,8 @@ pub fn fill(template: Str, slots: [(Str, Fragment)], operands: Operands = :prote
   parentheses.filled_template(text, shape)
 }
 
-// Fills in one that isn't, such as a function's definition.
-pub fn fill_declaration(
-  template: Str,
-  slots: [(Str, Fragment)],
-  operands: Operands = :protected,
-) -> Text {
+// Fills in any template, such as a function's definition, where the result isn't an operand.
+pub fn fill_text(template: Str, slots: [(Str, Fragment)], operands: Operands = :protected) -> Text {
   with_slots_replaced(template, slots, operands).0
 }
 

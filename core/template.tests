@@ -48,6 +48,6 @@ test "a result that could come apart as an argument or a statement gets parenthe
 
 test "other braces are kept, and what's filled in isn't read again" {
   slots = [("x", atom(`{type}`)), ("type", atom("long"))]
-  expect fill_declaration(`{type}{{x}} { {y} }{`, slots) == `long{{type}} { {y} }{`
-  expect fill_declaration(`x}{x}`, [("x", atom("a"))]) == `x}a`
+  expect fill_text(`{type}{{x}} { {y} }{`, slots) == `long{{type}} { {y} }{`
+  expect fill_text(`x}{x}`, [("x", atom("a"))]) == `x}a`
 }

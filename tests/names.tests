@@ -1,6 +1,6 @@
 // Checks that no name which emitted code declares is also a word of the target's description.
 import random { Rng }
-import ../core/syntax { word_bytes }
+import ../core/names { word_bytes }
 import ../formulas { Emitted, Input, Target, emit }
 import ./drawn { pick, random_formula, random_span, random_target }
 
