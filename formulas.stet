@@ -9,12 +9,14 @@ import ./core/code { Code }
 import ./core/execution { State, risks_negative_zero, run }
 import ./core/forms
 import ./core/formula
+import ./core/justification { is_justified }
 import ./core/meaning { Values, exact }
 import ./core/planner
 import ./core/printer
 import ./core/problem
 import ./core/range
 import ./core/target as rules
+import ./core/declarations
 
 pub type Relation = formula.Relation
 
@@ -36,7 +38,7 @@ pub type Bits = rules.Bits
 pub type HelperSyntax = rules.HelperSyntax
 pub type ChoiceSyntax = rules.ChoiceSyntax
 
-pub type Input = planner.Input
+pub type Input = declarations.Input
 pub type Range = range.Range
 pub type Problem = problem.Problem
 
@@ -86,21 +88,24 @@ pub fn emit(formula: Formula, inputs: [Input], target: Target, result_type: Str?
   // The formula never divides by zero, and its value is in the range that's returned.
   claim if succeeds {
     every values: Values {
-      if planner.is_in_range(inputs, values) {
+      if declarations.is_in_range(inputs, values) {
         exact(formula, values) is some(answer) and result.range.has(answer)
       }
     }
   }
 
   // Each input has a type that holds its range, and the types that the caller gave are kept.
-  claim if succeeds { planner.are_types_for(inputs, result.input_types, target) }
+  claim if succeeds {
+    declarations.are_types_for(inputs, result.input_types, target)
+  }
+
   claim if succeeds and result_type is some(wanted) { result.type_name == wanted }
 
   claim if target.quotient == :nearest or target.remainder == :nearest { fails :bad_target(_) }
 
   // A refusal has a cause. Once the target is accepted, it's the fault that the planner finds
   // first.
-  claim if fails problem { planner.is_justified(problem, formula, target) }
+  claim if fails problem { is_justified(problem, formula, target) }
   claim if planner.plan(formula, inputs, target, result_type) fails first {
     fails reported and (reported is :bad_target(_) or reported == first)
   }
@@ -140,7 +145,7 @@ spec fn is_right(
   target: Target,
 ) -> Bool {
   every values: Values {
-    if planner.is_in_range(inputs, values) {
+    if declarations.is_in_range(inputs, values) {
       state = State { types: emitted.input_types, values }
       run(code, target, state) is some(answer)
         and exact(formula, values) == answer.number

@@ -4,10 +4,10 @@
 // So this file is in the order of the refusals. The planner's come after `before_planning`'s.
 import ./forms { Form }
 import ./names { as_word, is_identifier, is_input_name }
-import ./planner { Input }
 import ./problem { Problem }
 import ./syntax { Template }
 import ./target { Target }
+import ./declarations { Input }
 
 // Refuses what's wrong whatever the formula is.
 pub fn before_planning(target: Target) fails Problem {
