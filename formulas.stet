@@ -6,6 +6,7 @@ pub module
 import big { Integer }
 import ./core/checks
 import ./core/code { Code }
+import ./core/declarations
 import ./core/execution { State, risks_negative_zero, run }
 import ./core/forms
 import ./core/formula
@@ -16,7 +17,6 @@ import ./core/printer
 import ./core/problem
 import ./core/range
 import ./core/target as rules
-import ./core/declarations
 
 pub type Relation = formula.Relation
 
@@ -105,7 +105,7 @@ pub fn emit(formula: Formula, inputs: [Input], target: Target, result_type: Str?
 
   // A refusal has a cause. Once the target is accepted, it's the fault that the planner finds
   // first.
-  claim if fails problem { is_justified(problem, formula, target) }
+  claim if fails problem { is_justified(problem, :formula(formula), target) }
   claim if planner.plan(formula, inputs, target, result_type) fails first {
     fails reported and (reported is :bad_target(_) or reported == first)
   }

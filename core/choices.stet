@@ -40,7 +40,7 @@ fn lower_choice(
 
   claim if fails NoType(refusal) { has_no_room(target, refusal.needed) }
   claim if lack_types_for_cause(variables, target) and fails Problem(problem) {
-    is_justified(problem, :choice(condition, then, otherwise), target)
+    is_justified(problem, :formula(:choice(condition, then, otherwise)), target)
   }
 
   outcome = lower_condition(condition, known, variables, target)
@@ -68,7 +68,7 @@ fn lower_if_reached(
   }
 
   claim if lack_types_for_cause(variables, target) and fails problem {
-    is_justified(problem, formula, target)
+    is_justified(problem, :formula(formula), target)
   }
 
   // What's ruled out gets no code, and is only refused for an input with no range.
@@ -138,10 +138,7 @@ fn lower_condition(
   }
 
   claim if lack_types_for_cause(variables, target) and fails problem {
-    has_cause(problem, target)
-      and (named_by(problem) is not some(named)
-        or named is :formula(:input(_))
-        or mentions(condition, named))
+    is_justified(problem, :condition(condition), target)
   }
 
   claim if reach is none and succeeds { result.is_ruled_out() }

@@ -1,5 +1,5 @@
 // Gives each input a variable of the generated code, with a type that holds its range.
-import ./execution { State }
+import ./execution { State, fits, fits_range }
 import ./formula { Formula }
 import ./justification { is_unfit }
 import ./meaning { Values }
@@ -29,8 +29,7 @@ pub spec fn is_in_range(inputs: [Input], values: Values) -> Bool {
 
 // Whether the type holds the input's range, and is the caller's own if the input has one.
 spec fn is_type_for(input: Input, type_name: Text, target: Target) -> Bool {
-  execution.fits(target, type_name, input.range.low.value())
-    and execution.fits(target, type_name, input.range.high.value())
+  fits_range(target, type_name, input.range)
     and (input.type_name is none or input.type_name == type_name)
 }
 
@@ -42,18 +41,16 @@ pub spec fn are_types_for(inputs: [Input], types: Map<Text, Text>, target: Targe
 }
 
 pub fn declare(inputs: [Input], target: Target) -> Map<Text, Variable> {
-  claim if succeeds {
-    are_from(result, inputs, target) and are_for(result, inputs, target)
-  }
-
+  claim if succeeds { every_variable_has_input(result, inputs, target) }
+  claim if succeeds { every_input_has_variable(result, inputs, target) }
   claim if succeeds { lack_types_for_cause(result, target) }
   claim if fails problem { problem is :duplicate_input(_) or is_unfit(problem, target) }
 
   var variables = Map<Text, Variable>()
   for done, input in inputs {
     // The proof is much quicker with both of these.
-    invariant are_from(variables, inputs, target)
-    invariant are_for(variables, inputs[..done], target)
+    invariant every_variable_has_input(variables, inputs, target)
+    invariant every_input_has_variable(variables, inputs[..done], target)
 
     if variables.has(input.name) { fail Problem.duplicate_input(input.name) }
     variables[input.name] = Variable { range: input.range, type_name: type_for(input, target) }
@@ -63,17 +60,23 @@ pub fn declare(inputs: [Input], target: Target) -> Map<Text, Variable> {
 }
 
 // Whether each variable has an input's range, and no type that's too narrow for it.
-spec fn are_from(variables: Map<Text, Variable>, inputs: [Input], target: Target) -> Bool {
+spec fn every_variable_has_input(
+  variables: Map<Text, Variable>,
+  inputs: [Input],
+  target: Target,
+) -> Bool {
   every name, variable in variables {
-    (variable.type_name is not some(type_name)
-        or (execution.fits(target, type_name, variable.range.low.value())
-          and execution.fits(target, type_name, variable.range.high.value())))
+    (variable.type_name is not some(type_name) or fits_range(target, type_name, variable.range))
       and any input in inputs { input.name == name and input.range == variable.range }
   }
 }
 
 // Whether each input has a variable, in the same order.
-spec fn are_for(variables: Map<Text, Variable>, inputs: [Input], target: Target) -> Bool {
+spec fn every_input_has_variable(
+  variables: Map<Text, Variable>,
+  inputs: [Input],
+  target: Target,
+) -> Bool {
   variables.keys() == inputs.map(input => input.name) and every input in inputs {
     variables.get(input.name) is some(variable)
       and (variable.type_name is not some(type_name) or is_type_for(input, type_name, target))
@@ -145,6 +148,6 @@ pub spec fn is_ready(variables: Map<Text, Variable>, target: Target, state: Stat
       and state.types.get(name) == type_name
       and state.values.get(name) is some(value)
       and variable.range.has(value.value())
-      and execution.fits(target, type_name, value.value())
+      and fits(target, type_name, value.value())
   }
 }

@@ -4,6 +4,7 @@ import big
 import ./code { Body, Code, Division, Test }
 import ./formula { Part }
 import ./meaning { Values, apply, quotient, relates, size_of }
+import ./range { Range }
 import ./target { Target, Width }
 
 // The type and the value of each variable.
@@ -150,6 +151,11 @@ pub spec fn is_within(width: Width, n: Int) -> Bool {
 
 pub spec fn fits(target: Target, type_name: Text, n: Int) -> Bool {
   target.types.get(type_name) is some(found) and is_within(found.width, n)
+}
+
+// A type has no gaps, so it holds all of a range if it holds both ends.
+pub spec fn fits_range(target: Target, type_name: Text, range: Range) -> Bool {
+  fits(target, type_name, range.low.value()) and fits(target, type_name, range.high.value())
 }
 
 pub spec fn has_literals(target: Target, type_name: Text) -> Bool {

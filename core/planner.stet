@@ -4,19 +4,19 @@ part choices
 
 import big { Integer }
 import ./code { Test }
-import ./execution { State, passes, risks_negative_zero }
-import ./facts { Facts }
-import ./formula { Condition, Connective, Formula, Operator, Relation }
-import ./justification { has_cause, is_justified, named_by }
-import ./meaning { Values, exact, mentions, relates, truth }
-import ./operand as build { NoType, Operand, Typed }
-import ./problem { Problem }
-import ./range { Range }
-import ./target { Target, has_no_room }
 import ./declarations {
   Input, Variable, are_types_for, check_fit, declare, is_in_range, is_ready, lack_types_for_cause,
   type_of, types_of,
 }
+import ./execution { State, passes, risks_negative_zero }
+import ./facts { Facts }
+import ./formula { Condition, Connective, Formula, Operator, Relation }
+import ./justification { is_justified }
+import ./meaning { Values, exact, relates, truth }
+import ./operand as build { NoType, Operand, Typed }
+import ./problem { Problem }
+import ./range { Range }
+import ./target { Target, has_no_room }
 
 pub data Plan { input_types: Map<Text, Text>, answer: Typed }
 
@@ -36,7 +36,7 @@ pub fn plan(formula: Formula, inputs: [Input], target: Target, result_type: Str?
 
   claim if succeeds { are_types_for(inputs, result.input_types, target) }
   claim if succeeds and result_type is some(wanted) { result.answer.type_name == wanted }
-  claim if fails problem { is_justified(problem, formula, target) }
+  claim if fails problem { is_justified(problem, :formula(formula), target) }
 
   // No other width is refused before the fault that `innermost_then_leftmost` picks out.
   claim if declare(inputs, target) returns declared
@@ -86,7 +86,7 @@ fn lower(formula: Formula, known: Facts, variables: Map<Text, Variable>, target:
   }
 
   claim if lack_types_for_cause(variables, target) and fails problem {
-    is_justified(problem, formula, target)
+    is_justified(problem, :formula(formula), target)
   }
 
   operand: Operand = {

@@ -1,6 +1,6 @@
 // The description of a target language.
 import big { Integer }
-import ./execution { fits, is_within }
+import ./execution { fits_range, is_within }
 import ./formula { Rounding }
 import ./parentheses { c_both, c_not_equal, c_quotient, c_remainder }
 import ./range { Range }
@@ -148,9 +148,7 @@ pub fn common_type(target: Target, left_type: Str, right_type: Str) -> Text? {
 
 // Whether arithmetic can be done in this type, and it holds all of these values.
 pub spec fn suits(target: Target, type_name: Text, values: Range) -> Bool {
-  not target.promotions.has(type_name)
-    and fits(target, type_name, values.low.value())
-    and fits(target, type_name, values.high.value())
+  not target.promotions.has(type_name) and fits_range(target, type_name, values)
 }
 
 pub spec fn has_no_room(target: Target, values: Range) -> Bool {
