@@ -25,10 +25,10 @@ pub type Test = comparison(Relation, Code, Code) | junction(Connective, Test, Te
 // nearest has helpers for the dividends of one sign.
 pub data Division { part: Part, rounding: Rounding, dividends: Signs = :either, divisors: Signs }
 
-// The signs that an operand may have. Zero counts as positive, though a divisor is never zero.
+// The signs that an operand may have, and the word for them in a helper's name.
 pub table Signs | word: Str {
   negative      | "neg"
-  positive      | "pos"
+  not_negative  | "pos"
   either        | "signed"
 }
 

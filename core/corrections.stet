@@ -5,11 +5,11 @@ import ./meaning { apply, quotient }
 import ./range { Range, rounds_down }
 import ./target { Target }
 
-// Turns the target's own division into another. If the dividend is one of `dividends` and the
-// division isn't exact, the quotient takes a step of one, and the remainder moves to match.
-pub data Correction { dividends: Dividends, step: Step }
+// Turns the target's own division into another. If the dividend is in `scope` and the division
+// isn't exact, the quotient takes a step of one, and the remainder moves to match.
+pub data Correction { scope: Scope, step: Step }
 
-pub type Dividends = negative | positive | either
+pub type Scope = below_zero | above_zero | everywhere
 pub type Step = down | up
 
 // Returns false if the target already rounds that way for all of these dividends and divisors.
@@ -32,7 +32,7 @@ pub fn division_for(part: Part, rounding: Rounding, a: Range, b: Range) -> Divis
 }
 
 fn signs_of(values: Range) -> Signs {
-  if not values.has_negatives() { return :positive }
+  if not values.has_negatives() { return :not_negative }
   if range.sign_of(values.high) < 0 { :negative } else { :either }
 }
 
@@ -46,7 +46,7 @@ pub fn differs(target: Target, division: Division, is_dividend_negative: Bool) -
     != rounds_down(division.rounding, is_dividend_negative, false)
   match division.divisors {
     :negative => by_negatives
-    :positive => by_positives
+    :not_negative => by_positives
     :either => by_negatives or by_positives
   }
 }
@@ -62,12 +62,12 @@ pub fn correction_for(target: Target, division: Division) -> Correction {
 
   lowers = rounds_down(division.rounding, for_negatives, division.divisors == :negative)
   Correction {
-    dividends: if not for_positives {
-      :negative
+    scope: if not for_positives {
+      :below_zero
     } else if for_negatives {
-      :either
+      :everywhere
     } else {
-      :positive
+      :above_zero
     },
     step: if lowers { :down } else { :up },
   }
@@ -125,7 +125,7 @@ pub spec fn bridges(correction: Correction, own: Rounding, wanted: Division) -> 
 
 // The step that the quotient takes, if the division of this dividend isn't exact.
 pub spec fn Correction.step_for(self, a: Int) -> Int {
-  if (@dividends == :negative and a >= 0) or (@dividends == :positive and a <= 0) { return 0 }
+  if (@scope == :below_zero and a >= 0) or (@scope == :above_zero and a <= 0) { return 0 }
   if @step == :up { 1 } else { -1 }
 }
 

@@ -7,7 +7,7 @@ import ./forms
 import ./formula { Extreme, Part, Relation }
 import ./meaning { apply, size_of }
 import ./numbers { number }
-import ./proofs/arithmetic as facts
+import ./proofs/arithmetic as lemmas
 import ./target { Target }
 
 // A call of the helper whose arguments are its own parameters.
@@ -77,7 +77,12 @@ fn by_sign(target: Target, division: Division, type_name: Text, names: Parameter
   Body {
     test: :comparison(:less, :variable(names.b), zero),
     then: by_one_sign(target, Division { ..division, divisors: :negative }, type_name, names),
-    otherwise: by_one_sign(target, Division { ..division, divisors: :positive }, type_name, names),
+    otherwise: by_one_sign(
+      target,
+      Division { ..division, divisors: :not_negative },
+      type_name,
+      names,
+    ),
   }
 }
 
@@ -102,7 +107,7 @@ fn by_dividend_sign(
   Body {
     test: :comparison(:less, :variable(names.a), zero),
     then: call_of(Division { ..division, dividends: :negative }, type_name, names),
-    otherwise: call_of(Division { ..division, dividends: :positive }, type_name, names),
+    otherwise: call_of(Division { ..division, dividends: :not_negative }, type_name, names),
   }
 }
 
@@ -126,7 +131,7 @@ fn nearest(target: Target, division: Division, type_name: Text, names: Parameter
     if run(call, target, state) is some(value)
         and argument(names.a, type_name, target, state) is some(a)
         and argument(names.b, type_name, target, state) is some(b) {
-      facts.nearest_from_truncated(a, b)
+      lemmas.nearest_from_truncated(a, b)
       prove execution.correct(target, division, type_name, a, b) == value
       prove gives(
         body.then,
@@ -160,7 +165,7 @@ fn is_under_half(target: Target, division: Division, type_name: Text, names: Par
   remainder = truncated(target, :remainder, division, type_name, names)
   has_same_sign = division.dividends == division.divisors
   :comparison(
-    if division.divisors == :positive { :less } else { :greater },
+    if division.divisors == :not_negative { :less } else { :greater },
     if has_same_sign { remainder } else { :negation(remainder) },
     :arithmetic(if has_same_sign { :sub } else { :add }, :variable(names.b), remainder),
   )
@@ -243,10 +248,10 @@ fn takes_step(target: Target, correction: Correction, type_name: Text, names: Pa
 
   zero = number(target, type_name, Integer.from_int(0))
   is_inexact: Test = :comparison(:not_equal, own_division(:remainder, type_name, names), zero)
-  relation: Relation = match correction.dividends {
-    :negative => :less
-    :positive => :greater
-    :either => return is_inexact
+  relation: Relation = match correction.scope {
+    :below_zero => :less
+    :above_zero => :greater
+    :everywhere => return is_inexact
   }
 
   :junction(:both, :comparison(relation, :variable(names.a), zero), is_inexact)

@@ -4,7 +4,7 @@ import ./code { Code }
 import ./execution { State, fits, gives, has_literals, risks_negative_zero }
 import ./formula { Arithmetic }
 import ./meaning { apply }
-import ./proofs/arithmetic as facts
+import ./proofs/arithmetic as lemmas
 import ./range { Range }
 import ./target as rules { Target }
 
@@ -76,7 +76,7 @@ fn split(value: Integer) -> (Arithmetic, Integer, Integer) {
   if bits <= 2 { return (:add, value.sub(one), one) }
 
   base = one.shl((bits - 1) / 2)
-  proof facts.power_grows((bits - 1) / 2, bits - 1)
+  proof lemmas.power_grows((bits - 1) / 2, bits - 1)
   parts = value.div_rem_floor(base) else panic("a power of two isn't zero")
   if parts.remainder.is_zero() {
     (:mul, parts.quotient, base)

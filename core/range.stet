@@ -2,7 +2,7 @@
 import big { Integer }
 import ./formula { Arithmetic, Extreme, Operator, Part, Relation, Rounding }
 import ./meaning { apply, quotient, relates, size_of }
-import ./proofs/arithmetic as facts
+import ./proofs/arithmetic as lemmas
 
 // The numbers from `low` to `high`, including both.
 pub data Range { low: Integer, high: Integer } where low.compare(high) <= 0
@@ -122,7 +122,7 @@ pub fn of_square(a: Range) -> Range {
   prove every x in a.low.value()..=a.high.value() {
     sizes.low.value() * sizes.low.value() <= x * x <= sizes.high.value() * sizes.high.value()
   } by {
-    facts.square_follows_size(sizes.low.value(), x, sizes.high.value())
+    lemmas.square_follows_size(sizes.low.value(), x, sizes.high.value())
   }
 
   spanning(sizes.low.mul(sizes.low), sizes.high.mul(sizes.high))
@@ -217,7 +217,7 @@ fn of_quotient(rounding: Rounding, a: Range, b: Range) -> Range {
         <= max(quotient(x, b.low.value(), rounding), quotient(x, b.high.value(), rounding))
     }
   } by {
-    facts.quotient_follows_divisor(x, b.low.value(), b.high.value(), rounding)
+    lemmas.quotient_follows_divisor(x, b.low.value(), b.high.value(), rounding)
   }
 
   divided(a, b.low, rounding).hull(divided(a, b.high, rounding))
@@ -228,8 +228,8 @@ fn divided(a: Range, divisor: Integer, rounding: Rounding) -> Range {
   claim every x in a.low.value()..=a.high.value() {
     result.has(quotient(x, divisor.value(), rounding))
   } by {
-    facts.quotient_follows_dividend(a.low.value(), x, divisor.value(), rounding)
-    facts.quotient_follows_dividend(x, a.high.value(), divisor.value(), rounding)
+    lemmas.quotient_follows_dividend(a.low.value(), x, divisor.value(), rounding)
+    lemmas.quotient_follows_dividend(x, a.high.value(), divisor.value(), rounding)
   }
 
   claim if a.is_single() { result.is_single() }
@@ -265,7 +265,7 @@ fn remainders_up_to(farthest: Integer, b: Range, rounding: Rounding) -> Range {
       x == 0 or result.has(apply(:division(:remainder, rounding), x, y))
     }
   } by {
-    facts.remainder_is_within_dividend(x, b.low.value(), b.high.value(), rounding)
+    lemmas.remainder_is_within_dividend(x, b.low.value(), b.high.value(), rounding)
   }
 
   if rounding == :nearest { return nearest_remainders_up_to(farthest, b) }

@@ -14,7 +14,7 @@ pub fn pick<T: Copy>(edit rng: Rng, items: [T]) -> T {
 }
 
 // Its promotions and mixing rules needn't be sensible, and may lose values. Its syntax is any mix
-// of the toy forms.
+// of the toy templates.
 pub fn random_target(edit rng: Rng) -> Target {
   var target = Target {
     types: Map(),

@@ -32,13 +32,16 @@ pub fn Machine.run(self, variables: Variables = Map()) -> Value {
 
 fn Machine.evaluate(self, node: Node, variables: Variables) -> Value {
   match node {
-    :literal(form, type_name, number) => {
-      if @described(type_name).literal != form { panic("{type_name} has no literal like {form}") }
+    :literal(template, type_name, number) => {
+      if @described(type_name).literal != template {
+        panic("{type_name} has no literal like {template}")
+      }
+
       @typed(type_name, number)
     }
     :variable(name) => variables.get(name) else panic("nothing is named {name}")
-    :cast(form, type_name, operand) => {
-      if form != @target.cast { panic("the target has no cast like {form}") }
+    :cast(template, type_name, operand) => {
+      if template != @target.cast { panic("the target has no cast like {template}") }
       @convert(@evaluate(operand, variables), type_name)
     }
     :negation(inner) => {
@@ -49,16 +52,16 @@ fn Machine.evaluate(self, node: Node, variables: Variables) -> Value {
     :arithmetic(operator, left, right) => {
       @apply(:arithmetic(operator), @evaluate(left, variables), @evaluate(right, variables))
     }
-    :division(form, part, left, right) => {
+    :division(template, part, left, right) => {
       rounding = if part == :quotient { @target.quotient } else { @target.remainder }
       value =
         @apply(:division(part, rounding), @evaluate(left, variables), @evaluate(right, variables))
       described = @described(value.type_name)
-      own_form = if part == :quotient { described.quotient } else { described.remainder }
+      own_template = if part == :quotient { described.quotient } else { described.remainder }
 
       // The reader doesn't tell a template's parentheses from its operands'.
-      if form != own_form.replace(`({a}).over.({b})`, `{a}.over.{b}`) {
-        panic("{value.type_name} isn't divided by {form}")
+      if template != own_template.replace(`({a}).over.({b})`, `{a}.over.{b}`) {
+        panic("{value.type_name} isn't divided by {template}")
       }
 
       value

@@ -1,4 +1,4 @@
-// Reads emitted text, in a language that has every form of toy.tests at once.
+// Reads emitted text, in a language that has every template of toy.tests at once.
 //
 // It only knows that `*` binds more tightly than `+` and `-`, and that those group to the left. It
 // panics at text that needs any other precedence, such as `a div b * c`, so what it reads means the
@@ -7,16 +7,16 @@ import scan { Scanner }
 import ../core/formula { Arithmetic, Connective, Part, Relation }
 import ../core/target { Target }
 
-// A `Form` is the template that the text was written from.
-pub type Form = Text
+// The template that the text was written from.
+pub type Template = Text
 
 pub type Node =
-  | literal(Form, Text, i128)
+  | literal(Template, Text, i128)
   | variable(Text)
-  | cast(Form, Text, Node)
+  | cast(Template, Text, Node)
   | negation(Node)
   | arithmetic(Arithmetic, Node, Node)
-  | division(Form, Part, Node, Node)
+  | division(Template, Part, Node, Node)
   | call(Text, List<Node>)
   | choice(Text?, Node, Node, Node)  // It has a type if the text names one.
   // The rest are conditions.
@@ -57,8 +57,8 @@ fn number(edit input: Scanner) -> i128 {
   i128.parse(input.eat_while(digits)) catch _ { panic("a number is missing") }
 }
 
-// These forms have to be alone in parentheses. One has a comma, which would end an argument, and
-// the other has a block, which would end a statement.
+// These templates have to be alone in parentheses. One has a comma, which would end an argument,
+// and the other has a block, which would end a statement.
 fn parenthesized(target: Target, edit input: Scanner) -> Node {
   for (before, between) in [("check(), ", " / "), ("do \{ ", " } / ")] {
     if input.eat(before) {
@@ -80,7 +80,7 @@ fn type_between(target: Target, edit input: Scanner, before: Str, after: Str) ->
   name
 }
 
-// A form with an open end has to be a whole expression, and its operands have to be atoms.
+// A template with an open end has to be a whole expression, and its operands have to be atoms.
 fn expression(target: Target, edit input: Scanner) -> Node {
   if input.eat("-") { return :negation(atom(target, edit input)) }
   if input.eat("!") or input.eat("not ") or (input.rest.starts_with("not(") and input.eat("not")) {
@@ -230,7 +230,7 @@ fn primary(target: Target, edit input: Scanner) -> Node {
   :variable(input.eat_while(word))
 }
 
-// Reads a form that ends with a parenthesis, up to that parenthesis.
+// Reads a template that ends with a parenthesis, up to that parenthesis.
 fn bracketed(target: Target, edit input: Scanner) -> Node? {
   for (before, after) in [("", "("), ("convert(", ", "), ("cast<", ">(")] {
     if type_between(target, edit input, before, after) is some(name) {

@@ -1,4 +1,4 @@
-// Facts about products and quotients.
+// Lemmas about products and quotients.
 import big
 import ../formula { Rounding }
 import ../meaning { quotient, size_of }
