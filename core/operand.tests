@@ -1,7 +1,8 @@
+import ../formulas { Emitted, Formula }
 import ../targets
-import ../tests/machine { Machine, Variables }
-import ../tests/model
+import ../tests/drawn { Span }
 import ../tests/toy
+import ../tests/trial { every_pair, expect_exact_at }
 import ./printer
 import ./target { IntType }
 
@@ -177,18 +178,20 @@ test "a division by either sign is exact at the ends of a type, however the targ
   }
 
   (part, rounding) = (each(Part.all), each(Rounding.all))
-  for (low, high) in [(-8, 7), (-7, 0), (0, 7)] {
-    typed = divide_by_either_sign(target, part, rounding, variable("x", "i4", low, high))
+  formula: Formula = :binary(:division(part, rounding), :input("x"), :input("y"))
+  for x in [Span(-8, 7), Span(-7, 0), Span(0, 7)] {
+    typed = divide_by_either_sign(target, part, rounding, variable("x", "i4", x.low, x.high))
     source = printer.print(target, typed.code)
-    machine = Machine(target, source.expression, source.helpers)
-    for x in low..=high {
-      for y in -8..=7 {
-        expected = model.apply(:division(part, rounding), x, y) else continue
-        variables =
-          Variables.of_pairs([("x", machine.typed("i4", x)), ("y", machine.typed("i4", y))])
-        expect machine.run(variables).number == expected
-      }
+    emitted = Emitted {
+      expression: source.expression,
+      helpers: source.helpers,
+      type_name: typed.type_name,
+      range: typed.range,
+      input_types: Map.of_pairs([("x", "i4"), ("y", "i4")]),
     }
+
+    points = every_pair(x, Span(-8, -1)) + every_pair(x, Span(1, 7))
+    expect_exact_at(points, formula, emitted, target)
   }
 }
 

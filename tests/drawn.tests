@@ -1,13 +1,19 @@
 // Random targets, ranges and formulas, small enough to try every value.
 import random { Rng }
 import ../formulas {
-  ChoiceSyntax, Condition, Formula, HelperSyntax, IntType, Relation, Target, Width, choice,
+  ChoiceSyntax, Condition, Formula, HelperSyntax, Input, IntType, Relation, Target, Width, choice,
   constant, input,
 }
 import ./model
 import ./toy
 
 pub data Span { low: Int, high: Int }
+
+pub fn Span.new(low: Int, high: Int) -> Span { Span { low, high } }
+
+pub fn Span.as_input(self, name: Str, type_name: Str? = none) -> Input {
+  Input(name, @low, @high, type_name)
+}
 
 pub fn pick<T: Copy>(edit rng: Rng, items: [T]) -> T {
   rng.choice(items) else panic("there are items")

@@ -1,45 +1,14 @@
 // Runs what's emitted for many targets and formulas, and compares it with the model.
 import random
-import ../formulas { Formula, Input, IntType, Target, choice, constant, emit, input }
+import ../formulas { Formula, IntType, Target, choice, constant, emit, input }
 import ./drawn {
   Span, pick, random_choice, random_close_span, random_formula, random_span, random_target,
   random_target_with_choices,
 }
-import ./machine { Machine, Value, fits }
+import ./machine { Machine, fits }
 import ./model
 import ./toy
-
-// Emits a formula of x and y, and tries every pair of their values. The code is run by the rules of
-// `language`, if the target isn't a true description.
-fn expect_exact(
-  formula: Formula,
-  x: Span,
-  y: Span,
-  target: Target,
-  types: [Str?; 2] = [none, none],
-  result_type: Str? = none,
-  language: Target? = none,
-) {
-  inputs = [Input("x", x.low, x.high, types[0]), Input("y", y.low, y.high, types[1])]
-  emitted = emit(formula, inputs, target, result_type)
-  low = emitted.range.low.to_i128() else panic("the formulas are small")
-  high = emitted.range.high.to_i128() else panic("the formulas are small")
-  machine = Machine(language else target, emitted.expression, emitted.helpers)
-  for x_value in x.low..=x.high {
-    for y_value in y.low..=y.high {
-      values = Map<Text, i128>.of_pairs([("x", x_value), ("y", y_value)])
-      var variables = Map<Text, Value>()
-      for name, type_name in emitted.input_types {
-        variables[name] = machine.typed(type_name, values[name])
-      }
-
-      answer = machine.run(variables)
-      expect answer.number == model.exact(formula, values)
-      expect answer.type_name == emitted.type_name and low <= answer.number <= high
-      expect not answer.is_negative_zero
-    }
-  }
-}
+import ./trial { expect_exact }
 
 test "the machine gives -0 where floats do" {
   float = IntType { width: :magnitude(8), literal: `{x}`, has_negative_zero: true }
@@ -61,15 +30,9 @@ test "every operation is exact at the ends of a type, however the target rounds"
   }
 
   for operator in model.every_operator() {
-    for (x_low, x_high) in [(-8, 7), (-8, 0), (0, 7), (0, 15)] {
-      for (y_low, y_high) in [(1, 7), (-8, -1), (13, 15)] {
-        formula: Formula = :binary(operator, input("x"), input("y"))
-        expect_exact(
-          formula,
-          Span { low: x_low, high: x_high },
-          Span { low: y_low, high: y_high },
-          target,
-        )
+    for x in [Span(-8, 7), Span(-8, 0), Span(0, 7), Span(0, 15)] {
+      for y in [Span(1, 7), Span(-8, -1), Span(13, 15)] {
+        expect_exact(:binary(operator, input("x"), input("y")), x, y, target)
       }
     }
   }
@@ -85,7 +48,7 @@ test "random formulas are exact on random targets" {
     x_type = pick(edit rng, target.types.keys())
     wanted = pick(edit rng, target.types.keys())
     result_type: Str? = if rng.chance(0.2) { wanted[..] } else { none }
-    expect_exact(formula, x, y, target, [x_type, none], result_type) catch problem {
+    expect_exact(formula, x, y, target, x_type, result_type) catch problem {
       expect problem is :too_wide(_, _) | :may_divide_by_zero(_, _) | :does_not_fit(_, _, _)
       continue
     }
@@ -105,7 +68,7 @@ test "random choices are exact on random targets" {
     x_type = pick(edit rng, target.types.keys())
     wanted = pick(edit rng, target.types.keys())
     result_type: Str? = if rng.chance(0.2) { wanted[..] } else { none }
-    expect_exact(formula, x, y, target, [x_type, none], result_type) catch problem {
+    expect_exact(formula, x, y, target, x_type, result_type) catch problem {
       expect problem is :too_wide(_, _)
         | :too_wide_to_compare(_, _)
         | :may_divide_by_zero(_, _)
@@ -182,7 +145,7 @@ test "zero is never negative in a target that only has floats" (seed: Int) {
   for _ in 0..20 {
     formula = random_formula(edit rng, 1 + rng.below(3))
     y = random_span(edit rng)
-    expect_exact(formula, Span { low: -2, high: 2 }, y, target) catch problem {
+    expect_exact(formula, Span(-2, 2), y, target) catch problem {
       expect problem is :may_divide_by_zero(_, _)
     }
   }
@@ -194,8 +157,7 @@ test "for one target, a helper's name has the same source in every formula" {
     target = random_target(edit rng)
     var sources = Map<Text, Text>()
     for _ in 0..200 {
-      (x, y) = (random_span(edit rng), random_span(edit rng))
-      inputs = [Input("x", x.low, x.high), Input("y", y.low, y.high)]
+      inputs = ["x", "y"].map(name => random_span(edit rng).as_input(name))
       emitted = emit(random_formula(edit rng, 2), inputs, target) catch _ { continue }
       for name, source in emitted.helpers {
         if sources.has(name) { shared += 1 }
@@ -243,7 +205,7 @@ test "a formula can be ten thousand operations deep" {
     formula = formula.add(input("x").mul(constant(term % 3 - 1)))
   }
 
-  expect_exact(formula, Span { low: -2, high: 2 }, Span { low: 0, high: 0 }, toy.like_c())
+  expect_exact(formula, Span(-2, 2), Span(0, 0), toy.like_c())
 }
 
 test "a tariff can have a thousand bands" {
@@ -253,5 +215,5 @@ test "a tariff can have a thousand bands" {
   }
 
   target = Target { ..toy.like_c(), choices: random_target_with_choices(edit rng).choices }
-  expect_exact(tariff, Span { low: 0, high: 1000 }, Span { low: 0, high: 0 }, target)
+  expect_exact(tariff, Span(0, 1000), Span(0, 0), target)
 }

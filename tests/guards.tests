@@ -4,11 +4,10 @@ import sim
 import tasks
 import ../formulas { Condition, Formula, Input, IntType, emit, input }
 import ./drawn { random_choice, random_close_span, random_target_with_choices }
-import ./machine { Machine, Variables }
+import ./machine { Machine }
 import ./model
 import ./toy
-
-type Values = Map<Text, i128>
+import ./trial { Values, every_pair, expect_exact_at }
 
 // Adds a marker to each branch and each comparison. That's an input of its own, which is zero.
 fn marked(formula: Formula, edit inputs: List<Input>) -> Formula {
@@ -84,34 +83,25 @@ test "the machine skips a right part in a choice, but not in a helper" {
   expect tasks.isolated(() => by_zero.run()) fails tasks.StopReport { .. }
 }
 
-// The machine panics if it reads a variable that it wasn't given.
+// Those of the inputs that are reached at this pair, with their values. Every marker is zero.
+fn reached_values(formula: Formula, inputs: [Input], pair: Values) -> Values {
+  values = Values.of(inputs, given => (given.name, pair.get(given.name) else 0))
+  Values.of(reached(formula, values), name => (name, values[name]))
+}
+
 test "code runs without the inputs of the parts that aren't reached" {
   var rng = random.new(each(0..2)), withheld = 0
   for _ in 0..400 {
     var target = random_target_with_choices(edit rng)
     target.types["big"] = IntType { width: :unbounded, literal: `{x}{type}` }
     (x, y) = (random_close_span(edit rng), random_close_span(edit rng))
-    var inputs: List<Input> = [Input("x", x.low, x.high), Input("y", y.low, y.high)]
+    var inputs: List<Input> = [x.as_input("x"), y.as_input("y")]
     formula = marked(random_choice(edit rng, 1 + rng.below(3)), edit inputs)
     emitted = emit(formula, inputs, target) catch :may_divide_by_zero(_, _) { continue }
-    machine = Machine(target, emitted.expression, emitted.helpers)
-    var values = Values.of(inputs, given => (given.name, 0))
-    for x_value in x.low..=x.high {
-      for y_value in y.low..=y.high {
-        values["x"] = x_value
-        values["y"] = y_value
-        variables = Variables.of(
-          reached(formula, values),
-          name => (name, machine.typed(emitted.input_types[name], values[name])),
-        )
-        expect machine.run(variables).number == model.exact(formula, values)
-        if values.any(
-          (name, _) => not variables.has(name) and emitted.expression.contains("{name} ")
-        ) {
-          withheld += 1
-        }
-      }
-    }
+    points = every_pair(x, y).map(pair => reached_values(formula, inputs, pair))
+    expect_exact_at(points, formula, emitted, target)
+    written = inputs.filter(given => emitted.expression.contains("{given.name} "))
+    withheld += points.count(values => written.any(given => not values.has(given.name)))
   }
 
   expect withheld > 1000  // Code that has nothing to skip mustn't pass.

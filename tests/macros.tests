@@ -41,10 +41,7 @@ test "a macro anywhere in a definition changes just the verdicts on code that ha
   for _ in 0..1500 {
     plain = random_target_with_choices(edit rng)
     formula = random_choice(edit rng, 1 + rng.below(2))
-    spans = ["x", "y"].map(name => {
-      span = random_close_span(edit rng)
-      Input(name, span.low, span.high)
-    })
+    spans = ["x", "y"].map(name => random_close_span(edit rng).as_input(name))
 
     is_macro = rng.chance(0.5)
     var lines: List<Text> = [plain.helpers.definition, pick(edit rng, harmless)]

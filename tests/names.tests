@@ -1,7 +1,7 @@
 // Checks that no name which emitted code declares is also a word of the target's description.
 import random { Rng }
 import ../core/names { word_bytes }
-import ../formulas { Emitted, Input, Target, emit }
+import ../formulas { Emitted, Target, emit }
 import ./drawn { pick, random_formula, random_span, random_target }
 
 // The words that come straight after this mark, anywhere in the code.
@@ -38,8 +38,7 @@ test "whichever declared name a template uses, the code no longer declares it, o
     var target = random_target(edit rng)
     target.helpers.parameter = `@{name}`
     formula = random_formula(edit rng, 2)
-    (x, y) = (random_span(edit rng), random_span(edit rng))
-    inputs = [Input("x", x.low, x.high), Input("y", y.low, y.high)]
+    inputs = ["x", "y"].map(name => random_span(edit rng).as_input(name))
     var emitted = emit(formula, inputs, target) catch _ { continue }
 
     // The later rounds use the names that were chosen in place of the first ones.

@@ -4,9 +4,10 @@ import ../formulas {
 }
 import ../targets
 import ./common { each_target, refusal }
+import ./drawn { Span }
 import ./machine { Machine, Variables }
-import ./model
 import ./toy
+import ./trial { expect_exact }
 
 const n = input("n")
 const a = input("a")
@@ -88,19 +89,10 @@ test "a description whose own quotient rounds to the nearest is refused, even wi
   }
 }
 
-// Tries every pair of values. The machine panics if a helper leaves the target's only type.
-fn expect_exact(part: Part, dividends: (Int, Int), divisors: (Int, Int), target: Target) {
-  formula: Formula = :binary(:division(part, :nearest), a, b)
-  inputs = [Input("a", dividends.0, dividends.1), Input("b", divisors.0, divisors.1)]
-  emitted = emit(formula, inputs, target)
-  machine = Machine(target, emitted.expression, emitted.helpers)
-  for x in dividends.0..=dividends.1 {
-    for y in divisors.0..=divisors.1 {
-      variables =
-        Variables.of_pairs([("a", machine.typed("word", x)), ("b", machine.typed("word", y))])
-      expect machine.run(variables).number == model.apply(:division(part, :nearest), x, y)
-    }
-  }
+// The machine panics if a helper leaves the target's only type.
+fn expect_exact_part(part: Part, dividends: Span, divisors: Span, target: Target) {
+  formula: Formula = :binary(:division(part, :nearest), input("x"), input("y"))
+  expect_exact(formula, dividends, divisors, target)
 }
 
 test "a signed type is wide enough for all of its own values, however the target rounds" {
@@ -114,16 +106,16 @@ test "a signed type is wide enough for all of its own values, however the target
 
   // The lowest value divided by -1 is left out, since that quotient doesn't fit.
   for part in Part.all {
-    expect_exact(part, (low, high), (1, high), target)
-    expect_exact(part, (low, high), (low, -2), target)
-    expect_exact(part, (-high, high), (low, -1), target)
+    expect_exact_part(part, Span(low, high), Span(1, high), target)
+    expect_exact_part(part, Span(low, high), Span(low, -2), target)
+    expect_exact_part(part, Span(-high, high), Span(low, -1), target)
   }
 }
 
 test "an unsigned type is wide enough for a quotient, but not for a remainder that can be negative" {
   target = from_nothing(:unsigned(5))
-  expect_exact(:quotient, (0, 31), (1, 31), target)
-  expect_exact(:remainder, (0, 9), (19, 31), target)
+  expect_exact_part(:quotient, Span(0, 31), Span(1, 31), target)
+  expect_exact_part(:remainder, Span(0, 9), Span(19, 31), target)
   expect refusal(a.rem(b, :nearest), [Input("a", 0, 10), Input("b", 19, 31)], target)
     == "no type is wide enough for nearest_rem(a, b), which needs -10..=31"
 }

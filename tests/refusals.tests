@@ -285,10 +285,7 @@ fn expect_same_verdict(formula: Formula, inputs: [Input], target: Target) -> Siz
 }
 
 fn random_inputs(edit rng: Rng) -> List<Input> {
-  pick(edit rng, [["x", "y"], ["y", "x"]]).map(name => {
-    span = random_span(edit rng)
-    Input(name, span.low, span.high)
-  })
+  pick(edit rng, [["x", "y"], ["y", "x"]]).map(name => random_span(edit rng).as_input(name))
 }
 
 test "a formula is refused just if it has a fault, and the innermost and leftmost is named" {
@@ -307,10 +304,7 @@ test "a choice is refused just if a part that can be reached has a fault, and ha
   for _ in 0..2000 {
     target = random_target_with_choices(edit rng)
     formula = random_choice(edit rng, 1 + rng.below(3))
-    inputs = ["x", "y"].map(name => {
-      span = random_close_span(edit rng)
-      Input(name, span.low, span.high)
-    })
+    inputs = ["x", "y"].map(name => random_close_span(edit rng).as_input(name))
 
     by_faults[min(expect_same_verdict(formula, inputs, target), 2)] += 1
   }
