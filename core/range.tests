@@ -28,7 +28,7 @@ fn dividends_counted(operator: Operator, a: (Int, Int), b: (Int, Int)) -> (Int, 
 }
 
 test "a range is the smallest that has every result, counting a remainder's dividends from zero" {
-  operator = each(model.every_operator())
+  operator = each(model.every_operator)
   for a in small_ranges() {
     for b in small_ranges() {
       expect of_binary(operator, Range(a.0, a.1), Range(b.0, b.1))

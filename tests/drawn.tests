@@ -15,6 +15,31 @@ pub fn Span.as_input(self, name: Str, type_name: Str? = none) -> Input {
   Input(name, @low, @high, type_name)
 }
 
+// A test that has `each(Kind.all)` runs both with and without choices.
+pub type Kind = plain | with_choices
+
+pub fn Kind.target(self, edit rng: Rng) -> Target {
+  match self {
+    :plain => random_target(edit rng)
+    :with_choices => random_target_with_choices(edit rng)
+  }
+}
+
+pub fn Kind.formula(self, edit rng: Rng) -> Formula {
+  depth = 1 + rng.below(3)
+  match self {
+    :plain => random_formula(edit rng, depth)
+    :with_choices => random_choice(edit rng, depth)
+  }
+}
+
+pub fn Kind.span(self, edit rng: Rng) -> Span {
+  match self {
+    :plain => random_span(edit rng)
+    :with_choices => random_close_span(edit rng)
+  }
+}
+
 pub fn pick<T: Copy>(edit rng: Rng, items: [T]) -> T {
   rng.choice(items) else panic("there are items")
 }
@@ -86,9 +111,8 @@ pub fn random_formula(edit rng: Rng, depth: Int) -> Formula {
     3 => random_formula(edit rng, depth - 1).neg()
     4 => random_formula(edit rng, depth - 1).abs()
     else => {
-      // The first three are the sum, the difference and the product.
-      operators = model.every_operator()
-      operator = pick(edit rng, if rng.chance(0.4) { operators[..3] } else { operators[..] })
+      operators = if rng.chance(0.4) { model.arithmetic } else { model.every_operator }
+      operator = pick(edit rng, operators)
       left = random_formula(edit rng, depth - 1)
       :binary(operator, left, random_formula(edit rng, depth - 1))
     }
@@ -134,7 +158,7 @@ fn choice_from(edit rng: Rng, parts: [Formula], depth: Int) -> Formula {
   // A guard for a divisor would seldom come up by chance.
   if rng.chance(0.15) {
     (dividend, divisor) = (from_parts(edit rng, parts, depth - 1), pick(edit rng, parts))
-    divided: Formula = :binary(pick(edit rng, model.every_operator()[5..]), dividend, divisor)
+    divided: Formula = :binary(pick(edit rng, model.divisions), dividend, divisor)
     return choice(
       divisor.differs_from(constant(0)),
       divided,
@@ -154,8 +178,13 @@ fn from_parts(edit rng: Rng, parts: [Formula], depth: Int) -> Formula {
     4 => from_parts(edit rng, parts, depth - 1).neg()
     5 => from_parts(edit rng, parts, depth - 1).abs()
     6..=8 => {
-      operators = model.every_operator()
-      operator = pick(edit rng, if rng.chance(0.6) { operators[..5] } else { operators[..] })
+      operators = if rng.chance(0.6) {
+        model.arithmetic + model.extremes
+      } else {
+        model.every_operator
+      }
+
+      operator = pick(edit rng, operators)
       left = from_parts(edit rng, parts, depth - 1)
       :binary(operator, left, from_parts(edit rng, parts, depth - 1))
     }

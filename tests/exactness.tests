@@ -1,18 +1,21 @@
 // Runs what's emitted for many targets and formulas, and compares it with the model.
 import random
-import ../formulas { Formula, IntType, Target, choice, constant, emit, input }
+import ../formulas { IntType, Target, Width, choice, constant, emit, input }
 import ./drawn {
-  Span, pick, random_choice, random_close_span, random_formula, random_span, random_target,
-  random_target_with_choices,
+  Kind, Span, pick, random_formula, random_span, random_target, random_target_with_choices,
 }
 import ./machine { Machine, fits }
 import ./model
 import ./toy
 import ./trial { expect_exact }
 
+fn with_only_floats(target: Target, width: Width) -> Target {
+  float = IntType { width, literal: `{x}`, has_negative_zero: true }
+  Target { ..target, types: Map.of_pairs([("float", float)]), promotions: Map(), mixing: Map() }
+}
+
 test "the machine gives -0 where floats do" {
-  float = IntType { width: :magnitude(8), literal: `{x}`, has_negative_zero: true }
-  target = Target { ..toy.strict(), types: Map.of_pairs([("float", float)]) }
+  target = with_only_floats(toy.strict(), :magnitude(8))
   for text in ["-0", "0 * (-1)", "(-1) / 2", "(-2) % 2", "(-0) + (-0)", "(-0) - 0", "float(-0)"] {
     expect Machine(target, text).run().is_negative_zero
   }
@@ -29,7 +32,7 @@ test "every operation is exact at the ends of a type, however the target rounds"
     remainder: each(toy.own_roundings),
   }
 
-  for operator in model.every_operator() {
+  for operator in model.every_operator {
     for x in [Span(-8, 7), Span(-8, 0), Span(0, 7), Span(0, 15)] {
       for y in [Span(1, 7), Span(-8, -1), Span(13, 15)] {
         expect_exact(:binary(operator, input("x"), input("y")), x, y, target)
@@ -39,17 +42,17 @@ test "every operation is exact at the ends of a type, however the target rounds"
 }
 
 test "random formulas are exact on random targets" {
+  (kind, rounds) = each<(Kind, Int)>((:plain, 1500), (:with_choices, 1000))
   var rng = random.new(each(0..4)), emitted = 0
-  for _ in 0..1500 {
-    target = random_target(edit rng)
-    formula = random_formula(edit rng, 1 + rng.below(3))
-    x = random_span(edit rng)
-    y = random_span(edit rng)
+  for _ in 0..rounds {
+    (target, formula) = (kind.target(edit rng), kind.formula(edit rng))
+    (x, y) = (kind.span(edit rng), kind.span(edit rng))
     x_type = pick(edit rng, target.types.keys())
     wanted = pick(edit rng, target.types.keys())
     result_type: Str? = if rng.chance(0.2) { wanted[..] } else { none }
     expect_exact(formula, x, y, target, x_type, result_type) catch problem {
       expect problem is :too_wide(_, _) | :may_divide_by_zero(_, _) | :does_not_fit(_, _, _)
+        or (kind == :with_choices and problem is :too_wide_to_compare(_, _))
       continue
     }
 
@@ -59,44 +62,17 @@ test "random formulas are exact on random targets" {
   expect emitted > 300  // Refusing everything mustn't pass.
 }
 
-test "random choices are exact on random targets" {
-  var rng = random.new(each(0..4)), emitted = 0
-  for _ in 0..1000 {
-    target = random_target_with_choices(edit rng)
-    formula = random_choice(edit rng, 1 + rng.below(3))
-    (x, y) = (random_close_span(edit rng), random_close_span(edit rng))
-    x_type = pick(edit rng, target.types.keys())
-    wanted = pick(edit rng, target.types.keys())
-    result_type: Str? = if rng.chance(0.2) { wanted[..] } else { none }
-    expect_exact(formula, x, y, target, x_type, result_type) catch problem {
-      expect problem is :too_wide(_, _)
-        | :too_wide_to_compare(_, _)
-        | :may_divide_by_zero(_, _)
-        | :does_not_fit(_, _, _)
-      continue
-    }
-
-    emitted += 1
-  }
-
-  expect emitted > 300  // Refusing everything mustn't pass.
-}
-
-test "a choice is never too wide or -0 in a target that only has unbounded floats" (seed: Int) {
+test "nothing is too wide or -0 in a target that only has unbounded floats" (seed: Int) {
   var rng = random.new(seed)
-  float = IntType { width: :unbounded, literal: `{x}`, has_negative_zero: true }
-  target = Target {
-    ..random_target_with_choices(edit rng),
-    types: Map.of_pairs([("float", float)]),
-    promotions: Map(),
-    mixing: Map(),
-  }
-
-  for _ in 0..10 {
-    formula = random_choice(edit rng, 1 + rng.below(3))
-    (x, y) = (random_close_span(edit rng), random_close_span(edit rng))
-    expect_exact(formula, x, y, target) catch problem {
-      expect problem is :may_divide_by_zero(_, _)
+  for kind in Kind.all {
+    target = with_only_floats(kind.target(edit rng), :unbounded)
+    for _ in 0..20 {
+      // A plain formula's spans seldom have zero in them.
+      formula = kind.formula(edit rng)
+      x = if kind == :plain { Span(-2, 2) } else { kind.span(edit rng) }
+      expect_exact(formula, x, kind.span(edit rng), target) catch problem {
+        expect problem is :may_divide_by_zero(_, _)
+      }
     }
   }
 }
@@ -132,25 +108,6 @@ test "nothing is too wide for a target that has an unbounded type" (seed: Int) {
   }
 }
 
-test "zero is never negative in a target that only has floats" (seed: Int) {
-  var rng = random.new(seed), target = random_target(edit rng)
-  float = IntType { width: :unbounded, literal: `{x}`, has_negative_zero: true }
-  target = Target {
-    ..target,
-    types: Map.of_pairs([("float", float)]),
-    promotions: Map(),
-    mixing: Map(),
-  }
-
-  for _ in 0..20 {
-    formula = random_formula(edit rng, 1 + rng.below(3))
-    y = random_span(edit rng)
-    expect_exact(formula, Span(-2, 2), y, target) catch problem {
-      expect problem is :may_divide_by_zero(_, _)
-    }
-  }
-}
-
 test "for one target, a helper's name has the same source in every formula" {
   var rng = random.new(11), shared = 0
   for _ in 0..40 {
@@ -173,7 +130,7 @@ test "a sum, difference or product is refused only if no type holds the values t
   var rng = random.new(7), refused = 0
   for _ in 0..2000 {
     target = random_target(edit rng)
-    operator = pick(edit rng, model.every_operator()[..3])
+    operator = pick(edit rng, model.arithmetic)
     x = random_span(edit rng)
     y = random_span(edit rng)
     var met: List<i128> = [x.low, x.high, y.low, y.high]

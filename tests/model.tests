@@ -1,15 +1,13 @@
 // What formulas mean, worked out from the definitions. It calls none of the package's arithmetic.
-import ../core/formula { Condition, Formula, Operator, Relation, Rounding }
+import ../core/formula { Condition, Formula, Operator, Part, Relation, Rounding }
 
-pub fn every_operator() -> List<Operator> {
-  var all: List<Operator> = [:arithmetic(:add), :arithmetic(:sub), :arithmetic(:mul)]
-  all.extend([:extreme(:min), :extreme(:max)])
-  for rounding in Rounding.all {
-    all.extend([:division(:quotient, rounding), :division(:remainder, rounding)])
-  }
+pub const arithmetic: List<Operator> = [:arithmetic(:add), :arithmetic(:sub), :arithmetic(:mul)]
+pub const extremes: List<Operator> = [:extreme(:min), :extreme(:max)]
 
-  all
-}
+pub const divisions =
+  Rounding.all.flat_map(rounding => { Part.all.map(part => Operator.division(part, rounding)) })
+
+pub const every_operator = arithmetic + extremes + divisions
 
 // The formula's value, or none if it divides by zero.
 pub fn exact(formula: Formula, values: Map<Text, i128>) -> i128? {

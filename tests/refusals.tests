@@ -1,13 +1,11 @@
-// Compares what's refused, and which subexpression is named, with a model of the rules in NOTES.md.
-import random { Rng }
+// Compares what's refused, and which subexpression is named, with a model of the rules in README.md
+// and NOTES.md.
+import random
 import ../formulas {
   Condition, Formula, Input, Operator, Part, Problem, Range, Relation, Rounding, Target, choice,
   constant, emit, input,
 }
-import ./drawn {
-  pick, random_choice, random_close_span, random_formula, random_span, random_target,
-  random_target_with_choices,
-}
+import ./drawn { Kind, pick }
 import ./machine { fits }
 import ./model
 import ./toy
@@ -284,28 +282,13 @@ fn expect_same_verdict(formula: Formula, inputs: [Input], target: Target) -> Siz
   count
 }
 
-fn random_inputs(edit rng: Rng) -> List<Input> {
-  pick(edit rng, [["x", "y"], ["y", "x"]]).map(name => random_span(edit rng).as_input(name))
-}
-
-test "a formula is refused just if it has a fault, and the innermost and leftmost is named" {
+test "a formula gets the model's range, or else its innermost and leftmost fault that's reached" {
+  kind = each(Kind.all)
   var rng = random.new(each(0..4)), by_faults = [0; 3]
   for _ in 0..2000 {
-    target = random_target(edit rng)
-    formula = random_formula(edit rng, 1 + rng.below(3))
-    by_faults[min(expect_same_verdict(formula, random_inputs(edit rng), target), 2)] += 1
-  }
-
-  expect by_faults.all(count => count > 100)
-}
-
-test "a choice is refused just if a part that can be reached has a fault, and has the model's range" {
-  var rng = random.new(each(0..4)), by_faults = [0; 3]
-  for _ in 0..2000 {
-    target = random_target_with_choices(edit rng)
-    formula = random_choice(edit rng, 1 + rng.below(3))
-    inputs = ["x", "y"].map(name => random_close_span(edit rng).as_input(name))
-
+    (target, formula) = (kind.target(edit rng), kind.formula(edit rng))
+    names = pick(edit rng, [["x", "y"], ["y", "x"]])
+    inputs = names.map(name => kind.span(edit rng).as_input(name))
     by_faults[min(expect_same_verdict(formula, inputs, target), 2)] += 1
   }
 
