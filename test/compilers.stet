@@ -2,7 +2,7 @@
 // with those of Python's fractions. C and Rust are built to stop at any signed overflow.
 import big { Integer }
 import exec
-import formulas { Condition, Formula, IntType, Target, big_constant, emit }
+import formulas { Condition, Formula, Target, big_constant, emit }
 import io
 import targets
 import ./support/cases { Case, names }
@@ -32,9 +32,13 @@ fn subjects() -> List<Subject> {
     Subject { title: "Rust", language: :rust, target: targets.rust() },
     Subject { title: "JavaScript", language: :javascript, target: targets.javascript() },
     Subject { title: "Python", language: :python, target: targets.python() },
-    Subject { title: "C with 128 bits", language: :c, target: wide_c() },
-    Subject { title: "Rust with methods", language: :rust, target: rust_with_methods() },
-    Subject { title: "Python with methods", language: :python, target: python_with_methods() },
+    Subject { title: "C with 128 bits", language: :c, target: edited.wide_c() },
+    Subject { title: "Rust with methods", language: :rust, target: edited.rust_with_methods() },
+    Subject {
+      title: "Python with methods",
+      language: :python,
+      target: edited.python_with_methods(),
+    },
     Subject { title: "C that negates", language: :c, target: edited.negating_c() },
     Subject { title: "Python that negates", language: :python, target: edited.negating_python() },
     Subject { title: "Truncating Python", language: :python, target: edited.truncating_python() },
@@ -51,39 +55,6 @@ fn subjects() -> List<Subject> {
     Subject { title: "Rust with a block", language: :rust, target: edited.rust_with_block() },
     Subject { title: "C with guards", language: :c, target: edited.guarded_c() },
   ]
-}
-
-// These two types have no literals, and hold numbers that no other type's literals do.
-fn wide_c() -> Target {
-  var target = targets.c()
-  target.types["__int128"] = IntType { width: :signed(128) }
-  target.types["unsigned __int128"] = IntType { width: :unsigned(128) }
-  target
-}
-
-// Its divisions are Euclidean, and its casts panic if they would lose a value.
-fn rust_with_methods() -> Target {
-  var target = Target {
-    ..targets.rust(),
-    quotient: :euclidean,
-    remainder: :euclidean,
-    cast: `{type}::try_from({x}).unwrap()`,
-  }
-
-  for _, edit described in target.types {
-    described.quotient = `{a}.div_euclid({b})`
-    described.remainder = `{a}.rem_euclid({b})`
-  }
-
-  target
-}
-
-// Its literals are bare digits, which can't be followed by a dot.
-fn python_with_methods() -> Target {
-  var target = targets.python()
-  target.types["int"].quotient = `{a}.__floordiv__({b})`
-  target.types["int"].remainder = `{a}.__mod__({b})`
-  target
 }
 
 // A function that prints the formula's value, and checks that it has the type that was promised.

@@ -1,7 +1,42 @@
-// Supplied descriptions with a few templates changed. Each template is right when it's read by
-// itself, with plain names in its slots, but would go wrong beside another without parentheses.
-import formulas { Target }
+// Descriptions that a caller might make, by changing a few parts of a supplied one.
+import formulas { IntType, Target }
 import targets
+
+// These two types have no literals, and hold numbers that no other type's literals do.
+pub fn wide_c() -> Target {
+  var target = targets.c()
+  target.types["__int128"] = IntType { width: :signed(128) }
+  target.types["unsigned __int128"] = IntType { width: :unsigned(128) }
+  target
+}
+
+// Its divisions are Euclidean, and its casts panic if they would lose a value.
+pub fn rust_with_methods() -> Target {
+  var target = Target {
+    ..targets.rust(),
+    quotient: :euclidean,
+    remainder: :euclidean,
+    cast: `{type}::try_from({x}).unwrap()`,
+  }
+
+  for _, edit described in target.types {
+    described.quotient = `{a}.div_euclid({b})`
+    described.remainder = `{a}.rem_euclid({b})`
+  }
+
+  target
+}
+
+// Its literals are bare digits, which can't be followed by a dot.
+pub fn python_with_methods() -> Target {
+  var target = targets.python()
+  target.types["int"].quotient = `{a}.__floordiv__({b})`
+  target.types["int"].remainder = `{a}.__mod__({b})`
+  target
+}
+
+// In the next ones, each template is right when it's read by itself, with plain names in its slots,
+// but would go wrong beside another without parentheses.
 
 pub fn negating_c() -> Target {
   var target = targets.c()
