@@ -14,7 +14,7 @@
 ### Refusals
 - If there are several faults, the first of these is reported:
   1. A flaw in the description that doesn't depend on the formula.
-  2. A repeated input, or a given type that doesn't hold its input.
+  2. A repeated input, or an input's given type that's unknown or too narrow.
   3. A fault in the formula. That's the leftmost of those that have no other fault inside them, however deep the others are.
   4. An input that the formula doesn't use, and that no type holds. Every input that's listed needs a type.
   5. A result type that's unknown or too narrow.
